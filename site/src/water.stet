@@ -1,0 +1,42 @@
+// The stamps that have landed in a lagoon, and the morsels that they stirred up.
+import ./beats { beat_at }
+import ./lagoon { Lagoon }
+import ./mud { Foot, Kind }
+
+pub type Dancer = you | chick
+
+pub data Stamp { dancer: Dancer, foot: Foot, time: Int }
+
+// `stirred` and `arrives` are beats.
+pub data Morsel { stamp: Stamp, kind: Kind, stirred: Int, arrives: Int }
+
+pub type Water {
+  pub readonly lagoon: Lagoon,
+  pub readonly stamps: List<Stamp> = [],
+  pub readonly morsels: List<Morsel> = [],
+}
+  // Every morsel comes from a real stamp, and every stamp on the beat has just one morsel.
+  claim @morsels.map(morsel => morsel.stamp)
+    == @stamps.filter(stamp => beat_at(stamp.time) is not none)
+  claim every morsel in @morsels {
+    @stamps.has(morsel.stamp) and beat_at(morsel.stamp.time) == morsel.stirred
+  }
+  // Each kind always takes the same time to rise.
+  claim every morsel in @morsels { morsel.arrives - morsel.stirred == morsel.kind.rise_beats }
+
+pub fn Water.new(lagoon: Lagoon) -> Water { Water { lagoon } }
+
+// A stamp between two beats only sloshes, and stirs nothing up.
+pub fn Water.land(edit self, stamp: Stamp) {
+  claim @stamps == old @stamps + [stamp] and @lagoon == old @lagoon
+  claim every i, morsel in old @morsels { @morsels.get(i) == morsel }
+
+  @stamps.push(stamp)
+  stirred = beat_at(stamp.time) else return
+  kind = @lagoon.mud_at(stirred).under(stamp.foot)
+  @morsels.push(Morsel { stamp, kind, stirred, arrives: stirred + kind.rise_beats })
+}
+
+pub fn Water.arriving(self, beat: Int) -> List<Morsel> {
+  @morsels.filter(morsel => morsel.arrives == beat)
+}
