@@ -1,0 +1,74 @@
+// What lasts from one lagoon to the next: how far you've come, and what the chick has learned.
+import json { Json }
+import ./lagoon { Lagoon }
+import ./phrase { Phrase, was_danced, your_phrases }
+import ./water { Water }
+
+// A phrase that the chick watched you dance, and where.
+pub data Lesson { lagoon: Lagoon, phrase: Phrase }
+pub Lesson is Json
+
+pub type Season {
+  pub readonly finished: List<Lagoon> = [],
+  pub readonly lessons: List<Lesson> = [],
+}
+
+pub Season is Json
+
+pub fn Season.new() -> Season {
+  claim result.lessons.is_empty()
+
+  Season {}
+}
+
+pub fn Season.is_open(self, lagoon: Lagoon) -> Bool {
+  before = lagoon.previous() else return true
+  @finished.has(before)
+}
+
+pub fn Season.furthest(self) -> Lagoon {
+  Lagoon.all.first_where(lagoon => not @finished.has(lagoon)) else :far_shore
+}
+
+// This is the only way that the chick learns. A second visit to a lagoon replaces the lessons of
+// the first, unless you stood still all the way through.
+pub fn Season.finish(edit self, water: Water) {
+  claim every lesson in @lessons {
+    old @lessons.has(lesson)
+      or (lesson.lagoon == water.lagoon and any index in 0..water.lagoon.phrases {
+        was_danced(lesson.phrase, water.stamps, :you, index)
+      })
+  }
+
+  claim @finished.has(water.lagoon) and every lagoon in old @finished { @finished.has(lagoon) }
+
+  here = water.lagoon
+  if not @finished.has(here) { @finished.push(here) }
+  danced = your_phrases(water.stamps, here.phrases)
+  if danced.is_empty() { return }
+  @lessons = @lessons.filter(lesson => lesson.lagoon != here)
+    + danced.map(phrase => Lesson { lagoon: here, phrase })
+}
+
+// The chick retraces the season, with the two phrases that you danced most in each lagoon. If
+// those don't fill its solo, it dwells on each for longer.
+pub fn Season.solo(self) -> List<Lesson> {
+  claim every lesson in result { @lessons.has(lesson) }
+
+  chosen =
+    Lagoon.all.flat_map(lagoon => favorites(@lessons.filter(lesson => lesson.lagoon == lagoon)))
+  if chosen.is_empty() { return [] }
+  length = Lagoon.far_shore.phrases
+  List.filled_by(length, i => chosen[i * chosen.size / length])
+}
+
+fn favorites(lessons: [Lesson]) -> List<Lesson> {
+  first = commonest(lessons) else return []
+  second = commonest(lessons.filter(lesson => lesson != first)) else return [first]
+  [first, second]
+}
+
+// The earliest wins a tie.
+fn commonest(lessons: [Lesson]) -> Lesson? {
+  lessons.min_by(lesson => -lessons.count(other => other == lesson))
+}
