@@ -1,0 +1,90 @@
+// A lagoon as time passes: both dancers' feet, and the chick's wishes. Nothing here knows about
+// your beak, so no miss can change what happens next.
+import ./beats { open_beat, phrase_beats, time_of }
+import ./chick
+import ./lagoon { Lagoon }
+import ./mud { Foot }
+import ./phrase { your_phrases }
+import ./season { Lesson, Season }
+import ./water { Stamp, Water }
+
+pub type Dance {
+  pub readonly water: Water,
+  // What the chick has brought from earlier lagoons, in the order of its solo.
+  pub readonly repertoire: List<Lesson>,
+  // The first beat that it isn't yet too late for.
+  pub readonly beat: Size = 0,
+  // The beats whose notes the chick has asked for.
+  pub readonly wishes: List<Int> = [],
+  // The chick's stamps for this beat that have yet to land.
+  pub readonly lifted: List<Stamp> = [],
+}
+  // The chick never asks for a note that isn't coming.
+  claim every wish in @wishes {
+    any morsel in @water.morsels { morsel.arrives == wish }
+  }
+
+pub fn Dance.new(lagoon: Lagoon, season: Season) -> Dance {
+  claim every lesson in result.repertoire { season.lessons.has(lesson) }
+
+  var dance = Dance { water: Water(lagoon), repertoire: season.solo() }
+  dance.lifted = dance.chick_stamps()
+  dance
+}
+
+// The beat on which all feet come to rest.
+pub fn Dance.resting_beat(self) -> Int {
+  phrases = if @water.lagoon.is_solo() { @repertoire.size } else { @water.lagoon.phrases }
+  phrases * phrase_beats
+}
+
+// One more phrase leaves time for the slowest morsel to arrive.
+pub fn Dance.length(self) -> Int { @resting_beat() + phrase_beats }
+
+pub fn Dance.is_over(self) -> Bool { @beat >= @length() }
+
+pub fn Dance.can_stamp(self) -> Bool { @beat < @resting_beat() and not @water.lagoon.is_solo() }
+
+// The phrase of yours that the chick is dancing, if this is its solo.
+pub fn Dance.solo_lesson(self) -> Lesson? {
+  if @water.lagoon.is_solo() { @repertoire.get(@beat / phrase_beats) } else { none }
+}
+
+pub fn Dance.stamp(edit self, foot: Foot, time: Int) {
+  require @can_stamp() and open_beat(time) == @beat
+
+  @water.land(Stamp { dancer: :you, foot, time })
+}
+
+pub fn Dance.advance(edit self, time: Int) {
+  while @beat < open_beat(time) and not @is_over() {
+    @land_chick(time_of(@beat + 1))
+    @beat += 1
+    @lifted = @chick_stamps()
+    if @is_tempted(@beat + 1) { @wishes.push(@beat + 1) }
+  }
+
+  @land_chick(time)
+}
+
+fn Dance.land_chick(edit self, time: Int) {
+  due = @lifted.filter(stamp => stamp.time <= time)
+  @lifted.retain(stamp => stamp.time > time)
+  for stamp in due { @water.land(stamp) }
+}
+
+fn Dance.is_tempted(self, beat: Int) -> Bool {
+  gap = chick.appetite(@water.lagoon) else return false
+  beat >= (@wishes.last() else 0) + gap and @water.morsels.any(morsel => morsel.arrives == beat)
+}
+
+// In practice it copies your latest phrase, or an older one if you haven't yet danced here.
+fn Dance.chick_stamps(self) -> List<Stamp> {
+  (index, place) = (@beat / phrase_beats, @beat % phrase_beats)
+  if @solo_lesson() is some(lesson) { return chick.perfect_stamps(lesson.phrase[place], @beat) }
+  if not chick.practices(@water.lagoon, index) { return [] }
+
+  known = @repertoire.map(lesson => lesson.phrase) + your_phrases(@water.stamps, index)
+  latest = known.last() else return []
+  chick.clumsy_stamps(latest[place], @beat, @water.lagoon)
+}
