@@ -1,10 +1,10 @@
 // A lagoon as time passes: both dancers' feet, and the chick's wishes. Nothing here knows about
 // your beak, so no miss can change what happens next.
-import ./beats { open_beat, phrase_beats, time_of }
+import ./beats { beat_ms, open_beat, phrase_beats, time_of }
 import ./chick
 import ./lagoon { Lagoon }
 import ./mud { Foot }
-import ./phrase { your_phrases }
+import ./phrase { moves, your_phrases }
 import ./season { Lesson, Season }
 import ./water { Stamp, Water }
 
@@ -23,6 +23,19 @@ pub type Dance {
   claim every wish in @wishes {
     any morsel in @water.morsels { morsel.arrives == wish }
   }
+  // In its solo, the chick makes no stamp that isn't in a phrase that it learned from you.
+  claim if @water.lagoon.is_solo() {
+    (every stamp in @water.stamps { is_learned(stamp, @repertoire) })
+      and every stamp in @lifted { is_learned(stamp, @repertoire) }
+  }
+
+spec fn is_learned(stamp: Stamp, repertoire: [Lesson]) -> Bool {
+  beat = stamp.time / beat_ms
+  lesson = repertoire.get(beat / phrase_beats) else return false
+  beat >= 0
+    and stamp.time == beat * beat_ms
+    and moves(lesson.phrase[beat % phrase_beats], stamp.foot)
+}
 
 pub fn Dance.new(lagoon: Lagoon, season: Season) -> Dance {
   claim every lesson in result.repertoire { season.lessons.has(lesson) }
@@ -52,11 +65,14 @@ pub fn Dance.solo_lesson(self) -> Lesson? {
 
 pub fn Dance.stamp(edit self, foot: Foot, time: Int) {
   require @can_stamp() and open_beat(time) == @beat
+  claim @repertoire == old @repertoire
 
   @water.land(Stamp { dancer: :you, foot, time })
 }
 
 pub fn Dance.advance(edit self, time: Int) {
+  claim @repertoire == old @repertoire
+
   while @beat < open_beat(time) and not @is_over() {
     @land_chick(time_of(@beat + 1))
     @beat += 1
