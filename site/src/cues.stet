@@ -1,0 +1,93 @@
+// The sounds that the game is played by. None of them depends on how full the music is.
+import ./beats { beat_at, beat_ms, time_of }
+import ./dance { Dance }
+import ./game { Game, Move }
+import ./lagoon { Lagoon }
+import ./mud { Foot }
+import ./sounds { Cue, Sound }
+import ./tuning { octave, pitch, pitch_of }
+import ./water { Morsel, Stamp }
+
+pub const count_in_beats = 4
+
+pub fn on_beat(beat: Int, sound: Sound) -> Cue { Cue { time: time_of(beat), sound } }
+
+pub fn after_beat(beat: Int, sound: Sound) -> Cue {
+  Cue { time: time_of(beat) + beat_ms / 2, sound }
+}
+
+// What to play for the dance's open beat. It's all known three quarters of a beat ahead, which
+// leaves time to schedule it exactly.
+pub fn signals(dance: Dance) -> List<Cue> {
+  spec now = time_of(dance.beat)
+
+  // With your eyes shut you hear every beat, every arrival, and a peep before each of the chick's.
+  claim any cue in result { cue.time == now and cue.sound is :pulse(_) }
+  claim (any cue in result { cue.time == now and cue.sound is :note(_, _, _) })
+    == any morsel in dance.water.morsels { morsel.arrives == dance.beat }
+  claim (any cue in result { cue.time == now and cue.sound is :peep })
+    == dance.wishes.has(dance.beat + 1)
+
+  lagoon = dance.water.lagoon
+  steps = dance.lifted.map(stamp => Cue { time: stamp.time, sound: footfall(lagoon, stamp) })
+  [pulse(dance.beat)] + notes(dance) + warnings(dance, dance.beat) + steps + landmarks(dance)
+}
+
+// The last beat of a count-in repeats its warnings, which a pause may have made you forget.
+pub fn count_in(dance: Dance) -> List<Cue> {
+  List.filled_by(count_in_beats, i => pulse(dance.beat - count_in_beats + i))
+    + warnings(dance, dance.beat - 1)
+}
+
+fn pulse(beat: Int) -> Cue { on_beat(beat, :pulse(beat.floor_mod(4) == 0)) }
+
+fn notes(dance: Dance) -> List<Cue> {
+  dance.water.arriving(dance.beat)
+    .map(morsel => on_beat(dance.beat, note_of(dance.water.lagoon, morsel)))
+}
+
+fn note_of(lagoon: Lagoon, morsel: Morsel) -> Sound {
+  :note(morsel.stamp.foot, morsel.kind, pitch_of(lagoon, morsel))
+}
+
+fn warnings(dance: Dance, beat: Int) -> List<Cue> {
+  rising = dance.water.morsels.filter(morsel => morsel.stirred < beat < morsel.arrives)
+  is_wanted = dance.wishes.has(beat + 1)
+  bubbles = rising.map(morsel => after_beat(beat, bubbling(morsel, beat, is_wanted)))
+  if is_wanted { bubbles + [on_beat(beat, :peep), after_beat(beat, :peep)] } else { bubbles }
+}
+
+// A morsel that's yours to catch makes a louder bubble half a beat before it arrives.
+fn bubbling(morsel: Morsel, beat: Int, is_wanted: Bool) -> Sound {
+  if morsel.arrives == beat + 1 and not is_wanted {
+    return :surfacing(morsel.stamp.foot, morsel.kind)
+  }
+
+  :bubble(morsel.stamp.foot, morsel.kind, F64(beat - morsel.stirred) / F64(morsel.kind.rise_beats))
+}
+
+fn landmarks(dance: Dance) -> List<Cue> {
+  (lagoon, beat) = (dance.water.lagoon, dance.beat)
+  if beat == dance.resting_beat() { return [on_beat(beat, :gong(pitch(lagoon, -octave)))] }
+  ahead = lagoon.mud_at(beat + 1)
+  if ahead == lagoon.mud_at(beat) or beat + 1 >= dance.resting_beat() { return [] }
+  Foot.all.map(foot => after_beat(beat, :new_mud(foot, ahead.under(foot))))
+}
+
+fn footfall(lagoon: Lagoon, stamp: Stamp) -> Sound {
+  beat = beat_at(stamp.time) else return :slosh(stamp.dancer, stamp.foot)
+  :splash(stamp.dancer, stamp.foot, lagoon.mud_at(beat).under(stamp.foot))
+}
+
+// What you hear at once when you make a move.
+pub fn answer(game: Game, move: Move, time: Int) -> Sound {
+  water = game.dance.water
+  if move is :stamp(foot) {
+    return footfall(water.lagoon, Stamp { dancer: :you, foot, time })
+  }
+
+  beat = beat_at(time) else return :sip
+  caught = water.arriving(beat)
+  morsel = caught.first() else return :sip
+  if game.dance.wishes.has(beat) { :sigh } else { :gulp(pitch_of(water.lagoon, morsel)) }
+}
