@@ -1,0 +1,100 @@
+// The words and buttons that show whenever you aren't dancing.
+import ./lagoon { Lagoon }
+import ./session
+import ./words
+
+pub view Panel() {
+  <section class="panel" key={session.screen}>
+    match session.screen {
+      :title => <Title/>
+      :briefing => <Briefing/>
+      :paused => <Paused/>
+      :summary => <Summary/>
+      :playing => {}
+    }
+  </section>
+}
+
+view Title() {
+  <p class="eyebrow">"A rhythm game played by ear"</p>
+  <h1>"Stamp now, " <em>"eat later"</em></h1>
+  <p>
+    "You're a flamingo. Every stamp stirs up a morsel, which comes back a few beats later as a note. "
+    "Dip your beak to catch it, while your feet are stirring the next."
+  </p>
+  <div class="row">
+    <Choice
+      label="Begin"
+      cap="Space"
+      is_main={true}
+      on.choose={session.visit(session.season.furthest())}
+    />
+  </div>
+  <p class="hint">"Wear headphones if you can. You won't need your eyes."</p>
+}
+
+view Briefing() {
+  <p class="eyebrow">{words.place_in_season(session.lagoon)}</p>
+  <h1>{session.lagoon.title}</h1>
+  <p>{words.briefing(session.game.dance)}</p>
+  <div class="row">
+    <Choice label="Wade in" cap="Space" is_main={true} on.choose={session.wade_in()}/>
+  </div>
+  <nav class="season" aria-label="Lagoons">
+    for lagoon in Lagoon.all {
+      <button
+        class="plain"
+        aria-label={lagoon.title}
+        aria-pressed={lagoon == session.lagoon}
+        disabled={not session.season.is_open(lagoon)}
+        on.click={session.visit(lagoon)}
+      >
+        "{Int(lagoon) + 1}"
+      </button>
+    }
+    if session.season.is_open(:nursery) { <span class="hint">"F and J to choose"</span> }
+  </nav>
+}
+
+view Paused() {
+  <p class="eyebrow">{session.lagoon.title}</p>
+  <h1>"Paused"</h1>
+  <p>"Whatever is rising will wait for you. You'll be counted back in."</p>
+  <div class="row">
+    <Choice label="Carry on" cap="Space" is_main={true} on.choose={session.wade_in()}/>
+    <Choice label="Leave" cap="Q" on.choose={session.visit(session.lagoon)}/>
+  </div>
+}
+
+view Summary() {
+  <p class="eyebrow">{words.place_in_season(session.lagoon)}</p>
+  <h1>{session.lagoon.title}</h1>
+  <p>{words.farewell(session.game)}</p>
+  <Counts/>
+  <div class="row">
+    <Choice
+      label={words.onward(session.lagoon)}
+      cap="Space"
+      is_main={true}
+      on.choose={session.fly_on()}
+    />
+    <Choice label="Again" cap="F" on.choose={session.visit(session.lagoon)}/>
+  </div>
+}
+
+pub view Counts() {
+  live tally = session.game.meal.tally()
+
+  <dl class="counts">
+    <div class="eaten"><dt>"Eaten"</dt><dd>"{@tally.eaten}"</dd></div>
+    <div class="fed"><dt>"Fed"</dt><dd>"{@tally.fed}"</dd></div>
+    <div><dt>"Missed"</dt><dd>"{@tally.missed}"</dd></div>
+  </dl>
+}
+
+view Choice(label: Str, cap: Str, is_main: Bool = false, on.choose) {
+  <button class="choice" class.primary={is_main} aria-label={label} on.click={on.choose()}>
+    {label}
+    <kbd>{cap}</kbd>
+  </button>
+}

@@ -1,0 +1,102 @@
+// The page's state: which screen is showing, the game on it, and the clock that it runs by.
+import browser
+import storage
+import ./beats { beat_ms, time_of }
+import ./cues
+import ./game { Game, Move }
+import ./lagoon { Lagoon }
+import ./season { Season }
+
+pub type Screen = title | briefing | playing | paused | summary
+
+live saved = storage.slot("season", Season())
+pub live season = @saved.value
+
+pub var screen = Screen.title
+pub var game = Game(:first_light, Season())
+pub live lagoon = @game.dance.water.lagoon
+
+// The game's time at the latest frame, and at the latest dip.
+pub var now = 0
+pub var dipped_at: Int? = none
+
+// When beat 0 falls, on the clock that frames and events are stamped by.
+var origin = 0.0
+
+fn game_time(page_time: F64) -> Int { (page_time - @origin).round().to_int_clamped() }
+
+task keep_time {
+  run while @screen == :playing
+
+  while not @game.dance.is_over() { reach(game_time(await Window.next_frame())) }
+  finish()
+}
+
+task pause_when_away {
+  run while @screen == :playing
+
+  await Window.wait_for(["blur", "visibilitychange"])
+  pause()
+}
+
+fn reach(time: Int) {
+  @now = max(@now, time)
+  @game.advance(time)
+}
+
+// The three keys that play the game also work its menus, so that nobody has to look.
+pub fn press(move: Move, page_time: F64) {
+  match (@screen, move) {
+    (:playing, _) => play(move, game_time(page_time))
+    (:title, _) => visit(@season.furthest())
+    (:briefing | :paused, :dip) => wade_in()
+    (:briefing, :stamp(:left)) => if @lagoon.previous() is some(other) { visit(other) }
+    (:briefing, :stamp(:right)) => if @lagoon.next() is some(other) { visit(other) }
+    (:paused, :stamp(_)) => {}
+    (:summary, _) if catch_breath.running => {}
+    (:summary, :stamp(:left)) => visit(@lagoon)
+    (:summary, _) => fly_on()
+  }
+}
+
+fn play(move: Move, time: Int) {
+  reach(time)
+  if not @game.play(move, time) { return }
+  if move == :dip { @dipped_at = time }
+}
+
+pub fn visit(destination: Lagoon) {
+  if not @season.is_open(destination) { return }
+  @game = Game(destination, @season)
+  @now = 0
+  @dipped_at = none
+  @screen = :briefing
+}
+
+// Starts a lagoon or comes back from a pause, either way with a count-in.
+pub fn wade_in() {
+  @now = time_of(@game.dance.beat - cues.count_in_beats) - beat_ms
+  @origin = window.performance.now() - F64(@now)
+  @screen = :playing
+}
+
+pub fn pause() {
+  if @screen != :playing { return }
+  @screen = :paused
+}
+
+pub fn fly_on() { visit(@lagoon.next() else :first_light) }
+
+fn finish() {
+  water = @game.dance.water
+  @saved.change(it => it.finish(water))
+  @screen = :summary
+  catch_breath()
+}
+
+// Fingers that are still dancing when a lagoon ends shouldn't skip its summary.
+action catch_breath() {
+  restart if running
+
+  await sleep(1.5s)
+}
