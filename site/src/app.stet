@@ -4,6 +4,9 @@ import widgets/shortcuts
 import ./controls
 import ./panels
 import ./session
+import ./speaker { BrowserSpeaker, Speaker }
+
+with Speaker = BrowserSpeaker {}
 
 type Shortcut = pause | leave
 

@@ -91,3 +91,16 @@ pub fn answer(game: Game, move: Move, time: Int) -> Sound {
   morsel = caught.first() else return :sip
   if game.dance.wishes.has(beat) { :sigh } else { :gulp(pitch_of(water.lagoon, morsel)) }
 }
+
+pub fn thanks(game: Game) -> List<Cue> {
+  last = game.dance.beat - 1
+  if game.meal.outcome_at(last) == :fed { [after_beat(last, :trill)] } else { [] }
+}
+
+// A lagoon greets you with as many notes as its number, in its own scale.
+pub fn greeting(lagoon: Lagoon) -> List<Cue> {
+  List.filled_by(Int(lagoon) + 1, i => Cue {
+    time: i * beat_ms / 4,
+    sound: :note(Foot.all[i % 2], :seed, pitch(lagoon, i)),
+  })
+}

@@ -6,6 +6,8 @@ import ./cues
 import ./game { Game, Move }
 import ./lagoon { Lagoon }
 import ./season { Season }
+import ./sounds { Cue }
+import ./speaker { Speaker }
 
 pub type Screen = title | briefing | playing | paused | summary
 
@@ -25,6 +27,11 @@ var origin = 0.0
 
 fn game_time(page_time: F64) -> Int { (page_time - @origin).round().to_int_clamped() }
 
+fn set_clock(time: Int) {
+  @now = time
+  @origin = window.performance.now() - F64(time)
+}
+
 task keep_time {
   run while @screen == :playing
 
@@ -41,7 +48,18 @@ task pause_when_away {
 
 fn reach(time: Int) {
   @now = max(@now, time)
+  beat = @game.dance.beat
   @game.advance(time)
+  if @game.dance.beat != beat { sound_beat() }
+}
+
+fn sound_beat() {
+  if @game.dance.is_over() { return }
+  schedule(cues.signals(@game.dance) + cues.thanks(@game))
+}
+
+fn schedule(upcoming: [Cue]) {
+  for cue in upcoming { Speaker.play(cue.sound, @origin + F64(cue.time)) }
 }
 
 // The three keys that play the game also work its menus, so that nobody has to look.
@@ -62,27 +80,32 @@ pub fn press(move: Move, page_time: F64) {
 fn play(move: Move, time: Int) {
   reach(time)
   if not @game.play(move, time) { return }
+  schedule([Cue { time, sound: cues.answer(@game, move, time) }])
   if move == :dip { @dipped_at = time }
 }
 
 pub fn visit(destination: Lagoon) {
   if not @season.is_open(destination) { return }
   @game = Game(destination, @season)
-  @now = 0
   @dipped_at = none
   @screen = :briefing
+  set_clock(0)
+  schedule(cues.greeting(destination))
 }
 
 // Starts a lagoon or comes back from a pause, either way with a count-in.
 pub fn wade_in() {
-  @now = time_of(@game.dance.beat - cues.count_in_beats) - beat_ms
-  @origin = window.performance.now() - F64(@now)
   @screen = :playing
+  Speaker.hush()
+  set_clock(time_of(@game.dance.beat - cues.count_in_beats) - beat_ms)
+  schedule(cues.count_in(@game.dance))
+  sound_beat()
 }
 
 pub fn pause() {
   if @screen != :playing { return }
   @screen = :paused
+  Speaker.hush()
 }
 
 pub fn fly_on() { visit(@lagoon.next() else :first_light) }

@@ -1,0 +1,37 @@
+// All that the page sends to your ears goes through this port, so a test can listen in.
+import browser
+import ./instruments { tones_of }
+import ./sounds { Sound }
+import ./synth { Synth }
+
+pub port Speaker {
+  // `page_time` is on the clock that frames and events are stamped by.
+  play(sound: Sound, page_time: F64)
+  hush()
+}
+
+pub data BrowserSpeaker {}
+
+// A browser allows sound only after a press, so this is made for the first sound.
+var synth: Synth? = none
+
+pub BrowserSpeaker is Speaker {
+  fn play(self, sound: Sound, page_time: F64) { synthesize(sound, page_time) }
+  fn hush(self) { silence() }
+}
+
+fn synthesize(sound: Sound, page_time: F64) {
+  if @synth is none and window.supports("AudioContext") { @synth = Synth() }
+  wake()
+  if edit @synth is some(synth) { synth.play(tones_of(sound), page_time) }
+}
+
+fn silence() {
+  if edit @synth is some(synth) { synth.hush() }
+}
+
+action wake() {
+  restart if running
+
+  if @synth is some(synth) { await synth.wake() }
+}

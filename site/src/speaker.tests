@@ -1,0 +1,63 @@
+// These tests listen to the page, and play it by what they hear.
+import test_tabs { BrowserTab, wait }
+import ./players { season_of }
+import ./tabs { counts, one_beat, open_briefing, perform, wade_in }
+
+with test_tabs, Speaker = Ears {}
+
+type Ears {}
+
+Ears is Speaker {
+  fn play(self, _sound: Sound, _page_time: F64) {}
+  fn hush(self) {}
+}
+
+fn times_of(is_wanted: fn(Sound) -> Bool) -> List<F64> {
+  Speaker.play.calls.filter(call => is_wanted(call.args.sound)).map(call => call.args.page_time)
+}
+
+fn was_heard(time: F64, is_wanted: fn(Sound) -> Bool) -> Bool {
+  times_of(is_wanted).any(heard => heard.is_near(time, 1.0))
+}
+
+test "a late stamp splashes at once, and its note still rings exactly on the beat" {
+  tab = open_briefing()
+  wade_in(tab)
+  wait(100ms)
+  perform(tab, "F..")
+  pulses = times_of(sound => sound is :pulse(_))
+  for i, time in pulses { expect time.is_near(pulses[0] + 560.0 * F64(i), 0.001) }
+  expect was_heard(pulses[4] + 100.0, sound => sound == :splash(:you, :left, :shrimp))
+  expect was_heard(pulses[6], sound => sound == :note(:left, :shrimp, 528.0))
+}
+
+// Stamps a pattern, and dips only after hearing a morsel surface.
+fn play_by_ear(tab: BrowserTab, beats: Int) {
+  first = times_of(sound => sound is :pulse(_))[4]
+  for beat in 0..beats {
+    if beat % 8 == 0 { tab.press("f") }
+    if beat % 8 == 4 { tab.press("j") }
+    just_now = first + 560.0 * F64(beat) - 280.0
+    if was_heard(just_now, sound => sound is :surfacing(_, _)) { tab.press("space") }
+    wait(one_beat)
+  }
+}
+
+test "someone who only listens can eat every note of theirs, and feed the chick" {
+  tab = open_briefing(season_of([(:first_light, "L.......")]))
+  wade_in(tab)
+  play_by_ear(tab, 44)
+  expect counts(tab) == "Eaten 7, Fed 3, Missed 0"
+  expect times_of(sound => sound == :peep).size == 6
+    and times_of(sound => sound == :trill).size == 3
+}
+
+test "a pause cuts off what was scheduled, and stays silent" {
+  tab = open_briefing()
+  wade_in(tab)
+  perform(tab, "F")
+  (played, hushed) = (Speaker.play.calls.size, Speaker.hush.calls.size)
+  tab.press("escape")
+  wait(10s)
+  expect Speaker.play.calls.size == played and Speaker.hush.calls.size == hushed + 1
+}
