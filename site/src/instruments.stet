@@ -2,6 +2,7 @@
 import ./mud { Foot, Kind }
 import ./sounds { Sound }
 import ./tone { Tone }
+import ./voices
 import ./water { Dancer }
 
 pub fn tones_of(sound: Sound) -> List<Tone> {
@@ -23,6 +24,16 @@ pub fn tones_of(sound: Sound) -> List<Tone> {
       delay: 0.045 * F64(i),
     })
     :sigh => [Tone { ..chirp(2100.0, 0.6, 0.16), gain: 0.06 }]
+    :murmur(bearing, seed) => voices.murmur(bearing, seed)
+    :call(foot, hz) => [voices.honk(hz, 0.14, side_of(foot))]
+    :cheer(bearing, hz) => voices.cheer(bearing, hz)
+    :drone(hz) => voices.drone(hz)
+    :bass(hz) => voices.bass(hz)
+    :shaker => [
+      Tone { wave: :noise, hz: 7500.0, gain: 0.09, attack: 0.015, decay: 0.11, pan: -0.3 },
+    ]
+    :reed(hz) => voices.reed(hz)
+    :choir(hz) => voices.choir(hz)
   }
 }
 

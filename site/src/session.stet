@@ -1,8 +1,10 @@
 // The page's state: which screen is showing, the game on it, and the clock that it runs by.
 import browser
 import storage
+import ./band
 import ./beats { beat_ms, time_of }
 import ./cues
+import ./flock
 import ./game { Game, Move }
 import ./lagoon { Lagoon }
 import ./season { Season }
@@ -56,6 +58,8 @@ fn reach(time: Int) {
 fn sound_beat() {
   if @game.dance.is_over() { return }
   schedule(cues.signals(@game.dance) + cues.thanks(@game))
+  schedule(flock.chatter(@game.dance))
+  schedule(band.backing(@lagoon, @game.dance.beat, @game.meal.fullness))
 }
 
 fn schedule(upcoming: [Cue]) {

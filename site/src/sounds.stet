@@ -20,5 +20,15 @@ pub type Sound =
   | peep
   | trill
   | sigh
+  // The flock. Its bearing is in radians, clockwise from straight ahead.
+  | murmur(bearing: F64, seed: Int)
+  | call(foot: Foot, hz: F64)
+  | cheer(bearing: F64, hz: F64)
+  // The band, whose parts come and go with the music's fullness.
+  | drone(hz: F64)
+  | bass(hz: F64)
+  | shaker
+  | reed(hz: F64)
+  | choir(hz: F64)
 
 pub data Cue { time: Int, sound: Sound }

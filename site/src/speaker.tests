@@ -61,3 +61,18 @@ test "a pause cuts off what was scheduled, and stays silent" {
   wait(10s)
   expect Speaker.play.calls.size == played and Speaker.hush.calls.size == hushed + 1
 }
+
+test "the band fills as you catch and thins as you miss, while the beat and the notes go on" {
+  tab = open_briefing()
+  wade_in(tab)
+  perform(tab, "FJvv".repeat(7))
+  expect not times_of(sound => sound is :choir(_)).is_empty()
+
+  perform(tab, "FJ..".repeat(5))
+  thinned = Speaker.play.calls.size
+  perform(tab, "FJ..".repeat(2))
+  late = Speaker.play.calls[thinned..].map(call => call.args.sound)
+  expect late.count(sound => sound is :pulse(_)) == 8
+  expect late.count(sound => sound is :note(_, _, _)) == 4
+  expect not late.any(sound => sound is :drone(_) | :bass(_) | :shaker | :reed(_) | :choir(_))
+}
