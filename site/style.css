@@ -1,4 +1,5 @@
 @import "stet/look";
+@import "./scene.css";
 
 @palette { color: #ff8fa3 }
 

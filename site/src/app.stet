@@ -3,6 +3,7 @@ import icons { Icon }
 import widgets/shortcuts
 import ./controls
 import ./panels
+import ./scene/scene { Scene }
 import ./session
 import ./speaker { BrowserSpeaker, Speaker }
 
@@ -35,6 +36,7 @@ view Page() {
     // Space is always the beak, so it mustn't also click whichever button has the focus.
     on.keyup={if event.code == "Space" { event.prevent_default() }}
   >
+    <Scene game={session.game} now={session.now}/>
     <TopBar/>
     if session.screen != :playing { <panels.Panel/> }
     <footer class="deck"><controls.Pads/></footer>

@@ -1,8 +1,8 @@
 import test_tabs { css, wait }
 import ./players { season_of }
-import ./tabs { counts, heading, one_beat, open_briefing, perform, wade_in }
+import ./tabs { Ears, counts, heading, one_beat, open_briefing, perform, wade_in }
 
-with test_tabs
+with test_tabs, Speaker = Ears {}
 
 test "a dip two beats after a stamp eats the shrimp, and one at any other time doesn't" {
   tab = open_briefing()

@@ -1,16 +1,9 @@
 // These tests listen to the page, and play it by what they hear.
 import test_tabs { BrowserTab, wait }
 import ./players { season_of }
-import ./tabs { counts, one_beat, open_briefing, perform, wade_in }
+import ./tabs { Ears, counts, one_beat, open_briefing, perform, wade_in }
 
 with test_tabs, Speaker = Ears {}
-
-type Ears {}
-
-Ears is Speaker {
-  fn play(self, _sound: Sound, _page_time: F64) {}
-  fn hush(self) {}
-}
 
 fn times_of(is_wanted: fn(Sound) -> Bool) -> List<F64> {
   Speaker.play.calls.filter(call => is_wanted(call.args.sound)).map(call => call.args.page_time)

@@ -2,8 +2,18 @@
 import json
 import test_tabs { BrowserTab, css, open_blank_tab, wait }
 import ./season { Season }
+import ./sounds { Sound }
+import ./speaker { Speaker }
 
 pub const one_beat = 560ms
+
+// A speaker that makes no sound. A test finds what it was sent in `Speaker.play.calls`.
+pub data Ears {}
+
+pub Ears is Speaker {
+  fn play(self, _sound: Sound, _page_time: F64) {}
+  fn hush(self) {}
+}
 
 // Opens the briefing of the first lagoon that's still to be finished.
 pub fn open_briefing(season: Season = Season()) -> BrowserTab {
