@@ -24,7 +24,7 @@
 .sun { translate: 0 var(--sun-y); }
 .disc { fill: var(--sun); }
 .glitter { stroke: var(--sun); stroke-width: 4; stroke-opacity: 0.6; }
-.far-hills { fill: color-mix(in srgb, var(--hills) 58%, var(--haze)); }
+.far-hills { fill: color-mix(in srgb, var(--hills) 40%, var(--mid-sky)); }
 .near-hills { fill: var(--hills); }
 .waterline { stroke: var(--haze); stroke-width: 3; stroke-opacity: 0.75; }
 
@@ -33,6 +33,7 @@
 .neighbor .shanks { stroke-width: 2; }
 .neighbor .throat { stroke-width: 5.5; }
 
+.weed { fill: none; stroke: color-mix(in srgb, var(--shallow) 70%, #58c9a0); stroke-opacity: 0.35; stroke-width: 5; }
 .mud { fill: color-mix(in srgb, var(--kind) 19%, var(--night)); }
 .buried { fill-opacity: 0.5; stroke-opacity: 0.5; }
 .bed text { fill: var(--kind); fill-opacity: 0.6; font-size: 21px; letter-spacing: 0.06em; text-anchor: middle; }
@@ -48,6 +49,28 @@
 .wanted .bubble { fill: #bfe6ff55; stroke: var(--chick); stroke-width: 5; }
 .wanted .closing { display: none; }
 .burst { stroke: var(--kind); stroke-width: 6; }
+
+/* The birds. The chick's gray turns pink over the season. */
+
+.flamingo { --plumage: #ff9db0; --wing: #f76f92; --neck: 27px; --leg: 8px; }
+.chick { --plumage: #ebe7ee; --wing: #bfb8cb; --neck: 17px; --leg: 5px; }
+.in-salt_mirror .chick, .in-nursery .chick { --plumage: #aaa3ba; --wing: #847c9b; }
+.in-ember_flats .chick { --wing: #e0b4c4; }
+.in-moon_water .chick { --plumage: #f2dbe3; --wing: #eda2b8; }
+.in-far_shore .chick { --plumage: #ffc3cf; --wing: #f98ba7; }
+
+.plumage { fill: var(--plumage); }
+.wing { fill: var(--wing); }
+.quills, .tuft { fill: none; stroke: var(--plumage); stroke-width: 3; }
+.neck { fill: none; stroke: var(--plumage); stroke-width: var(--neck); }
+.leg { fill: none; stroke: var(--wing); stroke-width: var(--leg); }
+.bill { fill: #ffe9df; }
+.bill-tip, .eye, .flight-feathers { fill: #2a1e38; }
+.eyelid { fill: none; stroke: #2a1e38; stroke-width: 2; }
+.ripple { fill: none; stroke: white; stroke-width: 3; }
+.silt { fill: #e8d2b555; }
+.chick text { fill: white; font: italic 22px var(--font-heading); text-anchor: middle; }
+.chick .peeping { fill: var(--chick); stroke: var(--night); stroke-width: 6; paint-order: stroke; }
 
 @media (max-width: 700px) {
   .stage:not(.is-playing) .scene { height: 58%; }

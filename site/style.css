@@ -58,13 +58,13 @@ body { margin: 0; background: var(--night); }
   place-self: start;
   display: grid;
   gap: 1rem;
-  width: 27rem;
+  width: 26rem;
   max-height: calc(100% - 1rem);
   margin-left: max(1.5rem, 50vw - 46rem);
   padding: 1.75rem;
   overflow-y: auto;
   border-radius: 22px;
-  background: #151228e0;
+  background: #151228f2;
   line-height: 1.55;
 }
 

@@ -36,7 +36,7 @@ view Page() {
     // Space is always the beak, so it mustn't also click whichever button has the focus.
     on.keyup={if event.code == "Space" { event.prevent_default() }}
   >
-    <Scene game={session.game} now={session.now}/>
+    <Scene game={session.game} now={session.now} dipped_at={session.dipped_at}/>
     <TopBar/>
     if session.screen != :playing { <panels.Panel/> }
     <footer class="deck"><controls.Pads/></footer>

@@ -1,11 +1,12 @@
 // The picture of the lagoon. It shows nothing that can't also be heard.
 import ../beats { beat_ms }
 import ../game { Game }
+import ./birds
 import ./landscape
-import ./layout { Point, catch_point, fading, height, left, waterline, width }
+import ./layout { bed, catch_point, fading, height, left, waterline, width }
 import ./morsels
 
-pub view Scene(game: Game, now: Int) {
+pub view Scene(game: Game, now: Int, dipped_at: Int?) {
   live lagoon = game.dance.water.lagoon
   live beats = F64(max(now, 0)) / F64(beat_ms)
   live throb = fading(now.floor_mod(beat_ms), 260)
@@ -20,6 +21,16 @@ pub view Scene(game: Game, now: Int) {
     <Gradients/>
     <landscape.Distance beats={@beats}/>
     <landscape.Depths lagoon={@lagoon} beats={@beats}/>
+    <birds.Flamingo dance={game.dance} now={now} dipped_at={dipped_at}/>
+    <birds.Chick dance={game.dance} now={now}/>
+    <rect
+      x={left}
+      y={waterline}
+      width={width}
+      height={bed - waterline - 12.0}
+      fill="url(#depths)"
+      opacity="0.3"
+    />
     <path class="waterline" d="M{left} {waterline}h{width}"/>
     <circle
       class="catch-ring"
@@ -28,7 +39,7 @@ pub view Scene(game: Game, now: Int) {
       r={33.0 + 5.0 * @throb}
       opacity={0.45 + 0.55 * @throb}
     />
-    <morsels.Morsels game={game} now={now} chick_beak={Point(layout.chick_x, waterline)}/>
+    <morsels.Morsels game={game} now={now} chick_beak={birds.chick_beak(@lagoon)}/>
   </svg>
 }
 

@@ -27,3 +27,13 @@ test "each morsel is drawn as far up as it has risen, over the mud that it came 
   perform(tab, "..")
   expect tab.count(css(".rising")) == 0
 }
+
+test "the chick is seen to peep for the beat before its note, and that morsel is marked" {
+  tab = open_briefing(season_of([(:first_light, "L.......")]))
+  wade_in(tab)
+  perform(tab, "..........F")
+  wait(300ms)
+  expect tab.is_visible("peep peep!") and tab.count(css(".rising.wanted")) == 1
+  wait(one_beat)
+  expect not tab.is_visible("peep peep!")
+}
