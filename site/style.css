@@ -1,5 +1,6 @@
 @import "stet/look";
 @import "./scene.css";
+@import "./score.css";
 
 @palette { color: #ff8fa3 }
 
@@ -50,6 +51,10 @@ body { margin: 0; background: var(--night); }
 .counts .eaten dd { color: #ffc2cd; }
 .counts .fed dd { color: var(--chick); }
 
+.band { display: flex; align-items: center; gap: 0.25rem; margin: 0; font-size: 0.75rem; }
+.band span { padding: 0.1rem 0.55rem; border-radius: 1rem; background: #15122840; color: #ffffffa0; transition: background 0.5s, color 0.5s; }
+.band .lit { background: var(--cream); color: var(--night); }
+
 /* The panel of words. */
 
 .panel {
@@ -89,6 +94,7 @@ body { margin: 0; background: var(--night); }
 /* The pads along the bottom. */
 
 .deck { grid-area: deck; z-index: 1; display: grid; justify-items: center; grid-template-columns: minmax(0, 1fr); gap: 0.4rem; padding: 0.6rem 0.75rem 0.75rem; }
+.caption { height: 1.5rem; margin: 0; font: italic 1.1rem/1.5rem var(--font-heading); white-space: nowrap; }
 .pads { display: grid; grid-template-columns: 1fr 1.3fr 1fr; gap: 0.5rem; width: min(100%, 40rem); }
 
 .pad {
@@ -113,6 +119,7 @@ body { margin: 0; background: var(--night); }
 
 @media (max-width: 1000px) {
   .tools span { display: none; }
+  .band span { width: 0.6rem; height: 0.6rem; padding: 0; font-size: 0; }
 }
 
 @media (max-width: 700px) {
@@ -121,6 +128,7 @@ body { margin: 0; background: var(--night); }
   .top-bar .counts { order: 1; width: 100%; }
   .panel { place-self: end stretch; width: auto; max-height: 100%; gap: 0.8rem; margin: 0; padding: 1.25rem; border-radius: 22px 22px 0 0; background: var(--night); }
   .panel h1 { font-size: 2rem; }
+  .caption { font-size: 0.9rem; }
   .pad { height: 6rem; flex-direction: column; }
   .stage:not(.is-playing) .deck { display: none; }
 }

@@ -1,11 +1,14 @@
 // Stamp Now, Eat Later: a rhythm game played by ear.
 import icons { Icon }
 import widgets/shortcuts
+import ./band
 import ./controls
 import ./panels
 import ./scene/scene { Scene }
+import ./score
 import ./session
 import ./speaker { BrowserSpeaker, Speaker }
+import ./words
 
 with Speaker = BrowserSpeaker {}
 
@@ -39,7 +42,13 @@ view Page() {
     <Scene game={session.game} now={session.now} dipped_at={session.dipped_at}/>
     <TopBar/>
     if session.screen != :playing { <panels.Panel/> }
-    <footer class="deck"><controls.Pads/></footer>
+    <footer class="deck">
+      <p class="caption">
+        if session.screen == :playing { {words.caption(session.game, session.now)} }
+      </p>
+      <score.Ribbon game={session.game} now={session.now}/>
+      <controls.Pads/>
+    </footer>
   </main>
 }
 
@@ -48,6 +57,7 @@ view TopBar() {
     if session.screen == :playing {
       <h1>{session.lagoon.title}</h1>
       <panels.Counts/>
+      <BandLights/>
     }
     <div class="tools">
       if session.screen == :playing {
@@ -58,4 +68,13 @@ view TopBar() {
       }
     </div>
   </header>
+}
+
+view BandLights() {
+  live playing = band.playing(session.game.meal.fullness)
+
+  <p class="band" role="img" aria-label="{@playing.size} of {band.Part.all.size} parts are playing">
+    <Icon name={icons.music}/>
+    for part in band.Part.all { <span class.lit={@playing.has(part)}>{part.name}</span> }
+  </p>
 }

@@ -1,5 +1,6 @@
 // The words and buttons that show whenever you aren't dancing.
 import ./lagoon { Lagoon }
+import ./score
 import ./session
 import ./words
 
@@ -70,7 +71,7 @@ view Summary() {
   <p class="eyebrow">{words.place_in_season(session.lagoon)}</p>
   <h1>{session.lagoon.title}</h1>
   <p>{words.farewell(session.game)}</p>
-  <Counts/>
+  <div class="keepsake"><score.Wreath game={session.game}/><Counts/></div>
   <div class="row">
     <Choice
       label={words.onward(session.lagoon)}

@@ -1,4 +1,5 @@
 // What the page tells you. The same words are shown and spoken.
+import ./beats { beat_at, open_beat }
 import ./dance { Dance }
 import ./game { Game }
 import ./lagoon { Lagoon }
@@ -47,4 +48,23 @@ pub fn farewell(game: Game) -> Text {
 pub fn onward(lagoon: Lagoon) -> Text {
   next = lagoon.next() else return "Return to First Light"
   "Fly on to {next.title}"
+}
+
+// A line under the picture, for whatever the sound is saying just now.
+pub fn caption(game: Game, now: Int) -> Text {
+  dance = game.dance
+  if open_beat(now) < dance.beat { return "Listen for four beats…" }
+  if dance.solo_lesson() is some(lesson) {
+    return "Your chick is dancing your steps from {lesson.lagoon.title}."
+  }
+
+  if dance.wishes.any(wish => wish >= dance.beat) { return "Leave the blue note for your chick." }
+  if not dance.can_stamp() { return "Rest your feet, and catch what's still rising." }
+  last = dance.water.stamps.last_where(stamp => stamp.dancer == :you)
+    else return "Stamp with the flock's calls, or make up a step of your own."
+  if beat_at(last.time) is none {
+    return "That stamp fell between two beats, and stirred nothing."
+  }
+
+  if game.meal.tally().eaten == 0 { "Dip your beak just as a morsel rings." } else { "" }
 }

@@ -96,7 +96,10 @@ pub view Depths(lagoon: Lagoon, beats: F64) {
 
 view Bed(mud: Mud) {
   <g class="bed kind-{mud.left.name}">
-    <path class="weed" d="M330 0q-22 -35 -4 -66t-6 -60M346 0q18 -26 6 -48t10 -40M316 0q-20 -18 -18 -48"/>
+    <path
+      class="weed"
+      d="M330 0q-22 -35 -4 -66t-6 -60M346 0q18 -26 6 -48t10 -40M316 0q-20 -18 -18 -48"
+    />
     <path class="mud" d="M0 0q70 -16 140 -4t140 0t140 -2t141 6V90H0Z"/>
     for i, place in buried key i {
       <g
