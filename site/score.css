@@ -10,7 +10,7 @@
 
 .thread { fill: none; stroke: var(--kind); stroke-width: 2; stroke-opacity: 0.7; }
 .footprint { fill: var(--pink); }
-.by-chick .footprint { fill: var(--chick); r: 7px; }
+.by-chick .footprint { fill: var(--chick); r: 6px; translate: 17px -1px; }
 .tie text { fill: var(--night); }
 .note circle { fill: var(--night); stroke: var(--kind); stroke-width: 2; }
 .fate-eaten .note circle { fill: color-mix(in srgb, var(--kind) 40%, var(--night)); stroke: white; stroke-width: 4; }

@@ -81,7 +81,7 @@ body { margin: 0; background: var(--night); }
 .panel .eyebrow { margin-bottom: -0.5rem; color: var(--pink); font-size: 0.75rem; letter-spacing: 0.14em; text-transform: uppercase; }
 .panel .hint { color: var(--faint); font-size: 0.8rem; }
 
-.choice { min-height: 2.9rem; gap: 0.7rem; padding-inline: 1.2rem; border-color: #ffffff40; border-radius: 2rem; background: none; color: inherit; }
+.choice { min-height: 2.9rem; gap: 0.7rem; padding-inline: 1.2rem; border: 1px solid #ffffff40; border-radius: 2rem; background: none; color: inherit; }
 .choice.primary { border: none; background: var(--pink); color: var(--night); font-weight: 700; }
 .choice:hover { filter: brightness(1.1); }
 

@@ -79,13 +79,20 @@ view Neighbor(number: Int, size: F64) {
   </g>
 }
 
+// A bed drifts under both birds for a phrase, and then gives way to the next between two beats.
+fn beds_crossed(beats: F64) -> F64 {
+  phrases = beats / F64(phrase_beats)
+  into_last_beat = max(0.0, beats.floor_mod(F64(phrase_beats)) - F64(phrase_beats - 1))
+  strides = phrases.floor() + (1.0 - (into_last_beat * tau / 2.0).cos()) / 2.0
+  0.2 * phrases + 0.8 * strides
+}
+
 pub view Depths(lagoon: Lagoon, beats: F64) {
-  // A bed begins half a beat before its first stamp.
-  live crossed = (beats + 0.5) / F64(phrase_beats)
-  live underfoot = @crossed.floor().to_int_clamped()
+  live crossed = beds_crossed(beats)
+  live underfoot = @crossed.round().to_int_clamped()
 
   <rect x={left} y={waterline} width={width} height={height - waterline} fill="url(#depths)"/>
-  <g transform="translate({layout.your_x - @crossed * bed_width} {bed})">
+  <g transform="translate({layout.your_x - 50.0 - @crossed * bed_width} {bed})">
     for index in @underfoot - 4..=@underfoot + 4 {
       <g transform="translate({F64(index) * bed_width} 0)" class.underfoot={index == @underfoot}>
         <Bed mud={lagoon.mud_at(index * phrase_beats)}/>
