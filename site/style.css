@@ -36,6 +36,9 @@ body { margin: 0; background: var(--night); }
   font: 600 0.78rem/1.5 var(--font-sans);
 }
 
+.eyes-shut :is(.scene, .ribbon, .caption) { display: none; }
+.listening { grid-area: middle; place-self: center; color: #8b80a3; font: italic 1.6rem var(--font-heading); }
+
 /* The bar along the top. */
 
 .top-bar { grid-area: top; z-index: 1; display: flex; align-items: center; gap: 0.4rem 2rem; padding: 0.8rem 1.5rem; }

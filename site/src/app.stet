@@ -1,22 +1,26 @@
 // Stamp Now, Eat Later: a rhythm game played by ear.
-import icons { Icon }
 import widgets/shortcuts
-import ./band
 import ./controls
+import ./narrator
 import ./panels
+import ./preferences
 import ./scene/scene { Scene }
 import ./score
 import ./session
 import ./speaker { BrowserSpeaker, Speaker }
+import ./top_bar { TopBar }
 import ./words
 
 with Speaker = BrowserSpeaker {}
 
-type Shortcut = pause | leave
+type Shortcut = pause | leave | eyes | voice | repeat
 
 const commands = [
   shortcuts.Command { id: Shortcut.pause, label: "Pause", keys: "escape" },
   shortcuts.Command { id: Shortcut.leave, label: "Leave a paused lagoon", keys: "q" },
+  shortcuts.Command { id: Shortcut.eyes, label: "Shut or open your eyes", keys: "e" },
+  shortcuts.Command { id: Shortcut.voice, label: "Turn the voice on or off", keys: "v" },
+  shortcuts.Command { id: Shortcut.repeat, label: "Say that again", keys: "r" },
 ]
 
 var listener = shortcuts.Listener()
@@ -28,12 +32,16 @@ fn press_key(event: KeyEvent) {
   match shortcut {
     :pause => session.pause()
     :leave => if session.screen == :paused { session.visit(session.lagoon) }
+    :eyes => preferences.toggle_eyes()
+    :voice => preferences.toggle_speech()
+    :repeat => narrator.repeat()
   }
 }
 
 view Page() {
   <main
     class="dark stage in-{session.lagoon.name} is-{session.screen.name}"
+    class.eyes-shut={preferences.are_eyes_shut}
     tabindex="-1"
     on.keydown={press_key(event)}
     // Space is always the beak, so it mustn't also click whichever button has the focus.
@@ -42,6 +50,9 @@ view Page() {
     <Scene game={session.game} now={session.now} dipped_at={session.dipped_at}/>
     <TopBar/>
     if session.screen != :playing { <panels.Panel/> }
+    if session.screen == :playing and preferences.are_eyes_shut {
+      <p class="listening">"Just listen."</p>
+    }
     <footer class="deck">
       <p class="caption">
         if session.screen == :playing { {words.caption(session.game, session.now)} }
@@ -49,32 +60,6 @@ view Page() {
       <score.Ribbon game={session.game} now={session.now}/>
       <controls.Pads/>
     </footer>
+    <narrator.Transcript/>
   </main>
-}
-
-view TopBar() {
-  <header class="top-bar">
-    if session.screen == :playing {
-      <h1>{session.lagoon.title}</h1>
-      <panels.Counts/>
-      <BandLights/>
-    }
-    <div class="tools">
-      if session.screen == :playing {
-        <button class="ghost" aria-label="Pause" on.click={session.pause()}>
-          <Icon name={icons.pause}/>
-          <span>"Pause"</span>
-        </button>
-      }
-    </div>
-  </header>
-}
-
-view BandLights() {
-  live playing = band.playing(session.game.meal.fullness)
-
-  <p class="band" role="img" aria-label="{@playing.size} of {band.Part.all.size} parts are playing">
-    <Icon name={icons.music}/>
-    for part in band.Part.all { <span class.lit={@playing.has(part)}>{part.name}</span> }
-  </p>
 }

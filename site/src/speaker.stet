@@ -8,6 +8,9 @@ pub port Speaker {
   // `page_time` is on the clock that frames and events are stamped by.
   play(sound: Sound, page_time: F64)
   hush()
+
+  // Cuts off whatever was being said.
+  say(words: Str)
 }
 
 pub data BrowserSpeaker {}
@@ -18,6 +21,7 @@ var synth: Synth? = none
 pub BrowserSpeaker is Speaker {
   fn play(self, sound: Sound, page_time: F64) { synthesize(sound, page_time) }
   fn hush(self) { silence() }
+  fn say(self, words: Str) { speak(words) }
 }
 
 fn synthesize(sound: Sound, page_time: F64) {
@@ -28,6 +32,15 @@ fn synthesize(sound: Sound, page_time: F64) {
 
 fn silence() {
   if edit @synth is some(synth) { synth.hush() }
+}
+
+fn speak(words: Str) {
+  if not window.supports("speechSynthesis") { return }
+  window.speech_synthesis.cancel()
+  if words.is_empty() { return }
+  utterance = SpeechSynthesisUtterance(words)
+  utterance.lang = "en"
+  window.speech_synthesis.speak(utterance)
 }
 
 action wake() {

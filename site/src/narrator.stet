@@ -1,0 +1,37 @@
+// Says aloud what each screen shows and which keys work there, or hands that to a screen reader.
+import ./preferences
+import ./session
+import ./speaker { Speaker }
+import ./words
+
+live script = match session.screen {
+  :title | :playing => ""
+  :briefing => briefing()
+  :paused => "Paused. Press Space to carry on, or Q to leave."
+  :summary => summary()
+}
+
+fn briefing() -> Text {
+  choosing = if session.season.is_open(:nursery) { " F and J choose another lagoon." } else { "" }
+  "{session.lagoon.title}. {words.briefing(session.game.dance)} Press Space to wade in.{choosing}"
+}
+
+fn summary() -> Text {
+  tally = session.game.meal.tally()
+  "{words.farewell(session.game)} You ate {tally.eaten}, fed {tally.fed} and missed {tally.missed}. "
+    + "{words.onward(session.lagoon)} with Space, or press F to stay."
+}
+
+task speak {
+  restart on @script, preferences.is_spoken
+
+  Speaker.say(if preferences.is_spoken { @script } else { "" })
+}
+
+pub fn repeat() { Speaker.say(@script) }
+
+pub view Transcript() {
+  <p class="sr-only" role="status">
+    if not preferences.is_spoken { {@script} }
+  </p>
+}

@@ -1,0 +1,42 @@
+import test_tabs { css, open_tab, role, wait }
+import ./tabs { Ears, counts, one_beat, open_briefing, perform, wade_in }
+
+with test_tabs, Speaker = Ears {}
+
+fn last_said() -> Text { Speaker.say.calls.last()?.args.words else "" }
+
+test "every screen is spoken, and the voice stops when the dance starts" {
+  tab = open_briefing()
+  expect last_said().starts_with("First Light. Stamp on the beat with F and J.")
+  wade_in(tab)
+  expect last_said() == ""
+  perform(tab, "FJvvF...")
+  tab.press("escape")
+  expect last_said() == "Paused. Press Space to carry on, or Q to leave."
+  wade_in(tab)
+  wait(one_beat * 100)
+  expect last_said().ends_with(
+    "You ate 2, fed 0 and missed 1. Fly on to The Nursery with Space, or press F to stay."
+  )
+}
+
+test "with the voice off, a screen reader gets the words, and R still says them once" {
+  tab = open_tab("/")
+  tab.press("v")
+  tab.reload()
+  tab.press("space")
+  expect last_said() == "" and tab.has_text(role(:status), "Press Space to wade in.")
+  tab.press("r")
+  expect last_said().starts_with("First Light.")
+}
+
+test "shutting your eyes hides the picture, and Space is still the beak after that click" {
+  tab = open_briefing()
+  expect tab.is_visible(css(".scene"))
+  tab.click("Eyes shut")
+  wade_in(tab)
+  perform(tab, "FJvv")
+  expect tab.is_visible("Just listen.") and not tab.is_visible(css(".scene"))
+  tab.press("e")
+  expect counts(tab) == "Eaten 2, Fed 0, Missed 0"
+}

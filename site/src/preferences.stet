@@ -1,0 +1,14 @@
+// The choices that belong to this device, and outlast a season.
+import json { Json }
+import storage
+
+data Preferences { is_spoken: Bool = true }
+Preferences is Json
+
+live saved = storage.slot("preferences", Preferences {})
+
+pub live is_spoken = @saved.value.is_spoken
+pub var are_eyes_shut = false
+
+pub fn toggle_speech() { @saved.change(it => it.is_spoken = not it.is_spoken) }
+pub fn toggle_eyes() { @are_eyes_shut = not @are_eyes_shut }
