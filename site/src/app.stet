@@ -1,5 +1,5 @@
 // Stamp Now, Eat Later: a rhythm game played by ear.
-import widgets/shortcuts
+import widgets/dialog
 import ./controls
 import ./narrator
 import ./panels
@@ -13,39 +13,15 @@ import ./words
 
 with Speaker = BrowserSpeaker {}
 
-type Shortcut = pause | leave | eyes | voice | repeat
-
-const commands = [
-  shortcuts.Command { id: Shortcut.pause, label: "Pause", keys: "escape" },
-  shortcuts.Command { id: Shortcut.leave, label: "Leave a paused lagoon", keys: "q" },
-  shortcuts.Command { id: Shortcut.eyes, label: "Shut or open your eyes", keys: "e" },
-  shortcuts.Command { id: Shortcut.voice, label: "Turn the voice on or off", keys: "v" },
-  shortcuts.Command { id: Shortcut.repeat, label: "Say that again", keys: "r" },
-]
-
-var listener = shortcuts.Listener()
-
-fn press_key(event: KeyEvent) {
-  controls.press_key(event)
-  if event.repeat { return }
-  shortcut = @listener.press(event, commands) else return
-  match shortcut {
-    :pause => session.pause()
-    :leave => if session.screen == :paused { session.visit(session.lagoon) }
-    :eyes => preferences.toggle_eyes()
-    :voice => preferences.toggle_speech()
-    :repeat => narrator.repeat()
-  }
-}
+claim before session.forget_season() { dialog.confirm returned true }
 
 view Page() {
   <main
     class="dark stage in-{session.lagoon.name} is-{session.screen.name}"
     class.eyes-shut={preferences.are_eyes_shut}
     tabindex="-1"
-    on.keydown={press_key(event)}
-    // Space is always the beak, so it mustn't also click whichever button has the focus.
-    on.keyup={if event.code == "Space" { event.prevent_default() }}
+    on.keydown={controls.press_key(event)}
+    on.keyup={controls.release_key(event)}
   >
     <Scene game={session.game} now={session.now} dipped_at={session.dipped_at}/>
     <TopBar/>
@@ -61,5 +37,6 @@ view Page() {
       <controls.Pads/>
     </footer>
     <narrator.Transcript/>
+    <dialog.ConfirmDialog/>
   </main>
 }

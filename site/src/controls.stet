@@ -1,20 +1,59 @@
-// The three keys, and the pads that stand in for them on a touch screen.
+// The three keys, the pads that stand in for them on a touch screen, and a few shortcuts.
+import widgets/shortcuts
 import ./game { Move }
+import ./narrator
+import ./preferences
 import ./session
 
 // F and J are found by their place, since those are the keys with bumps that fingers can feel.
-pub table move_for(code: Str) -> Move? {
+table move_for(code: Str) -> Move? {
   "KeyF" or "ArrowLeft"  => :stamp(:left)
   "KeyJ" or "ArrowRight" => :stamp(:right)
   "Space" or "ArrowDown" => :dip
   else                   => none
 }
 
+var is_beak_down = false
+
 pub fn press_key(event: KeyEvent) {
   if event.ctrl or event.meta or event.alt { return }
-  move = move_for(event.code) else return
+  move = move_for(event.code) else return press_shortcut(event)
+  if event.code == "Space" { @is_beak_down = true }
   event.prevent_default()
   if not event.repeat { session.press(move, event.time_stamp) }
+}
+
+// Some browsers click the focused button when Space is let go, even if it was pressed as the beak.
+pub fn release_key(event: KeyEvent) {
+  if event.code != "Space" { return }
+  if @is_beak_down { event.prevent_default() }
+  @is_beak_down = false
+}
+
+pub type Shortcut = pause | leave | eyes | voice | repeat | timing
+
+pub const commands: List<shortcuts.Command<Shortcut>> = [
+  shortcuts.Command { id: Shortcut.pause, label: "Pause", keys: "escape" },
+  shortcuts.Command { id: Shortcut.leave, label: "Leave a paused lagoon", keys: "q" },
+  shortcuts.Command { id: Shortcut.eyes, label: "Shut or open your eyes", keys: "e" },
+  shortcuts.Command { id: Shortcut.voice, label: "Turn the voice on or off", keys: "v" },
+  shortcuts.Command { id: Shortcut.repeat, label: "Say that again", keys: "r" },
+  shortcuts.Command { id: Shortcut.timing, label: "Match my timing, when offered", keys: "t" },
+]
+
+var listener = shortcuts.Listener()
+
+fn press_shortcut(event: KeyEvent) {
+  if event.repeat { return }
+  shortcut = @listener.press(event, commands) else return
+  match shortcut {
+    :pause => session.pause()
+    :leave => if session.screen == :paused { session.visit(session.lagoon) }
+    :eyes => preferences.toggle_eyes()
+    :voice => preferences.toggle_speech()
+    :repeat => narrator.repeat()
+    :timing => session.match_timing()
+  }
 }
 
 pub view Pads() {

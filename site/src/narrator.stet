@@ -7,8 +7,8 @@ import ./words
 live script = match session.screen {
   :title | :playing => ""
   :briefing => briefing()
-  :paused => "Paused. Press Space to carry on, or Q to leave."
-  :summary => summary()
+  :paused => "Paused. Press Space to carry on, or Q to leave." + timing_offer()
+  :summary => summary() + timing_offer()
 }
 
 fn briefing() -> Text {
@@ -20,6 +20,11 @@ fn summary() -> Text {
   tally = session.game.meal.tally()
   "{words.farewell(session.game)} You ate {tally.eaten}, fed {tally.fed} and missed {tally.missed}. "
     + "{words.onward(session.lagoon)} with Space, or press F to stay."
+}
+
+fn timing_offer() -> Text {
+  ms = session.lateness else return ""
+  " {words.lateness(ms)} Press T to match your timing."
 }
 
 task speak {

@@ -13,6 +13,12 @@ pub view Panel() {
       :summary => <Summary/>
       :playing => {}
     }
+    if session.lateness is some(ms) {
+      <p class="hint">
+        "{words.lateness(ms)} "
+        <button class="link" on.click={session.match_timing()}>"Match my timing"</button>
+      </p>
+    }
   </section>
 }
 

@@ -6,7 +6,9 @@ import ./beats { beat_ms, time_of }
 import ./cues
 import ./flock
 import ./game { Game, Move }
+import ./lag { steady_lag }
 import ./lagoon { Lagoon }
+import ./preferences
 import ./season { Season }
 import ./sounds { Cue }
 import ./speaker { Speaker }
@@ -26,6 +28,20 @@ pub var dipped_at: Int? = none
 
 // When beat 0 falls, on the clock that frames and events are stamped by.
 var origin = 0.0
+
+// How many stamps had landed when the delay last changed. Those say nothing about the new one.
+var stale_stamps = 0
+pub live lateness = steady_lag(@game.dance.water.stamps[@stale_stamps..])
+
+task forget_lateness {
+  restart on preferences.delay
+
+  @stale_stamps = @game.dance.water.stamps.size
+}
+
+pub fn match_timing() {
+  if @screen != :playing and @lateness is some(ms) { preferences.set_delay(preferences.delay + ms) }
+}
 
 fn game_time(page_time: F64) -> Int { (page_time - @origin).round().to_int_clamped() }
 
@@ -63,7 +79,9 @@ fn sound_beat() {
 }
 
 fn schedule(upcoming: [Cue]) {
-  for cue in upcoming { Speaker.play(cue.sound, @origin + F64(cue.time)) }
+  for cue in upcoming {
+    Speaker.play(cue.sound, @origin + F64(cue.time - preferences.delay))
+  }
 }
 
 // The three keys that play the game also work its menus, so that nobody has to look.
@@ -84,7 +102,7 @@ pub fn press(move: Move, page_time: F64) {
 fn play(move: Move, time: Int) {
   reach(time)
   if not @game.play(move, time) { return }
-  schedule([Cue { time, sound: cues.answer(@game, move, time) }])
+  Speaker.play(cues.answer(@game, move, time), @origin + F64(time))
   if move == :dip { @dipped_at = time }
 }
 
@@ -92,6 +110,7 @@ pub fn visit(destination: Lagoon) {
   if not @season.is_open(destination) { return }
   @game = Game(destination, @season)
   @dipped_at = none
+  @stale_stamps = 0
   @screen = :briefing
   set_clock(0)
   schedule(cues.greeting(destination))
@@ -113,6 +132,11 @@ pub fn pause() {
 }
 
 pub fn fly_on() { visit(@lagoon.next() else :first_light) }
+
+pub fn forget_season() {
+  @saved.set(Season())
+  visit(:first_light)
+}
 
 fn finish() {
   water = @game.dance.water

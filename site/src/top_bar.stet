@@ -4,8 +4,11 @@ import ./band
 import ./panels
 import ./preferences
 import ./session
+import ./settings { Settings }
 
 pub view TopBar() {
+  var shows_settings = false
+
   <header class="top-bar">
     if session.screen == :playing and not preferences.are_eyes_shut {
       <h1>{session.lagoon.title}</h1>
@@ -37,9 +40,14 @@ pub view TopBar() {
           <Icon name={icons.speech}/>
           <span>"Voice"</span>
         </button>
+        <button class="ghost" aria-label="Settings" on.click={@shows_settings = true}>
+          <Icon name={icons.settings}/>
+          <span>"Settings"</span>
+        </button>
       }
     </div>
   </header>
+  if @shows_settings { <Settings on.close={@shows_settings = false}/> }
 }
 
 view BandLights() {

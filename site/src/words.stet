@@ -68,3 +68,7 @@ pub fn caption(game: Game, now: Int) -> Text {
 
   if game.meal.tally().eaten == 0 { "Dip your beak just as a morsel rings." } else { "" }
 }
+
+pub fn lateness(ms: Int) -> Text {
+  "Your stamps are running {ms.abs()} milliseconds {if ms > 0 { "late" } else { "early" }}."
+}

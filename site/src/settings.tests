@@ -1,0 +1,61 @@
+import test_tabs { css, open_blank_tab, wait }
+import ./players { season_of }
+import ./speaker { Speaker }
+import ./tabs { Ears, heading, open_briefing, perform, wade_in }
+
+with test_tabs, Speaker = Ears {}
+
+test "steadily late stamps bring an offer to match them, which can be taken only once" {
+  tab = open_briefing()
+  wade_in(tab)
+  wait(200ms)
+  perform(tab, "FJFJFJFJ")
+  tab.press("escape")
+  expect tab.is_visible("Match my timing")
+  tab.press("t")
+  tab.press("t")
+  expect not tab.is_visible("Match my timing")
+  tab.press("q")
+  tab.reload()
+  tab.click("Settings")
+  expect tab.has_text(css("dialog"), "Headphone delay: 200 ms")
+}
+
+test "a delay sends the beat early, but not your own splash" {
+  tab = open_briefing()
+  tab.click("Settings")
+  tab.type(css("input"), "150")
+  tab.press_in("Done", "space")
+  expect tab.is_visible("Wade in") and tab.count(css("dialog")) == 0
+  wade_in(tab)
+  tab.press("f")
+  sent = Speaker.play.calls.map(call => (call.args.sound, call.args.page_time))
+  first_beat = sent.filter(it => it.0 is :pulse(_))[4].1
+  splash = sent.filter(it => it.0 is :splash(_, _, _))[0].1
+  expect (splash - first_beat).is_near(150.0, 1.0)
+}
+
+test "a new season begins only once you've agreed to it" {
+  tab = open_briefing(season_of([(:first_light, "L.......")]))
+  tab.click("Settings")
+  tab.click("Start a new season")
+  tab.click("Cancel")
+  tab.click("Done")
+  expect heading(tab) == "The Nursery"
+  tab.click("Settings")
+  tab.click("Start a new season")
+  tab.click("Start again")
+  expect heading(tab) == "First Light" and tab.is_disabled("The Nursery")
+}
+
+test "a saved phrase of the wrong length starts a fresh season, and breaks nothing" {
+  tab = open_blank_tab()
+  tab.store(
+    :local,
+    "season",
+    `{"finished":["first_light"],"lessons":[{"lagoon":"first_light","phrase":["left"]}]}`,
+  )
+  tab.visit("/")
+  tab.press("space")
+  expect heading(tab) == "First Light"
+}
