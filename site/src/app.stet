@@ -1,6 +1,7 @@
 // Stamp Now, Eat Later: a rhythm game played by ear.
 import widgets/dialog
 import ./controls
+import ./demo
 import ./narrator
 import ./panels
 import ./preferences
@@ -23,7 +24,11 @@ view Page() {
     on.keydown={controls.press_key(event)}
     on.keyup={controls.release_key(event)}
   >
-    <Scene game={session.game} now={session.now} dipped_at={session.dipped_at}/>
+    if session.screen == :title {
+      <Scene game={demo.game} now={demo.now} dipped_at={demo.dipped_at}/>
+    } else {
+      <Scene game={session.game} now={session.now} dipped_at={session.dipped_at}/>
+    }
     <TopBar/>
     if session.screen != :playing { <panels.Panel/> }
     if session.screen == :playing and preferences.are_eyes_shut {
@@ -33,7 +38,11 @@ view Page() {
       <p class="caption">
         if session.screen == :playing { {words.caption(session.game, session.now)} }
       </p>
-      <score.Ribbon game={session.game} now={session.now}/>
+      if session.screen == :title {
+        <score.Ribbon game={demo.game} now={demo.now}/>
+      } else {
+        <score.Ribbon game={session.game} now={session.now}/>
+      }
       <controls.Pads/>
     </footer>
     <narrator.Transcript/>
