@@ -72,6 +72,6 @@
 .chick text { fill: white; font: italic 22px var(--font-heading); text-anchor: middle; }
 .chick .peeping { fill: var(--chick); stroke: var(--night); stroke-width: 6; paint-order: stroke; }
 
-@media (max-width: 700px) {
+@media (max-width: 700px) and (orientation: portrait) {
   .stage:not(.is-playing) .scene { height: 58%; }
 }

@@ -61,14 +61,14 @@ body { margin: 0; background: var(--night); }
 /* The panel of words. */
 
 .panel {
-  grid-area: middle;
-  z-index: 1;
+  grid-area: top / top / deck / deck;
+  z-index: 2;
   place-self: start;
   display: grid;
   gap: 1rem;
   width: 26rem;
-  max-height: calc(100% - 1rem);
-  margin-left: max(1.5rem, 50vw - 46rem);
+  max-height: calc(100% - 3rem);
+  margin: 1.5rem max(1.5rem, 50vw - 46rem);
   padding: 1.75rem;
   overflow-y: auto;
   border-radius: 22px;
@@ -117,7 +117,7 @@ body { margin: 0; background: var(--night); }
 .pad:active { background: #ff9db055; }
 
 @media (pointer: coarse) {
-  .stage kbd, .season .hint { display: none; }
+  .choice kbd, .season .hint { display: none; }
 }
 
 @media (max-width: 1000px) {
@@ -125,11 +125,19 @@ body { margin: 0; background: var(--night); }
   .band span { width: 0.6rem; height: 0.6rem; padding: 0; font-size: 0; }
 }
 
-@media (max-width: 700px) {
+@media (max-height: 520px) {
+  .ribbon, .stage:not(.is-playing) .deck { display: none; }
+  .panel { gap: 0.7rem; width: 23rem; max-height: calc(100% - 1rem); margin: 0.5rem; padding: 1.1rem; line-height: 1.35; }
+  .panel h1 { font-size: 1.8rem; }
+  .pads { width: 100%; }
+  .pad { height: 4rem; }
+}
+
+@media (max-width: 700px) and (orientation: portrait) {
   .top-bar { flex-wrap: wrap; column-gap: 0.5rem; padding: 0.5rem 0.9rem; }
   .top-bar h1 { font-size: 1.2rem; }
   .top-bar .counts { order: 1; width: 100%; }
-  .panel { place-self: end stretch; width: auto; max-height: 100%; gap: 0.8rem; margin: 0; padding: 1.25rem; border-radius: 22px 22px 0 0; background: var(--night); }
+  .panel { grid-area: middle; place-self: end stretch; width: auto; max-height: 100%; gap: 0.8rem; margin: 0; padding: 1.25rem; border-radius: 22px 22px 0 0; background: var(--night); }
   .panel h1 { font-size: 2rem; }
   .caption { font-size: 0.9rem; }
   .pad { height: 6rem; flex-direction: column; }

@@ -84,3 +84,17 @@ test "missing everything still opens the next lagoon, and a reload remembers tha
   tab.press("f")
   expect heading(tab) == "First Light"
 }
+
+test "the summary's buttons and the pads are on the screen, on a laptop or a phone" {
+  set_time_limit(120s)
+  (width, height) = each((1280, 640), (360, 700), (844, 390))
+  tab = open_briefing()
+  tab.resize(width, height)
+  tab.set_frame_rate(1)
+  wade_in(tab)
+  var boxes = tab.bounding_boxes(css(".pad"))
+  wait(1m)
+  boxes.append(tab.bounding_boxes(css(".choice")))
+  expect boxes.size == 5
+  expect boxes.all(box => box.x + box.width <= F64(width) and box.y + box.height <= F64(height))
+}

@@ -80,7 +80,7 @@ view Summary() {
   <div class="keepsake"><score.Wreath game={session.game}/><Counts/></div>
   <div class="row">
     <Choice
-      label={words.onward(session.lagoon)}
+      label={if session.lagoon.is_solo() { "Fly home" } else { "Fly on" }}
       cap="Space"
       is_main={true}
       on.choose={session.fly_on()}

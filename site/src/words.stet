@@ -46,7 +46,7 @@ pub fn farewell(game: Game) -> Text {
 }
 
 pub fn onward(lagoon: Lagoon) -> Text {
-  next = lagoon.next() else return "Return to First Light"
+  next = lagoon.next() else return "Fly home to First Light"
   "Fly on to {next.title}"
 }
 

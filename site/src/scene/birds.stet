@@ -29,7 +29,12 @@ pub view Flamingo(dance: Dance, now: Int, dipped_at: Int?) {
   live sway = (pi * F64(now) / F64(beat_ms)).sin()
 
   <g class="flamingo">
-    <Legs hips={Point(your_x, 405.0)} stance={22.0} footing={@footing}/>
+    <Legs
+      hips={Point(your_x, 405.0)}
+      stance={22.0}
+      footing={@footing}
+      is_resting={not dance.can_stamp()}
+    />
     <g transform="translate({your_x} {370.0 + 12.0 * @footing.jolt()})">
       <g transform="rotate({1.5 * @sway + 9.0 * @bow})">
         <path class="flight-feathers" d="M-60 -10L-172 44L-128 40L-150 62L-60 40Z"/>
@@ -74,17 +79,22 @@ view Neck(bow: F64, sway: F64) {
   </g>
 }
 
-view Legs(hips: Point, stance: F64, footing: Footing) {
-  <Leg hip={hips - Point(stance / 2.0, 0.0)} x={hips.x - stance} age={footing.left}/>
+view Legs(hips: Point, stance: F64, footing: Footing, is_resting: Bool = false) {
+  <Leg
+    hip={hips - Point(stance / 2.0, 0.0)}
+    x={hips.x - stance}
+    age={footing.left}
+    is_tucked={is_resting}
+  />
   <Leg hip={hips + Point(stance / 2.0, 0.0)} x={hips.x + stance} age={footing.right}/>
 }
 
 // A flamingo's leg bends backward.
-view Leg(hip: Point, x: F64, age: Int) {
+view Leg(hip: Point, x: F64, age: Int, is_tucked: Bool = false) {
   live length = bed - hip.y
-  live lift = fading(age, 150)
+  live lift = if is_tucked { 2.0 } else { fading(age, 150) }
   live wash = fading(age, 700)
-  live foot = Point(x, bed - 8.0 - 0.16 * @length * @lift)
+  live foot = Point(x, bed - 8.0 - 0.16 * @length * @lift.powi(2))
   live joint = hip.toward(@foot, 0.42) - Point(@length * (0.025 + 0.17 * @lift), 0.0)
 
   <path class="leg" d="M{hip.pair()}L{@joint.pair()}L{@foot.pair()}h{0.07 * @length}"/>
