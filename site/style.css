@@ -26,7 +26,7 @@ body { margin: 0; background: var(--night); }
   outline: none;
 }
 
-.stage kbd {
+:is(.pad, .choice) kbd {
   padding: 0.1em 0.55em;
   border: 1px solid color-mix(in srgb, currentColor 45%, transparent);
   border-radius: 6px;
@@ -93,6 +93,8 @@ body { margin: 0; background: var(--night); }
 .season button[aria-pressed="true"] { background: var(--cream); color: var(--night); }
 .season button:disabled { opacity: 0.35; }
 .season .hint { margin-left: auto; }
+
+.stage dialog { background: #211c3a; }
 
 /* The pads along the bottom. */
 
