@@ -98,3 +98,21 @@ test "the summary's buttons and the pads are on the screen, on a laptop or a pho
   expect boxes.size == 5
   expect boxes.all(box => box.x + box.width <= F64(width) and box.y + box.height <= F64(height))
 }
+
+test "a morsel that drifted off before a pause doesn't rise again in the count-in" {
+  tab = open_briefing()
+  wade_in(tab)
+  perform(tab, "F..J")
+  tab.press("escape")
+  tab.press("space")
+  expect tab.count(css(".rising")) == 1
+}
+
+test "a summary still leads somewhere after another tab has begun a new season" {
+  tab = open_briefing(season_of([(:first_light, "L.......")]))
+  wade_in(tab)
+  wait(80s)
+  tab.store(:local, "season", none)
+  tab.click("Fly on")
+  expect heading(tab) == "First Light" and tab.is_visible("Wade in")
+}

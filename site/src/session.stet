@@ -106,8 +106,8 @@ fn play(move: Move, time: Int) {
   if move == :dip { @dipped_at = time }
 }
 
-pub fn visit(destination: Lagoon) {
-  if not @season.is_open(destination) { return }
+pub fn visit(wanted: Lagoon) {
+  destination = if @season.is_open(wanted) { wanted } else { @season.furthest() }
   @game = Game(destination, @season)
   @dipped_at = none
   @stale_stamps = 0

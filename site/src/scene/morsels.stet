@@ -10,7 +10,9 @@ const lingering_ms = 520
 pub view Morsels(game: Game, now: Int, chick_beak: Point) {
   for i, morsel in game.dance.water.morsels key i {
     age = now - time_of(morsel.arrives)
-    if age >= lingering_ms { continue }
+
+    // A count-in winds the picture back, but mustn't bring back a morsel that's gone.
+    if age >= lingering_ms or (age < 0 and morsel.arrives < game.dance.beat) { continue }
     is_wanted = game.dance.wishes.has(morsel.arrives)
     gone = 1.0 - fading(max(age, 0), lingering_ms)
     if game.meal.dips.has(morsel.arrives) {
