@@ -1,4 +1,5 @@
 import test_tabs { css, wait }
+import ./lagoon { Lagoon }
 import ./players { season_of }
 import ./tabs { Ears, counts, heading, one_beat, open_briefing, perform, wade_in }
 
@@ -115,4 +116,51 @@ test "a summary still leads somewhere after another tab has begun a new season" 
   tab.store(:local, "season", none)
   tab.click("Fly on")
   expect heading(tab) == "First Light" and tab.is_visible("Wade in")
+}
+
+// The chick's splashes since call number `from`, written as the keys that would have made them.
+fn chick_steps(from: Int) -> Text {
+  var letters = ""
+  for call in Speaker.play.calls[from..] {
+    if call.args.sound is :splash(:chick, foot, _) {
+      letters.add(if foot == :left { "F" } else { "J" })
+    }
+  }
+
+  letters
+}
+
+test "a whole season on three keys ends with a solo of what was danced in each lagoon" {
+  set_time_limit(120s)
+  tab = open_briefing()
+  tab.set_frame_rate(1)
+  for phrases in [
+    "F.......J.J.....", "FF......J.......", "JJJ.....F.......", "FJ......JF......",
+    "F.F.F...JJ......",
+  ] {
+    wade_in(tab)
+    perform(tab, phrases)
+    wait(70s)
+    tab.press("space")
+  }
+
+  tab.reload()
+  tab.set_frame_rate(5)
+  tab.press("space")
+  before = Speaker.play.calls.size
+  wade_in(tab)
+  expect tab.is_visible("Your chick is dancing your steps from First Light.")
+  perform(tab, "..v.............")
+  expect tab.is_visible("Your chick is dancing your steps from The Nursery.")
+  wait(1m)
+  expect chick_steps(before) == ["F", "JJ", "FF", "J", "JJJ", "F", "FJ", "JF", "FFF", "JJ"].join("")
+  expect counts(tab) == "Eaten 1, Fed 0, Missed 18"
+}
+
+test "a chick that never saw a stamp makes up no solo, and the page says why" {
+  tab = open_briefing(season_of(Lagoon.all[..5].map(lagoon => (lagoon, "........"))))
+  expect tab.has_text(css(".panel"), "Your chick has never seen you stamp")
+  wade_in(tab)
+  wait(10s)
+  expect chick_steps(0) == "" and tab.is_visible("Fly home")
 }

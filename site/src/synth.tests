@@ -1,4 +1,5 @@
 import test_tabs
+import ./players { season_of }
 import ./tabs { counts, open_briefing, perform, wade_in }
 
 // The other page tests swap the synthesizer for a silent speaker.
@@ -10,4 +11,18 @@ test "a real browser plays the whole band, and a pause, without complaint" with 
   tab.press("escape")
   perform(tab, "v....F.v")
   expect counts(tab) == "Eaten 15, Fed 0, Missed 0"
+}
+
+// A reload pauses the game, and Chromium can't call a test's speaker while it unloads. So these two
+// need the real one.
+test "a reload in the middle of a lagoon goes back to the title" with test_tabs {
+  tab = open_briefing()
+  wade_in(tab)
+  tab.reload()
+  expect tab.is_visible("Begin")
+}
+
+test "clicking about at random breaks nothing" with test_tabs {
+  set_time_limit(120s)
+  open_briefing(season_of([(:first_light, "L.......")])).run_random_steps(40)
 }
