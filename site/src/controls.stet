@@ -30,22 +30,27 @@ pub fn release_key(event: KeyEvent) {
   @is_beak_down = false
 }
 
-pub type Shortcut = pause | leave | eyes | voice | repeat | timing
+pub table Shortcut | keys: Str | label: Str {
+  pause            | "escape"  | "Pause"
+  leave            | "q"       | "Leave a paused lagoon"
+  eyes             | "e"       | "Shut or open your eyes"
+  voice            | "v"       | "Turn the voice on or off"
+  repeat           | "r"       | "Say that again"
+  timing           | "t"       | "Match my timing, when offered"
+}
 
-pub const commands: List<shortcuts.Command<Shortcut>> = [
-  shortcuts.Command { id: Shortcut.pause, label: "Pause", keys: "escape" },
-  shortcuts.Command { id: Shortcut.leave, label: "Leave a paused lagoon", keys: "q" },
-  shortcuts.Command { id: Shortcut.eyes, label: "Shut or open your eyes", keys: "e" },
-  shortcuts.Command { id: Shortcut.voice, label: "Turn the voice on or off", keys: "v" },
-  shortcuts.Command { id: Shortcut.repeat, label: "Say that again", keys: "r" },
-  shortcuts.Command { id: Shortcut.timing, label: "Match my timing, when offered", keys: "t" },
-]
+pub fn commands() -> List<shortcuts.Command<Shortcut>> { Shortcut.all.map(command_for) }
+
+fn command_for(id: Shortcut) -> shortcuts.Command<Shortcut> {
+  keys = shortcuts.Keys.of(id.keys) else panic("a shortcut's key is misspelled")
+  shortcuts.Command { id, keys, label: id.label }
+}
 
 var listener = shortcuts.Listener()
 
 fn press_shortcut(event: KeyEvent) {
   if event.repeat { return }
-  shortcut = @listener.press(event, commands) else return
+  shortcut = @listener.press(event, commands()) else return
   match shortcut {
     :pause => session.pause()
     :leave => if session.screen == :paused { session.visit(session.lagoon) }

@@ -54,6 +54,7 @@ pub fn Season.finish(edit self, water: Water) {
 // those don't fill its solo, it dwells on each for longer.
 pub fn Season.solo(self) -> List<Lesson> {
   claim every lesson in result { @lessons.has(lesson) }
+  claim result.is_empty() == @lessons.is_empty()
 
   chosen =
     Lagoon.all.flat_map(lagoon => favorites(@lessons.filter(lesson => lesson.lagoon == lagoon)))

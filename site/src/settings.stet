@@ -23,7 +23,7 @@ pub view Settings(on.close) {
           "Raise this if stamps that feel right only slosh. Or stamp eight times and pause, and if you were steadily off, the game will offer to set it."
         </small>
       </label>
-      <shortcuts.Sheet commands={controls.commands}/>
+      <shortcuts.Sheet commands={controls.commands()}/>
       <div class="row">
         <button
           disabled={session.season.finished.is_empty()}
