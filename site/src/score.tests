@@ -26,6 +26,11 @@ test "the wreath has a berry for each morsel, and agrees with the counts" {
   expect counts(tab) == "Eaten 3, Fed 1, Missed 2"
   berries = ["eaten", "fed", "missed"].map(fate => tab.count(css(".fate-{fate} .berry")))
   expect berries == [3, 1, 2]
+
+  // The chick's shrimp came on beat 12 of 136, which is 31.8° round a circle of radius 66.
+  place =
+    ["cx", "cy"].map(axis => tab.attribute(css(".fate-fed .berry"), axis)?.to_float()?.round())
+  expect place == [35.0, -56.0]
 }
 
 test "the caption coaches a beginner, and the band's lights follow the music" {

@@ -69,3 +69,12 @@ test "the band fills as you catch and thins as you miss, while the beat and the 
   expect late.count(sound => sound is :note(_, _, _)) == 4
   expect not late.any(sound => sound is :drone(_) | :bass(_) | :shaker | :reed(_) | :choir(_))
 }
+
+test "the flock murmurs on every beat, and calls its step" {
+  tab = open_briefing()
+  wade_in(tab)
+  wait(one_beat * 7)
+  pulses = times_of(sound => sound is :pulse(_))
+  expect times_of(sound => sound is :murmur(_, _)) == pulses[4..]
+  expect times_of(sound => sound is :call(_, _)) == [pulses[4], pulses[8]]
+}
