@@ -1,0 +1,73 @@
+import test_tabs { BrowserTab, wait }
+import ./sounds { Sound }
+import ./speaker { Speaker }
+import ./tabs { Ears, open_briefing, wade_in }
+
+with test_tabs, Speaker = Ears {}
+
+const left_splash = Sound.splash(:you, :left, :shrimp)
+const right_splash = Sound.splash(:you, :right, :shrimp)
+
+// What your own feet and beak have been heard to do.
+fn answers() -> List<Sound> {
+  Speaker.play.calls
+    .map(call => call.args.sound)
+    .filter(sound => sound is :splash(:you, _, _) | :slosh(:you, _) | :sip | :gulp(_) | :sigh)
+}
+
+fn on_first_beat() -> BrowserTab {
+  tab = open_briefing()
+  wade_in(tab)
+  tab
+}
+
+test "each key moves its own foot, or the beak, once as it goes down" {
+  (key, answer) = each(
+    ("f", left_splash),
+    ("left", left_splash),
+    ("j", right_splash),
+    ("right", right_splash),
+    ("space", Sound.sip),
+    ("down", Sound.sip),
+  )
+  tab = on_first_beat()
+  tab.key_down(key)
+  expect answers() == [answer]
+  tab.key_repeat(key)
+  tab.key_up(key)
+  expect answers() == [answer]
+}
+
+test "each pad moves its own foot, or the beak, once for a mouse, a finger or Enter" {
+  (pad, answer) =
+    each(("Left foot", left_splash), ("Right foot", right_splash), ("Beak", Sound.sip))
+  tab = on_first_beat()
+  tab.hover(pad)
+  tab.pointer_down()
+  expect answers() == [answer]
+  tab.pointer_up()
+  expect answers() == [answer]
+  tab.tap(pad)
+  expect answers() == [answer, answer]
+  tab.press_in(pad, "enter")
+  expect answers() == [answer, answer, answer]
+}
+
+test "Space is only the beak, even while a foot's pad has the focus" {
+  on_first_beat().press_in("Left foot", "space")
+  expect answers() == [:sip]
+}
+
+test "the browser's own shortcuts stamp nothing, but Shift doesn't get in the way" {
+  tab = on_first_beat()
+  for keys in ["ctrl+f", "meta+j", "alt+left", "g", "up", "shift+j"] { tab.press(keys) }
+  expect answers() == [right_splash]
+}
+
+test "a press is judged by its own moment, to the millisecond, however old the last frame is" {
+  late = each(-141, -140, 140, 141)
+  tab = on_first_beat()
+  wait(Duration.from_ms(560 + late))
+  tab.press("f")
+  expect answers() == [if late.abs() == 140 { left_splash } else { :slosh(:you, :left) }]
+}
