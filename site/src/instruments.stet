@@ -6,6 +6,9 @@ import ./voices
 import ./water { Dancer }
 
 pub fn tones_of(sound: Sound) -> List<Tone> {
+  // No sound is left without a recipe.
+  claim not result.is_empty()
+
   match sound {
     :pulse(is_strong) => knock(is_strong)
     :splash(dancer, foot, kind) => panned(sized(splash(kind), dancer), side_of(foot))
