@@ -16,34 +16,42 @@ pub fn after_beat(beat: Int, sound: Sound) -> Cue {
   Cue { time: time_of(beat) + beat_ms / 2, sound }
 }
 
-// What to play for the dance's open beat. It's all known three quarters of a beat ahead, which
-// leaves time to schedule it exactly.
+// What to play for the dance's open beat, besides its notes. It's all known three quarters of a
+// beat ahead, which leaves time to schedule it exactly.
 pub fn signals(dance: Dance) -> List<Cue> {
   spec now = time_of(dance.beat)
 
-  // With your eyes shut you hear every beat, every arrival, and a peep before each of the chick's.
+  // With your eyes shut you hear every beat, and a peep before each of the chick's.
   claim any cue in result { cue.time == now and cue.sound is :pulse(_) }
-  claim (any cue in result { cue.time == now and cue.sound is :note(_, _, _) })
-    == any morsel in dance.water.morsels { morsel.arrives == dance.beat }
   claim (any cue in result { cue.time == now and cue.sound is :peep })
     == dance.wishes.has(dance.beat + 1)
+  claim every cue in result { cue.sound is not :note(_, _, _) }
 
   lagoon = dance.water.lagoon
   steps = dance.lifted.map(stamp => Cue { time: stamp.time, sound: footfall(lagoon, stamp) })
-  [pulse(dance.beat)] + notes(dance) + warnings(dance, dance.beat) + steps + landmarks(dance)
+  [pulse(dance.beat)] + warnings(dance, dance.beat) + steps + landmarks(dance)
 }
 
-// The last beat of a count-in repeats its warnings, which a pause may have made you forget.
-pub fn count_in(dance: Dance) -> List<Cue> {
+// The last beat of a count-in repeats its warnings, which a pause may have made you forget. But if
+// the open beat's note has already rung, a peep would seem to ask for the one after it.
+pub fn count_in(dance: Dance, has_rung: Bool = false) -> List<Cue> {
   List.filled_by(count_in_beats, i => pulse(dance.beat - count_in_beats + i))
-    + warnings(dance, dance.beat - 1)
+    + warnings(dance, dance.beat - 1).filter(cue => not (has_rung and cue.sound is :peep))
 }
 
 fn pulse(beat: Int) -> Cue { on_beat(beat, :pulse(beat.floor_mod(4) == 0)) }
 
-fn notes(dance: Dance) -> List<Cue> {
-  dance.water.arriving(dance.beat)
-    .map(morsel => on_beat(dance.beat, note_of(dance.water.lagoon, morsel)))
+pub fn notes(lagoon: Lagoon, morsels: [Morsel]) -> List<Cue> {
+  // Each morsel has one note, of its own foot and kind, timed for the beat on which it arrives.
+  claim result.size == morsels.size
+  claim every i, morsel in morsels {
+    result[i].time == morsel.arrives * beat_ms
+      and result[i].sound is :note(foot, kind, _)
+      and foot == morsel.stamp.foot
+      and kind == morsel.kind
+  }
+
+  morsels.map(morsel => on_beat(morsel.arrives, note_of(lagoon, morsel)))
 }
 
 fn note_of(lagoon: Lagoon, morsel: Morsel) -> Sound {

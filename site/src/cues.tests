@@ -1,7 +1,8 @@
 import ./players { played }
 
 fn heard(lagoon: Lagoon, letters: Str, beat: Int) -> List<(Int, Sound)> {
-  signals(played(lagoon, [letters], :idle, until: beat).dance).map(cue => (cue.time, cue.sound))
+  dance = played(lagoon, [letters], :idle, until: beat).dance
+  (signals(dance) + notes(lagoon, dance.water.arriving(beat))).map(cue => (cue.time, cue.sound))
 }
 
 test "a shrimp surfaces, and then rings two beats after its stamp" {

@@ -86,8 +86,12 @@ test "every tone in a season has a pitch, a level and a length that can be heard
   var sounds = signals()
   var game = Game(Lagoon.all[each(0..6)], season_of([(:first_light, "BBBBBBBB")]))
   while not game.dance.is_over() {
-    backing = band.backing(game.dance.water.lagoon, game.dance.beat, fullest)
-    sounds += (cues.signals(game.dance) + flock.chatter(game.dance) + backing).map(cue => cue.sound)
+    (water, beat) = (game.dance.water, game.dance.beat)
+    heard = cues.signals(game.dance)
+      + cues.notes(water.lagoon, water.arriving(beat))
+      + flock.chatter(game.dance)
+      + band.backing(water.lagoon, beat, fullest)
+    sounds += heard.map(cue => cue.sound)
     play_beat(edit game, ["BBBBBBBB"], :careful)
   }
 

@@ -3,6 +3,7 @@ import browser
 import storage
 import ./band
 import ./beats { beat_ms, time_of }
+import ./chimes { Chimes }
 import ./cues
 import ./flock
 import ./game { Game, Move }
@@ -21,6 +22,7 @@ pub live season = @saved.value
 pub var screen = Screen.title
 pub var game = Game(:first_light, Season())
 pub live lagoon = @game.dance.water.lagoon
+var chimes = Chimes()
 
 // The game's time at the latest frame, and at the latest dip.
 pub var now = 0
@@ -72,6 +74,7 @@ fn reach(time: Int) {
 }
 
 fn sound_beat() {
+  schedule(cues.notes(@lagoon, @chimes.send(@game.dance)))
   if @game.dance.is_over() { return }
   schedule(cues.signals(@game.dance) + cues.thanks(@game))
   schedule(flock.chatter(@game.dance))
@@ -109,6 +112,7 @@ fn play(move: Move, time: Int) {
 pub fn visit(wanted: Lagoon) {
   destination = if @season.is_open(wanted) { wanted } else { @season.furthest() }
   @game = Game(destination, @season)
+  @chimes = Chimes()
   @dipped_at = none
   @stale_stamps = 0
   @screen = :briefing
@@ -121,7 +125,7 @@ pub fn wade_in() {
   @screen = :playing
   Speaker.hush()
   set_clock(time_of(@game.dance.beat - cues.count_in_beats) - beat_ms)
-  schedule(cues.count_in(@game.dance))
+  schedule(cues.count_in(@game.dance, has_rung: @chimes.rang_before_pause(@game.dance.beat)))
   sound_beat()
 }
 
@@ -129,6 +133,7 @@ pub fn pause() {
   if @screen != :playing { return }
   @screen = :paused
   Speaker.hush()
+  @chimes.cut_off(game_time(window.performance.now()) + preferences.delay)
 }
 
 pub fn fly_on() { visit(@lagoon.next() else :first_light) }

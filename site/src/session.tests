@@ -1,0 +1,178 @@
+// These tests hold the notes that the page plays against the morsels, one for one.
+import random
+import test_tabs { BrowserTab, wait }
+import ./mud { Foot, Kind }
+import ./players { season_of }
+import ./sounds { Sound }
+import ./tabs { Ears, counts, open_briefing }
+
+with test_tabs, Speaker = Ears {}
+
+data Note { time: Int, foot: Foot, kind: Kind }
+
+// Plays the page, and makes the same moves in a game that has no frames and never pauses.
+type Player {
+  tab: BrowserTab,
+  model: Game,
+  delay: Int,
+  // The game's time, by the player's own count.
+  time: Int = 0,
+  // The notes that rang before the latest pause, and how many sounds had been sent by then.
+  rung: List<Note> = [],
+  sounds_before: Size = 0,
+}
+
+fn Player.new(lagoon: Lagoon, delay: Int = 0) -> Player {
+  so_far = season_of(Lagoon.all[..Int(lagoon)].map(earlier => (earlier, "LR.B..R.")))
+  tab = open_briefing(so_far)
+  tab.store(:local, "preferences", "\{\"delay\":{delay}}")
+  var player = Player { tab, delay, model: Game(lagoon, so_far) }
+  player.wade_in()
+  player
+}
+
+fn Player.wade_in(edit self) {
+  @sounds_before = Speaker.play.calls.size
+  @tab.press("space")
+  (beat, _) = @counted_in_to()
+  @time = time_of(beat - 5)
+
+  // It's too late for the beats of the count-in, in the model too.
+  @model.advance(time_of(beat - 1) + 141)
+}
+
+// The beat that the latest count-in led to, and the page's time for it. A murmur names its beat.
+fn Player.counted_in_to(self) -> (Int, F64) {
+  for call in Speaker.play.calls[@sounds_before..] {
+    if call.args.sound is :murmur(_, beat) { return (beat, call.args.page_time) }
+  }
+
+  panic("no beat was sounded")
+}
+
+fn Player.wait_until(edit self, time: Int) {
+  wait(Duration.from_ms(time - @time))
+  @time = time
+}
+
+fn Player.press(edit self, move: Move) {
+  _ = @model.play(move, @time)
+  @tab.press(match move {
+    :stamp(:left) => "f"
+    :stamp(:right) => "j"
+    :dip => "space"
+  })
+}
+
+// The notes that have been sent since the latest count-in began.
+fn Player.sent(self) -> List<Note> {
+  (beat, page_time) = @counted_in_to()
+  Speaker.play.calls[@sounds_before..].filter_map(call => {
+    :note(foot, kind, _) = call.args.sound else return none
+    since = (call.args.page_time - page_time).round().to_int_clamped()
+    Note { time: time_of(beat) + since, foot, kind }
+  })
+}
+
+fn Player.count_sent(self, is_wanted: fn(Sound) -> Bool) -> Int {
+  Speaker.play.calls[@sounds_before..].count(call => is_wanted(call.args.sound))
+}
+
+// A pause hushes the speaker, which drops every note whose moment hasn't come.
+fn Player.take_a_break(edit self) {
+  @tab.press("escape")
+  @rung += @sent().filter(note => note.time - @delay <= @time)
+  wait(777ms)
+  @wade_in()
+}
+
+fn in_order(notes: [Note]) -> List<Note> {
+  notes.sorted_by(note => (note.time, Int(note.foot), Int(note.kind)))
+}
+
+fn Player.heard(self) -> List<Note> { in_order(@rung + @sent()) }
+
+fn Player.stirred(self) -> List<Note> {
+  in_order(@model.dance.water.morsels.map(morsel => Note {
+    time: time_of(morsel.arrives),
+    foot: morsel.stamp.foot,
+    kind: morsel.kind,
+  }))
+}
+
+test "a morsel still rings if no frame comes during its beat" {
+  var player = Player(:first_light)
+  for beat in [0, 1] {
+    player.wait_until(time_of(beat))
+    player.press(:stamp(:left))
+  }
+
+  player.wait_until(each(560, 700, 900))
+  player.tab.set_frame_rate(1)
+  player.wait_until(time_of(8))
+  expect player.heard() == [1120, 1680].map(time => Note { time, foot: :left, kind: :shrimp })
+}
+
+test "a morsel rings once, whether you pause just before its note or just after" {
+  (delay, late) = (each(-100, 0, 350), each(-200, -1, 1, 139, 141, 300))
+  var player = Player(:first_light, delay: delay)
+  player.wait_until(0)
+  player.press(:stamp(:left))
+  player.tab.set_frame_rate(30)
+  player.wait_until(1120 - delay + late)
+  player.tab.set_frame_rate(5)
+  player.take_a_break()
+  player.wait_until(player.time + 1000)
+  player.take_a_break()
+  player.wait_until(time_of(4))
+  expect player.heard() == [Note { time: 1120, foot: :left, kind: :shrimp }]
+}
+
+test "a morsel that rang just before a pause can still be caught after it" {
+  var player = Player(:first_light)
+  player.wait_until(0)
+  player.press(:stamp(:left))
+  player.wait_until(time_of(2) + 50)
+  player.take_a_break()
+  expect player.count_sent(sound => sound is :surfacing(_, _)) == 1
+  player.wait_until(time_of(2))
+  player.press(:dip)
+  player.wait_until(time_of(3))
+  expect counts(player.tab) == "Eaten 1, Fed 0, Missed 0"
+}
+
+test "a count-in repeats the chick's peeps only if its note is still to ring" {
+  (late, peeps) = each((-50, 2), (50, 0))
+  var player = Player(:nursery)
+  player.wait_until(time_of(10))
+  player.press(:stamp(:left))
+  player.wait_until(time_of(12) + late)
+  player.take_a_break()
+  expect player.count_sent(sound => sound is :peep) == peeps
+}
+
+// A lagoon takes seconds to play, so each has one fixed seed, and not a generated one.
+test "through a whole lagoon, with pauses and uneven frames, each morsel has one note" {
+  set_time_limit(120s)
+  place = each(0..6)
+  var luck = random.new(place)
+  var player = Player(Lagoon.all[place], delay: [0, 350, -100][place % 3])
+  end = time_of(player.model.dance.length())
+  while player.time < end - 2000 {
+    player.wait_until(player.time + luck.between(1, 700))
+    match luck.below(30) {
+      0 => player.take_a_break()
+      1..=4 => player.tab.set_frame_rate([1, 1, 2, 3, 11][luck.below(5)])
+      5..=16 => player.press(:stamp(Foot.all[luck.below(2)]))
+      17..=24 => player.press(:dip)
+      else => {}
+    }
+  }
+
+  player.wait_until(end + 2000)
+  player.model.advance(end)
+  expect player.rung.size >= 10
+  expect player.heard() == player.stirred()
+  tally = player.model.meal.tally()
+  expect counts(player.tab) == "Eaten {tally.eaten}, Fed {tally.fed}, Missed {tally.missed}"
+}
