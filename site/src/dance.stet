@@ -23,6 +23,10 @@ pub type Dance {
   claim every wish in @wishes {
     any morsel in @water.morsels { morsel.arrives == wish }
   }
+  claim every stamp in @lifted { stamp.dancer == :chick and open_beat(stamp.time) == @beat }
+  // Feet rest early enough for every morsel to arrive before the lagoon ends.
+  claim @lifted.is_empty() or @beat < @resting_beat()
+  claim every morsel in @water.morsels { 0 <= morsel.arrives < @length() }
   // In its solo, the chick makes no stamp that isn't in a phrase that it learned from you.
   claim if @water.lagoon.is_solo() {
     (every stamp in @water.stamps { is_learned(stamp, @repertoire) })
@@ -63,15 +67,29 @@ pub fn Dance.solo_lesson(self) -> Lesson? {
   if @water.lagoon.is_solo() { @repertoire.get(@beat / phrase_beats) } else { none }
 }
 
+// What has been announced stays true. Nothing changes which morsels arrive, or whose they are, up
+// to the beat after the open one, which is as far ahead as the bubbles and peeps tell.
+pub spec fn Dance.follows_from(self, earlier: Dance) -> Bool {
+  @beat >= earlier.beat and every beat: Int {
+    if beat <= earlier.beat + 1 {
+      @water.arriving(beat) == earlier.water.arriving(beat)
+        and @wishes.has(beat) == earlier.wishes.has(beat)
+    }
+  }
+}
+
 pub fn Dance.stamp(edit self, foot: Foot, time: Int) {
   require @can_stamp() and open_beat(time) == @beat
   claim @repertoire == old @repertoire
+  claim @follows_from(old self)
 
   @water.land(Stamp { dancer: :you, foot, time })
 }
 
 pub fn Dance.advance(edit self, time: Int) {
   claim @repertoire == old @repertoire
+  claim @follows_from(old self)
+  claim @beat == max(old @beat, min(open_beat(time), old @length())) and @length() == old @length()
 
   while @beat < open_beat(time) and not @is_over() {
     @land_chick(time_of(@beat + 1))

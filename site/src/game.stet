@@ -25,6 +25,7 @@ spec fn left_alone(dance: Dance, time: Int) -> Dance {
 pub fn Game.advance(edit self, time: Int) {
   // Misses only thin the music: the dance goes on in the same way, whatever became of the meal.
   claim identical(@dance, left_alone(old @dance, time))
+  claim @dance.follows_from(old @dance)
 
   from = @dance.beat
   @dance.advance(time)
@@ -40,6 +41,8 @@ pub fn Game.play(edit self, move: Move, time: Int) -> Bool {
     @dance.water.stamps
       == left_alone(old @dance, time).water.stamps + [Stamp { dancer: :you, foot, time }]
   }
+
+  claim @dance.follows_from(old @dance)
 
   @advance(time)
   if open_beat(time) != @dance.beat or @dance.is_over() { return false }

@@ -1,5 +1,5 @@
 // The stamps that have landed in a lagoon, and the morsels that they stirred up.
-import ./beats { beat_at }
+import ./beats { beat_at, open_beat }
 import ./lagoon { Lagoon }
 import ./mud { Foot, Kind }
 
@@ -23,6 +23,10 @@ pub type Water {
   }
   // Each kind always takes the same time to rise.
   claim every morsel in @morsels { morsel.arrives - morsel.stirred == morsel.kind.rise_beats }
+  // A morsel is of the kind that lay under that foot.
+  claim every morsel in @morsels {
+    morsel.kind == @lagoon.mud_at(morsel.stirred).under(morsel.stamp.foot)
+  }
 
 pub fn Water.new(lagoon: Lagoon) -> Water { Water { lagoon } }
 
@@ -30,6 +34,9 @@ pub fn Water.new(lagoon: Lagoon) -> Water { Water { lagoon } }
 pub fn Water.land(edit self, stamp: Stamp) {
   claim @stamps == old @stamps + [stamp] and @lagoon == old @lagoon
   claim every i, morsel in old @morsels { @morsels.get(i) == morsel }
+  claim every beat: Int {
+    if beat <= open_beat(stamp.time) + 1 { @arriving(beat) == old @arriving(beat) }
+  }
 
   @stamps.push(stamp)
   stirred = beat_at(stamp.time) else return
