@@ -4,6 +4,8 @@ import ./beats { beat_ms }
 import ./dance { Dance }
 import ./water { Morsel }
 
+part chimes/once
+
 pub type Chimes {
   // The first beat whose notes haven't been sent.
   unsent: Size = 0,
@@ -16,6 +18,11 @@ pub fn Chimes.new() -> Chimes { Chimes {} }
 
 // The morsels whose notes should be sent now. Any from a beat that had no frame will ring late.
 pub fn Chimes.send(edit self, dance: Dance) -> List<Morsel> {
+  claim every beat: Int {
+    result.filter(morsel => morsel.arrives == beat)
+      == if old @unsent <= beat <= dance.beat { dance.water.arriving(beat) } else { [] }
+  }
+
   due = dance.water.morsels.filter(morsel => @unsent <= morsel.arrives <= dance.beat)
   @unsent = dance.beat + 1
   due
