@@ -2,7 +2,7 @@
 import ./beats { beat_at, open_beat }
 import ./dance { Dance }
 import ./lagoon { Lagoon }
-import ./meal { Meal }
+import ./meal { Meal, Outcome }
 import ./mud { Foot }
 import ./season { Season }
 import ./water { Stamp }
@@ -10,6 +10,28 @@ import ./water { Stamp }
 pub type Move = stamp(Foot) | dip
 
 pub type Game { pub readonly dance: Dance, pub readonly meal: Meal }
+  claim is_settled(@meal, @dance, @dance.beat)
+
+// Each beat before `until` was settled by what arrived on it, whose that was, and your beak.
+spec fn is_settled(meal: Meal, dance: Dance, until: Int) -> Bool {
+  (every beat: Int {
+    meal.outcome_at(beat)
+      == if 0 <= beat < until { fair_outcome(dance, meal.dips, beat) } else { none }
+  })
+    and every mouthful in meal.mouthfuls {
+      mouthful.beat < until and mouthful.morsels == dance.water.arriving(mouthful.beat).size
+    }
+}
+
+spec fn fair_outcome(dance: Dance, dips: [Int], beat: Int) -> Outcome? {
+  if dance.water.arriving(beat).is_empty() {
+    if dips.has(beat) { :empty } else { none }
+  } else if dance.wishes.has(beat) {
+    if dips.has(beat) { :snatched } else { :fed }
+  } else {
+    if dips.has(beat) { :eaten } else { :drifted }
+  }
+}
 
 pub fn Game.new(lagoon: Lagoon, season: Season) -> Game {
   Game { dance: Dance(lagoon, season), meal: Meal() }
@@ -26,10 +48,13 @@ pub fn Game.advance(edit self, time: Int) {
   // Misses only thin the music: the dance goes on in the same way, whatever became of the meal.
   claim identical(@dance, left_alone(old @dance, time))
   claim @dance.follows_from(old @dance)
+  claim @meal.dips == old @meal.dips
 
   from = @dance.beat
   @dance.advance(time)
   for beat in from..@dance.beat {
+    invariant is_settled(@meal, @dance, beat)
+
     @meal.settle(beat, @dance.water.arriving(beat).size, @dance.wishes.has(beat))
   }
 }
@@ -43,6 +68,18 @@ pub fn Game.play(edit self, move: Move, time: Int) -> Bool {
   }
 
   claim @dance.follows_from(old @dance)
+
+  // A move is refused only if its beat has passed, the lagoon is over, or your feet are resting.
+  spec may_stamp =
+    open_beat(time) < old @dance.resting_beat() and not old @dance.water.lagoon.is_solo()
+  claim result
+    == (old @dance.beat <= open_beat(time) < @dance.length() and (move == :dip or may_stamp))
+
+  // Your beak is in the water for the beats that you dipped on, and no others.
+  claim every beat: Int {
+    @meal.dips.has(beat)
+      == (old @meal.dips.has(beat) or (result and move == :dip and beat_at(time) == beat))
+  }
 
   @advance(time)
   if open_beat(time) != @dance.beat or @dance.is_over() { return false }

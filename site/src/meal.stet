@@ -33,6 +33,8 @@ pub type Meal {
   pub readonly mouthfuls: List<Mouthful> = [],
   pub readonly fullness: Fullness = 4,
 }
+  // No beat is settled twice.
+  claim every i in 1..@mouthfuls.size { @mouthfuls[i - 1].beat < @mouthfuls[i].beat }
 
 pub fn Meal.new() -> Meal { Meal {} }
 
@@ -40,6 +42,7 @@ pub fn Meal.dip(edit self, beat: Int) { @dips.push(beat) }
 
 // Call this once it's too late to dip on `beat`.
 pub fn Meal.settle(edit self, beat: Int, morsels: Size, is_wanted: Bool) {
+  proved require every mouthful in @mouthfuls { mouthful.beat < beat }
   spec has_dipped = old @dips.has(beat)
   spec is_miss = has_dipped != (morsels > 0 and not is_wanted)
 
@@ -63,6 +66,11 @@ pub fn Meal.outcome_at(self, beat: Int) -> Outcome? {
 }
 
 pub fn Meal.tally(self) -> Tally {
+  claim result.eaten == @mouthfuls.sum(it => if it.outcome == :eaten { it.morsels } else { 0 })
+  claim result.fed == @mouthfuls.sum(it => if it.outcome == :fed { it.morsels } else { 0 })
+  claim result.eaten + result.fed + result.missed
+    == @mouthfuls.sum(it => if it.outcome == :empty { 0 } else { it.morsels })
+
   Tally { eaten: @count(:eaten), fed: @count(:fed), missed: @count(:drifted) + @count(:snatched) }
 }
 
