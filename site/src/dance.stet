@@ -32,6 +32,17 @@ pub type Dance {
     (every stamp in @water.stamps { is_learned(stamp, @repertoire) })
       and every stamp in @lifted { is_learned(stamp, @repertoire) }
   }
+  // And so far it has left no step out, and made none twice.
+  claim if @water.lagoon.is_solo() {
+    every step: Stamp {
+      @water.stamps.count_of(step) + @lifted.count_of(step)
+        == if is_due(step, @repertoire, @beat) { 1 } else { 0 }
+    }
+  }
+
+spec fn is_due(step: Stamp, repertoire: [Lesson], beat: Int) -> Bool {
+  step.dancer == :chick and is_learned(step, repertoire) and step.time <= beat * beat_ms
+}
 
 spec fn is_learned(stamp: Stamp, repertoire: [Lesson]) -> Bool {
   beat = stamp.time / beat_ms
@@ -43,10 +54,11 @@ spec fn is_learned(stamp: Stamp, repertoire: [Lesson]) -> Bool {
 
 pub fn Dance.new(lagoon: Lagoon, season: Season) -> Dance {
   claim every lesson in result.repertoire { season.lessons.has(lesson) }
+  claim result.repertoire.is_empty() == season.lessons.is_empty()
+  claim result.water.lagoon == lagoon and result.water.stamps.is_empty()
 
-  var dance = Dance { water: Water(lagoon), repertoire: season.solo() }
-  dance.lifted = dance.chick_stamps()
-  dance
+  (water, repertoire) = (Water(lagoon), season.solo())
+  Dance { lifted: chick_stamps(water, repertoire, 0), water, repertoire }
 }
 
 // The beat on which all feet come to rest.
@@ -63,8 +75,10 @@ pub fn Dance.is_over(self) -> Bool { @beat >= @length() }
 pub fn Dance.can_stamp(self) -> Bool { @beat < @resting_beat() and not @water.lagoon.is_solo() }
 
 // The phrase of yours that the chick is dancing, if this is its solo.
-pub fn Dance.solo_lesson(self) -> Lesson? {
-  if @water.lagoon.is_solo() { @repertoire.get(@beat / phrase_beats) } else { none }
+pub fn Dance.solo_lesson(self) -> Lesson? { lesson_at(@water.lagoon, @repertoire, @beat) }
+
+fn lesson_at(lagoon: Lagoon, repertoire: [Lesson], beat: Size) -> Lesson? {
+  if lagoon.is_solo() { repertoire.get(beat / phrase_beats) } else { none }
 }
 
 // What has been announced stays true. Nothing changes which morsels arrive, or whose they are, up
@@ -86,15 +100,25 @@ pub fn Dance.stamp(edit self, foot: Foot, time: Int) {
   @water.land(Stamp { dancer: :you, foot, time })
 }
 
+pub spec fn Dance.your_stamps(self) -> [Stamp] {
+  @water.stamps.filter(stamp => stamp.dancer == :you)
+}
+
 pub fn Dance.advance(edit self, time: Int) {
   claim @repertoire == old @repertoire
   claim @follows_from(old self)
   claim @beat == max(old @beat, min(open_beat(time), old @length())) and @length() == old @length()
 
+  // Time alone makes no stamp of yours, and loses none.
+  claim @your_stamps() == old @your_stamps()
+
   while @beat < open_beat(time) and not @is_over() {
+    // The prover can find this for itself, but takes much longer.
+    invariant @follows_from(old self) and @your_stamps() == old @your_stamps()
+
     @land_chick(time_of(@beat + 1))
     @beat += 1
-    @lifted = @chick_stamps()
+    @lifted = chick_stamps(@water, @repertoire, @beat)
     if @is_tempted(@beat + 1) { @wishes.push(@beat + 1) }
   }
 
@@ -113,12 +137,15 @@ fn Dance.is_tempted(self, beat: Int) -> Bool {
 }
 
 // In practice it copies your latest phrase, or an older one if you haven't yet danced here.
-fn Dance.chick_stamps(self) -> List<Stamp> {
-  (index, place) = (@beat / phrase_beats, @beat % phrase_beats)
-  if @solo_lesson() is some(lesson) { return chick.perfect_stamps(lesson.phrase[place], @beat) }
-  if not chick.practices(@water.lagoon, index) { return [] }
+fn chick_stamps(water: Water, repertoire: [Lesson], beat: Size) -> List<Stamp> {
+  (index, place) = (beat / phrase_beats, beat % phrase_beats)
+  if lesson_at(water.lagoon, repertoire, beat) is some(lesson) {
+    return chick.perfect_stamps(lesson.phrase[place], beat)
+  }
 
-  known = @repertoire.map(lesson => lesson.phrase) + your_phrases(@water.stamps, index)
+  if not chick.practices(water.lagoon, index) { return [] }
+
+  known = repertoire.map(lesson => lesson.phrase) + your_phrases(water.stamps, index)
   latest = known.last() else return []
-  chick.clumsy_stamps(latest[place], @beat, @water.lagoon)
+  chick.clumsy_stamps(latest[place], beat, water.lagoon)
 }

@@ -58,6 +58,11 @@ pub fn your_phrases(stamps: [Stamp], count: Int) -> List<Phrase> {
     not is_still(phrase) and any index in 0..count { was_danced(phrase, stamps, :you, index) }
   }
 
+  claim every index in 0..count {
+    phrase = danced_in(stamps, :you, index)
+    is_still(phrase) or result.has(phrase)
+  }
+
   var phrases = List<Phrase>()
   for index in 0..count {
     phrase = danced_in(stamps, :you, index)

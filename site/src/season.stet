@@ -1,7 +1,7 @@
 // What lasts from one lagoon to the next: how far you've come, and what the chick has learned.
 import json { Json }
 import ./lagoon { Lagoon }
-import ./phrase { Phrase, was_danced, your_phrases }
+import ./phrase { Phrase, danced_in, is_still, was_danced, your_phrases }
 import ./water { Water }
 
 // A phrase that the chick watched you dance, and where.
@@ -41,6 +41,17 @@ pub fn Season.finish(edit self, water: Water) {
   }
 
   claim @finished.has(water.lagoon) and every lagoon in old @finished { @finished.has(lagoon) }
+
+  // However you did, the next lagoon opens.
+  claim if water.lagoon.next() is some(next) { @is_open(next) }
+
+  // It learns every phrase that you danced here, and forgets none from elsewhere.
+  claim every index in 0..water.lagoon.phrases {
+    phrase = danced_in(water.stamps, :you, index)
+    is_still(phrase) or @lessons.has(Lesson { lagoon: water.lagoon, phrase })
+  }
+
+  claim every lesson in old @lessons { lesson.lagoon == water.lagoon or @lessons.has(lesson) }
 
   here = water.lagoon
   if not @finished.has(here) { @finished.push(here) }
