@@ -16,6 +16,14 @@ pub fn after_beat(beat: Int, sound: Sound) -> Cue {
   Cue { time: time_of(beat) + beat_ms / 2, sound }
 }
 
+spec fn says_to_dip(cues: [Cue]) -> Bool {
+  any cue in cues { cue.sound is :surfacing(_, _) }
+}
+
+spec fn is_yours(dance: Dance, beat: Int) -> Bool {
+  not dance.wishes.has(beat) and any morsel in dance.water.morsels { morsel.arrives == beat }
+}
+
 // What to play for the dance's open beat, besides its notes. It's all known three quarters of a
 // beat ahead, which leaves time to schedule it exactly.
 pub fn signals(dance: Dance) -> List<Cue> {
@@ -27,6 +35,9 @@ pub fn signals(dance: Dance) -> List<Cue> {
     == dance.wishes.has(dance.beat + 1)
   claim every cue in result { cue.sound is not :note(_, _, _) }
 
+  // You're told to dip just when the next note is yours, so your ears never make you rob the chick.
+  claim says_to_dip(result) == is_yours(dance, dance.beat + 1)
+
   lagoon = dance.water.lagoon
   steps = dance.lifted.map(stamp => Cue { time: stamp.time, sound: footfall(lagoon, stamp) })
   [pulse(dance.beat)] + warnings(dance, dance.beat) + steps + landmarks(dance)
@@ -35,6 +46,10 @@ pub fn signals(dance: Dance) -> List<Cue> {
 // The last beat of a count-in repeats its warnings, which a pause may have made you forget. But if
 // the open beat's note has already rung, a peep would seem to ask for the one after it.
 pub fn count_in(dance: Dance, has_rung: Bool = false) -> List<Cue> {
+  claim says_to_dip(result) == is_yours(dance, dance.beat)
+  claim (any cue in result { cue.sound is :peep })
+    == (dance.wishes.has(dance.beat) and not has_rung)
+
   List.filled_by(count_in_beats, i => pulse(dance.beat - count_in_beats + i))
     + warnings(dance, dance.beat - 1).filter(cue => not (has_rung and cue.sound is :peep))
 }
@@ -59,6 +74,8 @@ fn note_of(lagoon: Lagoon, morsel: Morsel) -> Sound {
 }
 
 fn warnings(dance: Dance, beat: Int) -> List<Cue> {
+  claim says_to_dip(result) == is_yours(dance, beat + 1)
+
   rising = dance.water.morsels.filter(morsel => morsel.stirred < beat < morsel.arrives)
   is_wanted = dance.wishes.has(beat + 1)
   bubbles = rising.map(morsel => after_beat(beat, bubbling(morsel, beat, is_wanted)))
@@ -89,6 +106,11 @@ fn footfall(lagoon: Lagoon, stamp: Stamp) -> Sound {
 
 // What you hear at once when you make a move.
 pub fn answer(game: Game, move: Move, time: Int) -> Sound {
+  // A splash means that you stirred something up, and a gulp that you caught a note of your own.
+  claim (result is :splash(_, _, _)) == (move != :dip and beat_at(time) is not none)
+  claim (result is :gulp(_))
+    == (move == :dip and beat_at(time) is some(beat) and is_yours(game.dance, beat))
+
   water = game.dance.water
   if move is :stamp(foot) {
     return footfall(water.lagoon, Stamp { dancer: :you, foot, time })
