@@ -1,0 +1,139 @@
+#!/usr/bin/env node
+// Listens to the built page in Chromium. The page tests stop at the Speaker port, and these go on
+// from there, to the samples that Web Audio makes and the words that the browser is asked to say.
+import assert from "node:assert/strict"
+import { readFile } from "node:fs/promises"
+import { after, test } from "node:test"
+import { openChromium } from "./studio/chromium.mjs"
+import { Recording } from "./studio/recording.mjs"
+
+const boothScript = await readFile(new URL("studio/booth.js", import.meta.url), "utf8")
+const chromium = await openChromium(process.env.SITE)
+after(() => chromium.close())
+
+// `perform` runs in the page, where it has `booth` and nothing from this file.
+async function record(perform, finished = []) {
+  const season = JSON.stringify({ finished, lessons: [] })
+  const { marks, sound } = await chromium.evaluate(
+    `localStorage.clear(); localStorage.season = ${JSON.stringify(season)}; ${boothScript}`,
+    `booth.record(${perform})`,
+  )
+  return { ...marks, sound: new Recording(sound) }
+}
+
+function assertBetween(low, value, high) {
+  assert(low <= value && value <= high, `${value} isn't between ${low} and ${high}`)
+}
+
+test("each knock reaches the ear on its beat, and they don't wobble", async () => {
+  const { sound, first } = await record(async () => {
+    const first = await booth.begin()
+    await booth.wait(12 * 560)
+    return { first }
+  })
+  const lags = []
+  for (let time = first - 4 * 560; time < first + 12 * 560; time += 560) {
+    assertBetween(0.08, sound.peak(time - 20, 100), 1)
+    lags.push(sound.onsetNear(time) - time)
+  }
+
+  for (const lag of lags) assertBetween(-20, lag, 20)
+  assertBetween(0, Math.max(...lags) - Math.min(...lags), 3)
+})
+
+test("a stamp splashes at once in that foot's ear, and rings there two beats later", async () => {
+  const { sound, first } = await record(async () => {
+    const first = await booth.begin()
+    for (const key of ["KeyF", "KeyJ"]) {
+      await booth.wait(560)
+      await booth.press(key)
+      await booth.wait(3 * 560)
+    }
+
+    await booth.wait(560)
+    return { first }
+  })
+  for (const [beat, hz, near, far] of [[1, 594, "left", "right"], [5, 880, "right", "left"]]) {
+    // A splash can't be sent ahead, so it's as late as the booth's headphones.
+    const splash = ear => sound.bandLevel([1300, 3000], first + beat * 560 + 120, ear)
+    assertBetween(0.02, splash(near), 1)
+    assertBetween(0, splash(far), splash(near) / 2)
+
+    const note = (ms, ear) => sound.level(hz, first + (beat + 2) * 560 + ms, ear)
+    assertBetween(0, note(-120, near), 0.02)
+    assertBetween(0.1, note(0, near), 1)
+    assertBetween(0, note(0, far), note(0, near) * 0.75)
+    assertBetween(0.002, note(700, near), note(0, near) / 2)
+  }
+})
+
+test("the chick is heard to peep twice, in the beat before its note", async () => {
+  const { sound, first } = await record(async () => {
+    const first = await booth.begin()
+    await booth.wait(10 * 560)
+    await booth.press("KeyF")
+    await booth.wait(3 * 560)
+    return { first }
+  }, ["first_light"])
+  const chirp = beat => sound.bandLevel([2400, 3200], first + beat * 560 + 20)
+  for (const beat of [11, 11.5]) assertBetween(0.04, chirp(beat), 1)
+  for (const beat of [9, 9.5, 12, 12.5]) assertBetween(0, chirp(beat), 0.02)
+})
+
+test("a pause silences a note that was on its way, which rings after the count-in", async () => {
+  const { sound, first, resumed } = await record(async () => {
+    const first = await booth.begin()
+    await booth.press("KeyF")
+    await booth.wait(800)
+    await booth.press("Escape")
+    await booth.wait(3000)
+    const resumed = await booth.wadeIn()
+    await booth.wait(560)
+    return { first, resumed }
+  })
+  assertBetween(0, sound.level(528, first + 2 * 560), 0.02)
+  assertBetween(0, sound.peak(first + 3000, 800), 0.001)
+  assertBetween(0.1, sound.level(528, resumed), 1)
+})
+
+test("sound that the browser has put to sleep comes back, and is on the beat", async () => {
+  const { sound, resumed } = await record(async () => {
+    await booth.begin()
+    await booth.press("Escape")
+    booth.putSoundToSleep()
+    await booth.wait(900)
+    const resumed = await booth.wadeIn()
+    await booth.wait(2 * 560)
+    return { resumed }
+  })
+  for (let time = resumed - 4 * 560; time <= resumed + 560; time += 560) {
+    assertBetween(-20, sound.onsetNear(time) - time, 20)
+  }
+})
+
+test("both feet and the beak on every beat, over the whole band, don't clip", async () => {
+  const { sound, first, parts } = await record(async () => {
+    const first = await booth.begin()
+    for (let beat = 0; beat < 32; beat++) {
+      for (const key of ["KeyF", "KeyJ", "Space"]) await booth.press(key)
+      await booth.wait(560)
+    }
+
+    return { first, parts: document.querySelectorAll(".band .lit").length }
+  })
+  assert.equal(parts, 5)
+  for (const ear of ["left", "right"]) assertBetween(0.3, sound.peak(first, 32 * 560, ear), 0.99)
+})
+
+test("the browser is asked to say the briefing, and to stop when the dance starts", async () => {
+  const { shown, speech } = await record(async () => {
+    await booth.press("Space")
+    await booth.wait(100)
+    const shown = document.querySelector("h1 + p").textContent
+    await booth.wadeIn()
+    return { shown, speech: booth.speech }
+  })
+  assert.match(shown, /^Stamp on the beat/)
+  const text = `First Light. ${shown} Press Space to wade in.`
+  assert.deepEqual(speech, ["cancel", "cancel", { text, lang: "en", volume: 1 }, "cancel"])
+})

@@ -1,0 +1,99 @@
+// Runs in the page, before its own script. The page gets a clock that moves only while a test
+// waits, and its sound is rendered into a buffer, so a recording is the same on a busy machine.
+{
+  const sampleRate = 32000
+  const frameMs = 20
+
+  // As on a real device, the audio clock moves in steps, and sound takes a while to reach the ear.
+  const stepMs = 16
+  const latency = { baseLatency: 0.04, outputLatency: 0.08 }
+
+  let now = 5000, lastFrameId = 0
+  const frames = new Map()
+  performance.now = () => now
+  Object.defineProperty(Event.prototype, "timeStamp", { get: () => now })
+  window.requestAnimationFrame = callback => (frames.set(++lastFrameId, callback), lastFrameId)
+  window.cancelAnimationFrame = id => frames.delete(id)
+
+  const audio = new OfflineAudioContext(2, 30 * sampleRate, sampleRate)
+  const carryOn = audio.resume.bind(audio)
+  let state = "closed", rendering, renderedMs = 0
+  // The page's time when the audio clock was at zero. It slips while the sound is asleep.
+  let audioStart = now
+  Object.assign(audio, latency, { resume: async () => void (state = "running") })
+  Object.defineProperty(audio, "state", { get: () => state })
+  window.AudioContext = function () {
+    state = "running"
+    return audio
+  }
+
+  const speech = []
+  speechSynthesis.cancel = () => speech.push("cancel")
+  speechSynthesis.speak = ({ text, lang, volume }) => speech.push({ text, lang, volume })
+
+  async function renderToNow() {
+    const ms = Math.floor((now - audioStart) / stepMs) * stepMs
+    if (ms == renderedMs) return
+    renderedMs = ms
+    // This is rounded up to a whole block of samples.
+    const reached = audio.suspend((ms - 1) / 1000)
+    if (rendering) carryOn()
+    else rendering = audio.startRendering()
+    await reached
+  }
+
+  const settle = () => scheduler.postTask(() => {})
+
+  window.booth = {
+    speech,
+
+    async wait(ms) {
+      for (const end = now + ms; now < end; await settle()) {
+        now += frameMs
+        if (state == "running") await renderToNow()
+        else audioStart += frameMs
+        const due = [...frames.values()]
+        frames.clear()
+        for (const callback of due) callback(now)
+      }
+    },
+
+    async press(code) {
+      const key = code == "Space" ? " " : code.replace(/^Key(.)/, (_, it) => it.toLowerCase())
+      for (const type of ["keydown", "keyup"]) {
+        const event = new KeyboardEvent(type, { code, key, bubbles: true, cancelable: true })
+        document.querySelector("main").dispatchEvent(event)
+        await settle()
+      }
+    },
+
+    // Presses Space and waits out the count-in. Gives the time of the beat that it leads to.
+    async wadeIn() {
+      await booth.press("Space")
+      await booth.wait(5 * 560)
+      return now
+    },
+
+    // Goes from the title to the first beat, leaving time for the greeting to die away.
+    async begin() {
+      await booth.press("Space")
+      await booth.wait(2000)
+      return booth.wadeIn()
+    },
+
+    putSoundToSleep() {
+      state = "suspended"
+    },
+
+    async record(perform) {
+      while (!document.querySelector("main")) await booth.wait(frameMs)
+      const marks = await perform()
+      carryOn()
+      const buffer = await rendering
+      const length = renderedMs * sampleRate / 1000
+      const [left, right] = [0, 1].map(ear => buffer.getChannelData(ear).slice(0, length).join())
+      const start = audioStart + 1000 * (latency.baseLatency + latency.outputLatency)
+      return { marks, sound: { left, right, sampleRate, start } }
+    },
+  }
+}
