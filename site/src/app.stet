@@ -2,19 +2,29 @@
 import widgets/dialog
 import ./controls
 import ./demo
+import ./game
 import ./narrator
 import ./panels
 import ./preferences
 import ./scene/scene { Scene }
 import ./score
+import ./season
 import ./session
 import ./speaker { BrowserSpeaker, Speaker }
 import ./top_bar { TopBar }
+import ./water
 import ./words
 
 with Speaker = BrowserSpeaker {}
 
 claim before session.forget_season() { dialog.confirm returned true }
+
+// The chick learns only from a lagoon that you played to its end, and never from the title's demo.
+claim never uses season.Season.finish except [session.finish]
+
+// A stamp comes only from a move or from the chick, and a move only from a press or from the demo.
+claim never uses water.Water.land except [game.Game.play, game.Game.advance]
+claim never uses game.Game.play except [session.press, demo.play]
 
 view Page() {
   <main

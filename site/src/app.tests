@@ -1,6 +1,9 @@
-import test_tabs { css, wait }
+import json
+import test_tabs { css, open_tab, wait }
 import ./lagoon { Lagoon }
+import ./phrase { written }
 import ./players { season_of }
+import ./season { Lesson, Season }
 import ./tabs { Ears, counts, heading, one_beat, open_briefing, perform, wade_in }
 
 with test_tabs, Speaker = Ears {}
@@ -116,6 +119,33 @@ test "a summary still leads somewhere after another tab has begun a new season" 
   tab.store(:local, "season", none)
   tab.click("Fly on")
   expect heading(tab) == "First Light" and tab.is_visible("Wade in")
+}
+
+test "two tabs that dance at the same time both teach the chick" {
+  first = open_briefing(season_of([(:first_light, "L.......")]))
+  second = open_tab("/")
+  second.set_frame_rate(2)
+  for key in ["space", "f", "space"] { second.press(key) }
+  first.set_frame_rate(2)
+  wade_in(first)
+  second.press("j")
+  perform(first, "FF")
+  wait(80s)
+  expect (heading(first), heading(second)) == ("The Nursery", "First Light")
+  saved = json.decode<Season>(first.stored(:local, "season") else "")
+  expect saved.lessons == [
+    Lesson { lagoon: :first_light, phrase: written("R.......") },
+    Lesson { lagoon: :nursery, phrase: written("LL......") },
+  ]
+}
+
+test "a lagoon that you leave early teaches the chick nothing" {
+  season = season_of([(:first_light, "L.......")])
+  tab = open_briefing(season)
+  wade_in(tab)
+  perform(tab, "FJFJFJFJF")
+  for key in ["escape", "q"] { tab.press(key) }
+  expect tab.is_visible("Wade in") and tab.stored(:local, "season") == json.encode(season)
 }
 
 // The chick's splashes since call number `from`, written as the keys that would have made them.

@@ -1,6 +1,7 @@
 // These tests hold the notes that the page plays against the morsels, one for one.
 import random
 import test_tabs { BrowserTab, wait }
+import ./lag { longest_delay }
 import ./mud { Foot, Kind }
 import ./players { season_of }
 import ./sounds { Sound }
@@ -98,6 +99,27 @@ fn Player.stirred(self) -> List<Note> {
     foot: morsel.stamp.foot,
     kind: morsel.kind,
   }))
+}
+
+test "each note is sent ahead of its moment, even with the longest headphone delay" {
+  var player = Player(:first_light, delay: longest_delay)
+  player.wait_until(0)
+  player.press(:stamp(:right))
+  player.tab.set_frame_rate(30)
+  player.wait_until(1120 - longest_delay - 20)
+  expect player.heard() == [Note { time: 1120, foot: :right, kind: :shrimp }]
+}
+
+test "notes ring again from the first beat of the next visit" {
+  var player = Player(:first_light)
+  player.wait_until(time_of(6))
+  for key in ["escape", "q"] { player.tab.press(key) }
+  player.wade_in()
+  player.wait_until(0)
+  player.press(:stamp(:left))
+  player.wait_until(1000)
+  player.take_a_break()
+  expect player.heard() == [Note { time: 1120, foot: :left, kind: :shrimp }]
 }
 
 test "a morsel still rings if no frame comes during its beat" {
