@@ -67,17 +67,22 @@ test("a stamp splashes at once in that foot's ear, and rings there two beats lat
   }
 })
 
-test("the chick is heard to peep twice, in the beat before its note", async () => {
+test("the chick is heard to peep twice before its note, and to trill once it's fed", async () => {
   const { sound, first } = await record(async () => {
     const first = await booth.begin()
     await booth.wait(10 * 560)
     await booth.press("KeyF")
-    await booth.wait(3 * 560)
+    await booth.wait(4 * 560)
     return { first }
   }, ["first_light"])
   const chirp = beat => sound.bandLevel([2400, 3200], first + beat * 560 + 20)
   for (const beat of [11, 11.5]) assertBetween(0.04, chirp(beat), 1)
   for (const beat of [9, 9.5, 12, 12.5]) assertBetween(0, chirp(beat), 0.02)
+
+  // The highest chirp of the trill waits for the three below it.
+  const highest = ms => sound.bandLevel([3960, 4160], first + 12.5 * 560 + ms)
+  assertBetween(0.005, highest(135), 1)
+  assertBetween(0, highest(0), highest(135) / 2)
 })
 
 test("a pause silences a note that was on its way, which rings after the count-in", async () => {

@@ -5,7 +5,8 @@
   const frameMs = 20
 
   // As on a real device, the audio clock moves in steps, and sound takes a while to reach the ear.
-  const stepMs = 16
+  // A step mustn't divide a beat, or it would hide a wobble.
+  const stepMs = 12
   const latency = { baseLatency: 0.04, outputLatency: 0.08 }
 
   let now = 5000, lastFrameId = 0
