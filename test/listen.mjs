@@ -142,3 +142,21 @@ test("the browser is asked to say the briefing, and to stop when the dance start
   const text = `First Light. ${shown} Press Space to wade in.`
   assert.deepEqual(speech, ["cancel", "cancel", { text, lang: "en", volume: 1 }, "cancel"])
 })
+
+// A page test can only hide the tab, which sends both of these events.
+test("losing the focus pauses and says so, as does being hidden", async () => {
+  const { said } = await record(async () => {
+    await booth.begin()
+    const said = []
+    for (const [target, type] of [[window, "blur"], [document, "visibilitychange"]]) {
+      target.dispatchEvent(new Event(type, { bubbles: true }))
+      await booth.wait(100)
+      said.push(booth.speech.at(-1).text)
+      await booth.wadeIn()
+    }
+
+    return { said }
+  })
+  const paused = "Paused. Press Space to carry on, or Q to leave."
+  assert.deepEqual(said, [paused, paused])
+})

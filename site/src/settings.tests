@@ -21,6 +21,20 @@ test "steadily late stamps bring an offer to match them, which can be taken only
   expect tab.has_text(css("dialog"), "Headphone delay: 200 ms")
 }
 
+test "the offer is spoken, and taking it corrects the delay that you already had" {
+  tab = open_briefing()
+  tab.store(:local, "preferences", `{"delay":250}`)
+  wade_in(tab)
+  wait(460ms)
+  perform(tab, "FJFJFJFJ")
+  tab.press("escape")
+  said = Speaker.say.calls.last()?.args.words else ""
+  expect said.ends_with("running 100 milliseconds early. Press T to match your timing.")
+  tab.click("Match my timing")
+  tab.click("Settings")
+  expect tab.has_text(css("dialog"), "Headphone delay: 150 ms")
+}
+
 test "a delay sends the beat early, but not your own splash" {
   tab = open_briefing()
   tab.click("Settings")

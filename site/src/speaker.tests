@@ -1,5 +1,6 @@
 // These tests listen to the page, and play it by what they hear.
 import test_tabs { BrowserTab, wait }
+import ./lagoon { Lagoon }
 import ./players { season_of }
 import ./tabs { Ears, counts, one_beat, open_briefing, perform, wade_in }
 
@@ -77,4 +78,13 @@ test "the flock murmurs on every beat, and calls its step" {
   pulses = times_of(sound => sound is :pulse(_))
   expect times_of(sound => sound is :murmur(_, _)) == pulses[4..]
   expect times_of(sound => sound is :call(_, _)) == [pulses[4], pulses[8]]
+}
+
+test "the chick's solo is heard in the rhythm that you danced" {
+  tab = open_briefing(season_of(Lagoon.all[..5].map(lagoon => (lagoon, "L..B.R.."))))
+  wade_in(tab)
+  wait(one_beat * 7)
+  beats = times_of(sound => sound is :pulse(_))[4..]
+  expect times_of(sound => sound is :splash(:chick, :left, _)) == [beats[0], beats[3]]
+  expect times_of(sound => sound is :splash(:chick, :right, _)) == [beats[3], beats[5]]
 }

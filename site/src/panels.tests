@@ -1,0 +1,42 @@
+import test_tabs { wait }
+import ./players { season_of }
+import ./speaker { Speaker }
+import ./tabs { Ears, counts, heading, one_beat, open_briefing, perform, wade_in }
+
+with test_tabs, Speaker = Ears {}
+
+test "F and J choose among the open lagoons, as the voice says, and stop at each end" {
+  tab = open_briefing(season_of([(:first_light, "L.......")]))
+  for (key, title) in [
+    ("f", "First Light"), ("f", "First Light"), ("j", "The Nursery"), ("j", "The Nursery"),
+  ] {
+    tab.press(key)
+    said = Speaker.say.calls.last()?.args.words else ""
+    expect heading(tab) == title and said.starts_with(title)
+    expect said.ends_with("F and J choose another lagoon.")
+  }
+}
+
+test "the buttons pause and carry on, and leave" {
+  tab = open_briefing()
+  wade_in(tab)
+  perform(tab, "F")
+  tab.click("Pause")
+  tab.click("Carry on")
+  wait(one_beat * 5)
+  perform(tab, ".v.")
+  expect counts(tab) == "Eaten 1, Fed 0, Missed 0"
+  tab.click("Pause")
+  tab.click("Leave")
+  expect tab.is_visible("Wade in")
+}
+
+test "from a summary, F or Again stays in the lagoon, and J flies on" {
+  (choice, title) = each(("f", "First Light"), ("Again", "First Light"), ("j", "The Nursery"))
+  tab = open_briefing()
+  tab.set_frame_rate(1)
+  wade_in(tab)
+  wait(65s)
+  if choice == "Again" { tab.click(choice) } else { tab.press(choice) }
+  expect heading(tab) == title and tab.is_visible("Wade in")
+}
