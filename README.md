@@ -6,10 +6,19 @@ your steps, and in the sixth it dances them back to you. A season takes about te
 its music is synthesized in the page.
 
     stet run --watch    # serves it at http://127.0.0.1:8080, with Node 22.15 or later
-    stet test
+    stet test --scripts # needs Chromium
     stet prove
 
 It's written in Stet, whose pages are experimental. It has been tried only in Chromium.
+
+## Open questions
+
+- Should the game stop the clock if the browser freezes for most of a beat or more? For now time goes
+  on. The notes that fell in the gap ring late, at the next frame, and any of yours that you didn't
+  dip for are misses. A beat that had no frame at all loses its other sounds, even its peeps.
+- Should a note that rang just before a pause ring again after it? For now it doesn't, so that each
+  morsel has one note. If it wasn't yet too late for that beat, you're counted back in to it, and a
+  note of yours has its loud bubble again and can still be caught.
 
 ## Playing
 
@@ -41,25 +50,40 @@ pause, and the game offers to match your timing. There's a slider in Settings to
 
 | Rule | Proved | Only tested |
 |-|-|-|
-| Every morsel comes from a real stamp | The morsels match the stamps that were on the beat, yours and the chick's, one for one. | That a key or a pad makes one stamp, at the right time. |
-| Each kind always takes the same time to rise | Every morsel arrives its kind's number of beats after its stamp's beat. The whole season has one tempo. | That the note is sent to the speaker for that moment, and drawn to match. |
-| You eat by dipping, and feed by leaving alone | Given what arrived on a beat, a dip eats your note, and no dip feeds the chick its own. It never asks for a note that isn't coming. | That each beat is settled once with the right morsels, and the counts. |
-| Misses only thin the music | Dips and misses change nothing about the morsels, the chick's wishes and steps, or a lagoon's length. A miss lowers the music's fullness, and a catch never does. | That the band follows the fullness, and that the next lagoon opens however you did. |
-| The solo uses phrases you played | A phrase is learned only if you stamped it, step for step. The solo is chosen from those, and is empty only if there are none. In it, the chick makes no other stamp. | That it leaves no step out, which phrases it picks, and that they last through a reload. |
-| It's playable with eyes shut | Each beat's cues have a pulse, a note just when a morsel arrives, and a peep just when the next note is the chick's. | That the page plays those cues, that a player who only listens can catch and feed, and that briefings, pauses and summaries are spoken. |
+| Every morsel comes from a real stamp | The morsels match the stamps that were on the beat, yours and the chick's, one for one. Time passing makes no stamp of yours, and nor does a dip. A move is refused only if its beat has been settled or is outside the lagoon, or it's a stamp while your feet rest. | That each key and pad moves its own foot or the beak, once, at the moment of the press. |
+| Each kind always takes the same time to rise | A morsel is of the kind under that foot, and arrives that kind's number of beats after its stamp's beat, before the lagoon ends. Its note has its foot and kind, and is timed for that beat at the season's one tempo. | That those numbers are 2, 4 and 6, that a note is sent in time, and that it's drawn to match. |
+| Each morsel rings once | For any frames, presses and pauses, the morsels that are sent to ring, less those that a pause cuts off, are just those that arrive. | That the page takes the same steps as the proof does. Its notes are held against the morsels through all six lagoons, with pauses, uneven frames and headphone delays. |
+| You eat by dipping, and feed by leaving alone | Each beat that has passed was settled once, by what arrived, whose it was and whether you dipped on it. A dip eats your note, and no dip feeds the chick its own. The counts add those up. The chick never asks for a note that isn't coming. | How often the chick asks, and that the page shows and says the counts. |
+| Misses only thin the music | Dips and misses change nothing about the morsels, the chick's wishes and steps, or a lagoon's length. Finishing a lagoon opens the next. A miss lowers the music's fullness unless it's empty, and a catch never does. | That the band follows the fullness, and that the page finishes a lagoon however you did. |
+| The solo uses phrases you played | The chick learns just the phrases that you stamped, step for step, apart from the still ones. The solo is chosen from those, and is empty only if there are none. In it, the chick makes each step once, and no other. | Which phrases count as still, which it picks, and that its steps are heard in time. That lessons last through a reload and a second tab, and that leaving early teaches none. |
+| It's playable with eyes shut | Each beat's cues have a pulse, a loud bubble just when the next beat has a note of yours, and a peep just when it has the chick's. Nothing that you do afterward changes that note. Your stamp splashes just when it's on the beat, and your dip gulps just when it's on a note of yours. Every sound has at least one tone. | That the page plays those cues, that they're loud enough and no two are the same, that a player who only listens can catch and feed, and that three keys work the menus, which are spoken. |
+| A season isn't lost by accident | The page calls `forget_season` only after you've said yes. | That Cancel keeps the season. |
 
-The tests check which sounds are sent, and when. The audio's level and timing were measured in
-Chromium, but nobody has yet judged the mix by ear. The speaking voice is the browser's own, so a
-browser that has none needs a screen reader for the menus.
+**Where the proofs stop.** They're about the rules and the cues, for calls that return. The proof
+that each morsel rings once, in chimes/once.stet, drives the real rules with its own loop and its own
+model of the speaker. Nothing is proved about the page's clock, the views or the synthesizer. The
+compiler does check that only `session.press` and the demo make moves, and that only `session.finish`
+teaches the chick.
+
+**Checked at run time.** A saved season's shape is checked as it's read, and a damaged one starts
+afresh. Nothing can tell whether a well-formed one was really danced.
+
+**The sound itself** is tested by test/listen.mjs. It plays the built page in Chromium on a stepped
+clock, and renders its audio offline. It measures the beat's level and timing, which ear a splash and
+a note are in, the chick's peeps, the silence of a pause, and that a busy dance doesn't clip. It also
+reads the words that the browser is asked to say. No test uses a real sound card or hears a voice, and
+nobody has yet judged the mix by ear. The speaking voice is the browser's own, so a browser that has
+none needs a screen reader for the menus.
 
 ## The code
 
-It's all in site/src.
+It's in site/src, apart from the listening script in test/.
 
 - **The rules** have no vars or views: beats, mud, lagoon, water, meal, phrase, season, chick, dance,
   game and lag.
-- **The sound.** cues, flock, band and tuning say what's heard, in the terms of sounds. instruments
-  and voices turn each sound into tones, and synth plays those, behind the port in speaker.
+- **The sound.** cues, flock, band and tuning say what's heard, in the terms of sounds, and chimes
+  keeps track of which notes have been sent. instruments and voices turn each sound into tones, and
+  synth plays those, behind the port in speaker.
 - **The page.** session, preferences and demo have the state, scene/ and score draw the game, and app
   puts it together with the panels, controls, narrator and settings.
 

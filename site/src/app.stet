@@ -19,10 +19,10 @@ with Speaker = BrowserSpeaker {}
 
 claim before session.forget_season() { dialog.confirm returned true }
 
-// The chick learns only from a lagoon that you played to its end, and never from the title's demo.
+// The chick learns only as the session finishes a lagoon, and never from the title's demo.
 claim never uses season.Season.finish except [session.finish]
 
-// A stamp comes only from a move or from the chick, and a move only from a press or from the demo.
+// A stamp comes only from a move or from the chick, and a move only from `press` or the demo.
 claim never uses water.Water.land except [game.Game.play, game.Game.advance]
 claim never uses game.Game.play except [session.press, demo.play]
 
