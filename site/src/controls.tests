@@ -71,3 +71,11 @@ test "a press is judged by its own moment, to the millisecond, however old the l
   tab.press("f")
   expect answers() == [if late.abs() == 140 { left_splash } else { :slosh(:you, :left) }]
 }
+
+test "on a phone, the beak's pad carries on from a pause" {
+  tab = on_first_beat()
+  tab.resize(360, 700)
+  tab.tap("Pause")
+  tab.tap("Beak")
+  expect tab.is_visible("Pause")
+}
