@@ -1,4 +1,7 @@
-import test_tabs { BrowserTab, wait }
+import json
+import test_tabs { BoundingBox, BrowserTab, becomes_true, css, open_blank_tab, wait }
+import ./lagoon { Lagoon }
+import ./players { season_of }
 import ./sounds { Sound }
 import ./speaker { Speaker }
 import ./tabs { Ears, open_briefing, wade_in }
@@ -78,4 +81,34 @@ test "on a phone, the beak's pad carries on from a pause" {
   tab.tap("Pause")
   tab.tap("Beak")
   expect tab.is_visible("Pause")
+}
+
+// A finger finds a pad by its place. The chick has no solo here, so the lagoon is a short one.
+test "the pads stay where they are through every screen, with nothing over them" {
+  set_time_limit(120s)
+  (width, height) = each((360, 700), (320, 520), (844, 390), (768, 1024))
+  season = season_of(Lagoon.all[..5].map(lagoon => (lagoon, "........")))
+  tab = open_blank_tab()
+  tab.store(:local, "season", json.encode(season))
+  tab.resize(width, height)
+  tab.visit("/")
+  tab.set_frame_rate(2)
+  places = uncovered_pads(tab)
+  tab.tap("Beak")
+  expect tab.is_visible("Wade in") and uncovered_pads(tab) == places
+  tab.tap("Beak")
+  expect tab.bounding_boxes(css(".pad")) == places
+  tab.press("escape")
+  expect tab.is_visible("Carry on") and uncovered_pads(tab) == places
+  tab.tap("Beak")
+  expect becomes_true(10s, () => tab.is_visible("Fly home"))
+
+  // This finger was still dancing.
+  tab.tap("Beak")
+  expect tab.is_visible("Fly home") and uncovered_pads(tab) == places
+}
+
+fn uncovered_pads(tab: BrowserTab) -> List<BoundingBox> {
+  panel = tab.bounding_box(css(".panel"))
+  tab.bounding_boxes(css(".pad")).filter(pad => not pad.overlaps(panel))
 }
