@@ -128,9 +128,12 @@ body { margin: 0; background: var(--night); }
 }
 
 @media (max-height: 520px) {
-  .ribbon, .stage:not(.is-playing) .deck { display: none; }
+  .ribbon, .stage:not(.is-playing) .caption { display: none; }
   .panel { gap: 0.7rem; width: 23rem; max-height: calc(100% - 1rem); margin: 0.5rem; padding: 1.1rem; line-height: 1.35; }
   .panel h1 { font-size: 1.8rem; }
+  .keepsake .counts { flex-direction: row; gap: 0.8rem; }
+  .keepsake .counts div { flex-direction: column; align-items: center; gap: 0; }
+  .wreath { width: 17vh; }
   .pads { width: 100%; }
   .pad { height: 4rem; }
 }
@@ -143,5 +146,5 @@ body { margin: 0; background: var(--night); }
   .panel h1 { font-size: 2rem; }
   .caption { font-size: 0.9rem; }
   .pad { height: 6rem; flex-direction: column; }
-  .stage:not(.is-playing) .deck { display: none; }
+  .stage:not(.is-playing) :is(.ribbon, .caption) { display: none; }
 }
