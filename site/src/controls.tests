@@ -1,5 +1,5 @@
 import json
-import test_tabs { BoundingBox, BrowserTab, becomes_true, css, open_blank_tab, wait }
+import test_tabs { BoundingBox, BrowserTab, becomes_true, css, open_blank_tab, open_tab, wait }
 import ./lagoon { Lagoon }
 import ./players { season_of }
 import ./sounds { Sound }
@@ -111,4 +111,15 @@ test "the pads stay where they are through every screen, with nothing over them"
 fn uncovered_pads(tab: BrowserTab) -> List<BoundingBox> {
   panel = tab.bounding_box(css(".panel"))
   tab.bounding_boxes(css(".pad")).filter(pad => not pad.overlaps(panel))
+}
+
+fn words_said() -> Text { Speaker.say.calls.map(call => call.args.words).join("") }
+
+// A browser refuses to speak or to play anything until the first finger has been lifted.
+test "the first touch is answered once the finger lifts" {
+  tab = open_tab("/")
+  tab.finger_down("Beak", 20.0, 20.0)
+  expect words_said() == ""
+  tab.finger_up()
+  expect words_said().starts_with("First Light.")
 }
