@@ -123,3 +123,13 @@ test "the first touch is answered once the finger lifts" {
   tab.finger_up()
   expect words_said().starts_with("First Light.")
 }
+
+test "whatever you touch on the title, you're greeted once, and only when sound is allowed" {
+  tab = open_tab("/")
+  tab.set_frame_rate(2)
+  tab.finger_down(each("Left foot", "Beak", "Right foot", "Begin"), 20.0, 20.0)
+  expect Speaker.play.calls.is_empty() and words_said() == ""
+  tab.finger_up()
+  expect Speaker.play.calls.size == 1 and words_said().starts_with("First Light.")
+  expect tab.is_visible("Wade in")
+}
