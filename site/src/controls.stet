@@ -69,13 +69,18 @@ pub view Pads() {
   </div>
 }
 
-// A click comes too late for a rhythm, so it only counts when no pointer made it.
+// A click comes too late for a rhythm, so it usually counts only when no pointer made it.
 view Pad(move: Move, label: Str, cap: Str) {
+  // A browser allows no sound until the first finger has been lifted.
+  live waits_for_click = session.screen == :title
+
   <button
     class="plain pad"
     aria-label={label}
-    on.pointerdown.prevent={session.press(move, event.time_stamp)}
-    on.click={if event.click_count == 0 { session.press(move, event.time_stamp) }}
+    on.pointerdown.prevent={if not @waits_for_click { session.press(move, event.time_stamp) }}
+    on.click={
+      if @waits_for_click or event.click_count == 0 { session.press(move, event.time_stamp) }
+    }
   >
     <kbd>{cap}</kbd>
     {label}
