@@ -101,6 +101,20 @@ test("a pause silences a note that was on its way, which rings after the count-i
   assertBetween(0.1, sound.level(528, resumed), 1)
 })
 
+test("a note that a pause comes too late to stop doesn't ring again", async () => {
+  const { sound, first, resumed } = await record(async () => {
+    const first = await booth.begin()
+    await booth.press("KeyF")
+    await booth.wait(2 * 560 - 20)
+    await booth.press("Escape")
+    const resumed = await booth.wadeIn()
+    await booth.wait(560)
+    return { first, resumed }
+  })
+  assertBetween(0.1, sound.level(528, first + 2 * 560), 1)
+  assertBetween(0, sound.level(528, resumed), 0.02)
+})
+
 test("sound that the browser has put to sleep comes back, and is on the beat", async () => {
   const { sound, resumed } = await record(async () => {
     await booth.begin()
