@@ -11,12 +11,15 @@ const boothScript = await readFile(new URL("studio/booth.js", import.meta.url), 
 const chromium = await openChromium(process.env.SITE)
 after(() => chromium.close())
 
-// `perform` runs in the page, where it has `booth` and nothing from this file.
-async function record(perform, finished = []) {
-  const season = JSON.stringify({ finished, lessons: [] })
+// `perform` runs in the page, where it has `booth` and what it's `given`, but nothing else from here.
+async function record(perform, { finished = [], delay = 0, given = null } = {}) {
+  const saved = JSON.stringify({
+    season: JSON.stringify({ finished, lessons: [] }),
+    preferences: JSON.stringify({ delay }),
+  })
   const { marks, sound } = await chromium.evaluate(
-    `localStorage.clear(); localStorage.season = ${JSON.stringify(season)}; ${boothScript}`,
-    `booth.record(${perform})`,
+    `Object.assign(localStorage, ${saved}); ${boothScript}`,
+    `booth.record(() => (${perform})(${JSON.stringify(given)}))`,
   )
   return { ...marks, sound: new Recording(sound) }
 }
@@ -74,7 +77,7 @@ test("the chick is heard to peep twice before its note, and to trill once it's f
     await booth.press("KeyF")
     await booth.wait(4 * 560)
     return { first }
-  }, ["first_light"])
+  }, { finished: ["first_light"] })
   const chirp = beat => sound.bandLevel([2400, 3200], first + beat * 560 + 20)
   for (const beat of [11, 11.5]) assertBetween(0.04, chirp(beat), 1)
   for (const beat of [9, 9.5, 12, 12.5]) assertBetween(0, chirp(beat), 0.02)
@@ -113,6 +116,24 @@ test("a note that a pause comes too late to stop doesn't ring again", async () =
   })
   assertBetween(0.1, sound.level(528, first + 2 * 560), 1)
   assertBetween(0, sound.level(528, resumed), 0.02)
+})
+
+test("a morsel reaches the ear once, whenever you pause and whatever the delay", async () => {
+  for (const delay of [0, 200]) {
+    for (const late of [-180, -60, 60]) {
+      const { sound, first, resumed } = await record(async pauseAt => {
+        const first = await booth.begin()
+        await booth.press("KeyF")
+        await booth.wait(pauseAt)
+        await booth.press("Escape")
+        const resumed = await booth.wadeIn()
+        await booth.wait(560)
+        return { first, resumed }
+      }, { delay, given: 2 * 560 - delay + late })
+      const rings = [first + 2 * 560, resumed].filter(time => sound.level(528, time - delay) > 0.02)
+      assert.equal(rings.length, 1, `${rings.length} rings, ${late} ms late with delay ${delay}`)
+    }
+  }
 })
 
 test("sound that the browser has put to sleep comes back, and is on the beat", async () => {
