@@ -87,6 +87,9 @@ fn schedule(upcoming: [Cue]) {
   }
 }
 
+// How long before its moment a sound has to leave the page.
+fn head_start() -> Int { Speaker.latency() + preferences.delay }
+
 // The three keys that play the game also work its menus, so that nobody has to look.
 pub fn press(move: Move, page_time: F64) {
   match (@screen, move) {
@@ -133,7 +136,7 @@ pub fn pause() {
   if @screen != :playing { return }
   @screen = :paused
   Speaker.hush()
-  @chimes.cut_off(game_time(window.performance.now()) + preferences.delay)
+  @chimes.cut_off(game_time(window.performance.now()) + head_start())
 }
 
 pub fn fly_on() { visit(@lagoon.next() else :first_light) }

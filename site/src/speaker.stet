@@ -9,6 +9,9 @@ pub port Speaker {
   play(sound: Sound, page_time: F64)
   hush()
 
+  // How many milliseconds a sound takes to reach your ears, as far as the browser knows.
+  latency() -> Int
+
   // Cuts off whatever was being said.
   say(words: Str)
 }
@@ -21,6 +24,7 @@ var synth: Synth? = none
 pub BrowserSpeaker is Speaker {
   fn play(self, sound: Sound, page_time: F64) { synthesize(sound, page_time) }
   fn hush(self) { silence() }
+  fn latency(self) -> Int { latency_ms() }
   fn say(self, words: Str) { speak(words) }
 }
 
@@ -32,6 +36,10 @@ fn synthesize(sound: Sound, page_time: F64) {
 
 fn silence() {
   if edit @synth is some(synth) { synth.hush() }
+}
+
+fn latency_ms() -> Int {
+  if @synth is some(synth) { (synth.latency() * 1000.0).round().to_int_clamped() } else { 0 }
 }
 
 fn speak(words: Str) {

@@ -54,11 +54,16 @@ fn noise_buffer(context: AudioContext, seconds: F64, fade: F64) -> AudioBuffer {
   buffer
 }
 
+// The seconds between a tone's start and its being heard.
+pub fn Synth.latency(self) -> F64 {
+  output = if @context.supports("outputLatency") { @context.output_latency } else { 0.0 }
+  @context.base_latency + output
+}
+
 // When to start a tone for it to be heard at `page_time`. The audio clock moves in steps, so the
 // skew is only corrected once it's clearly wrong, or the beat would wobble.
 fn Synth.audio_time(edit self, page_time: F64) -> F64 {
-  latency = if @context.supports("outputLatency") { @context.output_latency } else { 0.0 }
-  skew = @context.current_time - latency - @context.base_latency - window.performance.now() / 1000.0
+  skew = @context.current_time - @latency() - window.performance.now() / 1000.0
   if (skew - @skew).abs() > 0.03 { @skew = skew }
   max(page_time / 1000.0 + @skew, @context.current_time)
 }

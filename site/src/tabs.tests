@@ -13,6 +13,7 @@ pub data Ears {}
 pub Ears is Speaker {
   fn play(self, _sound: Sound, _page_time: F64) {}
   fn hush(self) {}
+  fn latency(self) -> Int { 0 }
   fn say(self, _words: Str) {}
 }
 
