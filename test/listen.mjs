@@ -151,6 +151,16 @@ test("sound that the browser has put to sleep comes back, and is on the beat", a
   }
 })
 
+test("a lagoon's greeting can be counted, even with the longest headphone delay", async () => {
+  const { sound } = await record(async () => {
+    await booth.press("Space")
+    await booth.wait(1200)
+  }, { finished: ["first_light", "nursery"], delay: 350 })
+  const moments = Array.from({ length: 100 }, (_, i) => sound.start + 10 * i)
+  const starts = [275, 309, 367].map(hz => moments.find(time => sound.level(hz, time) > 0.1))
+  for (const i of [1, 2]) assertBetween(120, starts[i] - starts[i - 1], 160)
+})
+
 test("both feet and the beak on every beat, over the whole band, don't clip", async () => {
   const { sound, first, parts } = await record(async () => {
     const first = await booth.begin()
