@@ -2,6 +2,7 @@
 import ./beats { beat_at, beat_ms, time_of }
 import ./dance { Dance }
 import ./game { Game, Move }
+import ./lag { longest_delay }
 import ./lagoon { Lagoon }
 import ./mud { Foot }
 import ./sounds { Cue, Sound }
@@ -129,6 +130,9 @@ pub fn thanks(game: Game) -> List<Cue> {
 
 // A lagoon greets you with as many notes as its number, in its own scale.
 pub fn greeting(lagoon: Lagoon) -> List<Cue> {
+  // It's sent at time 0, and a sound that's due too soon after that would lose its place.
+  claim every cue in result { cue.time > longest_delay }
+
   List.filled_by(Int(lagoon) + 1, i => Cue {
     time: i * beat_ms / 4,
     sound: :note(Foot.all[i % 2], :seed, pitch(lagoon, i)),
