@@ -134,7 +134,7 @@ pub fn greeting(lagoon: Lagoon) -> List<Cue> {
   claim every cue in result { cue.time > longest_delay }
 
   List.filled_by(Int(lagoon) + 1, i => Cue {
-    time: i * beat_ms / 4,
+    time: beat_ms + i * beat_ms / 4,
     sound: :note(Foot.all[i % 2], :seed, pitch(lagoon, i)),
   })
 }
