@@ -67,6 +67,18 @@ test("sound that the browser has put to sleep comes back, and is on the beat", a
   }
 })
 
+test("a count-in leads to the real beat, even if the sound is slow to wake", async () => {
+  const { sound, resumed } = await record(async () => {
+    await booth.press("Space")
+    await booth.wait(2000)
+    booth.putSoundToSleep(160)
+    const resumed = await booth.wadeIn()
+    await booth.wait(560)
+    return { resumed }
+  })
+  assertBetween(-20, sound.onsetNear(resumed - 560) - (resumed - 560), 20)
+})
+
 // A page test can only hide the tab, which sends both of these events.
 test("losing the focus pauses and says so, as does being hidden", async () => {
   const { said } = await record(async () => {

@@ -21,11 +21,18 @@
   let state = "closed", rendering, renderedMs = 0
   // The page's time when the audio clock was at zero. It slips while the sound is asleep.
   let audioStart = now
-  Object.assign(audio, latency, { resume: async () => void (state = "running") })
+  let wakingMs = 0
+  Object.assign(audio, latency, { resume: wake })
   Object.defineProperty(audio, "state", { get: () => state })
   window.AudioContext = function () {
     state = "running"
     return audio
+  }
+
+  async function wake() {
+    const awakeAt = now + wakingMs
+    while (state != "running" && now < awakeAt) await new Promise(requestAnimationFrame)
+    state = "running"
   }
 
   const speech = []
@@ -82,7 +89,9 @@
       return booth.wadeIn()
     },
 
-    putSoundToSleep() {
+    // Once it's asked to wake, it takes `ms` to do so.
+    putSoundToSleep(ms = 0) {
+      wakingMs = ms
       state = "suspended"
     },
 
