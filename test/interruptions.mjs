@@ -53,18 +53,33 @@ test("a morsel reaches the ear once, whenever you pause and whatever the delay",
 })
 
 test("sound that the browser has put to sleep comes back, and is on the beat", async () => {
-  const { sound, resumed } = await record(async () => {
-    await booth.begin()
-    await booth.press("Escape")
-    booth.putSoundToSleep()
-    await booth.wait(900)
-    const resumed = await booth.wadeIn()
-    await booth.wait(2 * 560)
-    return { resumed }
-  })
-  for (let time = resumed - 4 * 560; time <= resumed + 560; time += 560) {
-    assertBetween(-20, sound.onsetNear(time) - time, 20)
+  for (const wakingMs of [0, 60, 380]) {
+    const { sound, resumed } = await record(async wakingMs => {
+      await booth.begin()
+      await booth.press("Escape")
+      booth.putSoundToSleep(wakingMs)
+      await booth.wait(900)
+      const resumed = await booth.wadeIn()
+      await booth.wait(2 * 560)
+      return { resumed }
+    }, { given: wakingMs })
+    for (let time = resumed - 4 * 560; time <= resumed + 560; time += 560) {
+      assertBetween(-20, sound.onsetNear(time) - time, 20)
+    }
   }
+})
+
+test("a pause drops the sounds that were sent while the sound was waking", async () => {
+  const { sound, paused } = await record(async () => {
+    await booth.press("Space")
+    await booth.wait(3000)
+    booth.putSoundToSleep(300)
+    for (const key of ["Space", "Escape"]) await booth.press(key)
+    const paused = performance.now()
+    await booth.wait(3200)
+    return { paused }
+  })
+  assertBetween(0, sound.peak(paused + 400, 2600), 0.001)
 })
 
 test("a count-in leads to the real beat, even if the sound is slow to wake", async () => {
