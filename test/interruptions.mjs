@@ -57,6 +57,8 @@ test("sound that the browser has put to sleep comes back, and is on the beat", a
     const { sound, resumed } = await record(async wakingMs => {
       await booth.begin()
       await booth.press("Escape")
+      // A recording leaves the sleep out, so this keeps the last knock apart from the count-in.
+      await booth.wait(400)
       booth.putSoundToSleep(wakingMs)
       await booth.wait(900)
       const resumed = await booth.wadeIn()

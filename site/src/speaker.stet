@@ -28,13 +28,17 @@ pub BrowserSpeaker is Speaker {
   fn say(self, words: Str) { speak(words) }
 }
 
-fn synthesize(sound: Sound, page_time: F64) {
+// The audio clock stands still while the sound is asleep, so nothing can be timed until it wakes.
+action synthesize(sound: Sound, page_time: F64) {
+  overlap if running
+
   if @synth is none and window.supports("AudioContext") { @synth = Synth() }
-  wake()
+  if @synth is some(synth) { await synth.wake() }
   if edit @synth is some(synth) { synth.play(tones_of(sound), page_time) }
 }
 
 fn silence() {
+  synthesize.stop()
   if edit @synth is some(synth) { synth.hush() }
 }
 
@@ -49,10 +53,4 @@ fn speak(words: Str) {
   utterance = SpeechSynthesisUtterance(words)
   utterance.lang = "en"
   window.speech_synthesis.speak(utterance)
-}
-
-action wake() {
-  restart if running
-
-  if @synth is some(synth) { await synth.wake() }
 }
