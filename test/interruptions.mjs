@@ -113,3 +113,14 @@ test("losing the focus pauses and says so, as does being hidden", async () => {
   const paused = "Paused. Press Space to carry on, or Q to leave."
   assert.deepEqual(said, [paused, paused])
 })
+
+test("a stamp that was in time rings, even if a frame reaches the page before it does", async () => {
+  const { sound, first } = await record(async () => {
+    const first = await booth.begin()
+    await booth.wait(160)
+    await booth.press("KeyF", 30)
+    await booth.wait(3 * 560)
+    return { first }
+  })
+  assertBetween(0.1, sound.level(528, first + 2 * 560), 1)
+})

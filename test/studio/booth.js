@@ -66,10 +66,12 @@
       }
     },
 
-    async press(code) {
+    // The key went down `age` milliseconds before the page hears of it.
+    async press(code, age = 0) {
       const key = code == "Space" ? " " : code.replace(/^Key(.)/, (_, it) => it.toLowerCase())
       for (const type of ["keydown", "keyup"]) {
         const event = new KeyboardEvent(type, { code, key, bubbles: true, cancelable: true })
+        Object.defineProperty(event, "timeStamp", { value: now - age })
         document.querySelector("main").dispatchEvent(event)
         await settle()
       }
