@@ -124,3 +124,22 @@ test("a stamp that was in time rings, even if a frame reaches the page before it
   })
   assertBetween(0.1, sound.level(528, first + 2 * 560), 1)
 })
+
+test("every stamp and dip is judged by its own moment, if it comes within 60 ms", async () => {
+  for (const [late, eaten] of [[-140, 8], [100, 8], [140, 8], [160, 0]]) {
+    const { counts } = await record(async late => {
+      await booth.begin()
+      await booth.wait(560 + late)
+      for (const age of [0, 20, 40, 60]) {
+        for (const key of ["KeyF", "KeyJ", "Space", "Space"]) {
+          await booth.wait(age)
+          await booth.press(key, age)
+          await booth.wait(560 - age)
+        }
+      }
+
+      return { counts: [...document.querySelectorAll(".counts dd")].map(it => +it.textContent) }
+    }, { given: late })
+    assert.deepEqual(counts, [eaten, 0, 0], `the counts are ${counts} for presses ${late} ms late`)
+  }
+})
