@@ -1,6 +1,7 @@
-// Wireless headphones can be later than the browser knows, which makes every stamp late. This
-// notices that, so that the page can offer to send the sound sooner.
-import ./beats { beat_ms }
+// Sounds take time to reach you, and presses to reach the page. Wireless headphones can be later
+// than the browser knows, which makes every stamp late, so the page offers to send the sound
+// sooner.
+import ./beats { beat_ms, leeway_ms, open_beat, time_of }
 import ./water { Stamp }
 
 // A beat's sounds are known about 420 ms ahead, so they can't be sent much sooner than this.
@@ -8,6 +9,23 @@ pub const longest_delay = 350
 pub const shortest_delay = -100
 
 pub type Delay = Int where shortest_delay <= it <= longest_delay
+
+const slowest_press_ms = 60
+
+// How far a frame at `time` may take the game. It holds a beat open for a press that's still on its
+// way, unless that would hold up sounds that need to be sent `head_start` before their moment.
+pub fn patient_time(time: Int, head_start: Int) -> Int {
+  claim time - 60 <= result <= time
+
+  // No press from the last 60 ms finds its beat settled.
+  claim if head_start <= 290 { open_beat(result) <= open_beat(time - 60) }
+
+  // While it waits, the next beat's sounds have 70 ms or more in hand.
+  claim result == time or time + 70 + head_start <= (open_beat(result) + 1) * beat_ms
+
+  patience = (longest_delay - head_start).clamp(0, slowest_press_ms)
+  min(time, time_of(open_beat(time - patience)) + leeway_ms)
+}
 
 const stamps_judged = 8
 const noticeable_ms = 70

@@ -7,7 +7,7 @@ import ./chimes { Chimes }
 import ./cues
 import ./flock
 import ./game { Game, Move }
-import ./lag { steady_lag }
+import ./lag { patient_time, steady_lag }
 import ./lagoon { Lagoon }
 import ./preferences
 import ./season { Season }
@@ -55,7 +55,12 @@ fn set_clock(time: Int) {
 task keep_time {
   run while @screen == :playing
 
-  while not @game.dance.is_over() { reach(game_time(await Window.next_frame())) }
+  while not @game.dance.is_over() {
+    time = game_time(await Window.next_frame())
+    @now = max(@now, time)
+    reach(patient_time(time, head_start()))
+  }
+
   finish()
 }
 
