@@ -1,6 +1,6 @@
 // These tests hold the notes that the page plays against the morsels, one for one.
 import random
-import test_tabs { BrowserTab, wait }
+import test_tabs { BrowserTab, css, wait }
 import ./lag { longest_delay }
 import ./mud { Foot, Kind }
 import ./players { season_of }
@@ -52,17 +52,29 @@ fn Player.counted_in_to(self) -> (Int, F64) {
 }
 
 fn Player.wait_until(edit self, time: Int) {
-  wait(Duration.from_ms(time - @time))
-  @time = time
+  while @time < time {
+    wait(Duration.from_ms(time - @time))
+    @time = time
+    if @is_paused() { @thaw() }
+  }
 }
 
 fn Player.press(edit self, move: Move) {
-  _ = @model.play(move, @time)
   @tab.press(match move {
     :stamp(:left) => "f"
     :stamp(:right) => "j"
     :dip => "space"
   })
+
+  if @is_paused() { @thaw() } else { _ = @model.play(move, @time) }
+}
+
+fn Player.is_paused(self) -> Bool { @tab.count(css(".is-paused")) == 1 }
+
+// If the page pauses by itself, the frames come back and the player carries on.
+fn Player.thaw(edit self) {
+  @tab.set_frame_rate(5)
+  @take_a_break()
 }
 
 // The notes that have been sent since the latest count-in began.
@@ -133,6 +145,17 @@ test "a morsel still rings if no frame comes during its beat" {
   player.tab.set_frame_rate(1)
   player.wait_until(time_of(8))
   expect player.heard() == [1120, 1680].map(time => Note { time, foot: :left, kind: :shrimp })
+}
+
+test "the chick still peeps for its note if the browser freezes over the beat before" {
+  beat = each(10, 11)
+  var player = Player(:nursery)
+  player.wait_until(time_of(beat))
+  player.press(:stamp(:left))
+  player.tab.set_frame_rate(1)
+  player.wait_until(time_of(beat + 5))
+  expect counts(player.tab) == "Eaten 0, Fed 1, Missed 0"
+  expect Speaker.play.calls.count(call => call.args.sound == :peep) == 2
 }
 
 test "a morsel rings once, whether you pause just before its note or just after" {
