@@ -196,8 +196,17 @@ test "a count-in repeats the chick's peeps only if its note is still to ring" {
   expect player.count_sent(sound => sound is :peep) == peeps
 }
 
+fn silent_beats(length: Int) -> List<Int> {
+  var silent = List.filled_by(length, beat => beat)
+  for call in Speaker.play.calls {
+    if call.args.sound is :murmur(_, sounded) { silent.retain(beat => beat != sounded) }
+  }
+
+  silent
+}
+
 // A lagoon takes seconds to play, so each has one fixed seed, and not a generated one.
-test "through a whole lagoon, with pauses and uneven frames, each morsel has one note" {
+test "through pauses and uneven frames, each beat sounds and each morsel has one note" {
   set_time_limit(120s)
   place = each(0..6)
   var luck = random.new(place)
@@ -218,6 +227,7 @@ test "through a whole lagoon, with pauses and uneven frames, each morsel has one
   player.model.advance(end)
   expect player.rung.size >= 10
   expect player.heard() == player.stirred()
+  expect silent_beats(player.model.dance.length()) == []
   tally = player.model.meal.tally()
   expect counts(player.tab) == "Eaten {tally.eaten}, Fed {tally.fed}, Missed {tally.missed}"
 }
