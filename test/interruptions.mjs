@@ -143,3 +143,20 @@ test("every stamp and dip is judged by its own moment, if it comes within 60 ms"
     assert.deepEqual(counts, [eaten, 0, 0], `the counts are ${counts} for presses ${late} ms late`)
   }
 })
+
+test("stamps that queue up behind a freeze don't carry the game through it", async () => {
+  const { sound, said, resumed } = await record(async () => {
+    await booth.begin()
+    await booth.wait(4 * 560, { isFrozen: true })
+    for (const beatsAgo of [4, 3, 2, 1]) await booth.press("KeyF", beatsAgo * 560)
+    await booth.wait(100)
+    const said = booth.speech.at(-1).text
+    const resumed = await booth.wadeIn()
+    await booth.wait(3 * 560)
+    return { said, resumed }
+  })
+  assert.match(said, /^Paused/)
+
+  // The first was on a beat that you'd heard, so it counts.
+  assertBetween(0.1, sound.level(528, resumed + 2 * 560), 1)
+})

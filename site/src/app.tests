@@ -94,7 +94,7 @@ test "the summary's buttons and the pads are on the screen, on a laptop or a pho
   (width, height) = each((1280, 640), (360, 700), (844, 390))
   tab = open_briefing()
   tab.resize(width, height)
-  tab.set_frame_rate(1)
+  tab.set_frame_rate(2)
   wade_in(tab)
   var boxes = tab.bounding_boxes(css(".pad"))
   wait(1m)
@@ -163,7 +163,7 @@ fn chick_steps(from: Int) -> Text {
 test "a whole season on three keys ends with a solo of what was danced in each lagoon" {
   set_time_limit(120s)
   tab = open_briefing()
-  tab.set_frame_rate(1)
+  tab.set_frame_rate(2)
   for phrases in [
     "F.......J.J.....", "FF......J.......", "JJJ.....F.......", "FJ......JF......",
     "F.F.F...JJ......",

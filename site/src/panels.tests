@@ -34,7 +34,7 @@ test "the buttons pause and carry on, and leave" {
 test "from a summary, F or Again stays in the lagoon, and J flies on" {
   (choice, title) = each(("f", "First Light"), ("Again", "First Light"), ("j", "The Nursery"))
   tab = open_briefing()
-  tab.set_frame_rate(1)
+  tab.set_frame_rate(2)
   wade_in(tab)
   wait(65s)
   if choice == "Again" { tab.click(choice) } else { tab.press(choice) }

@@ -2,7 +2,7 @@
 import browser
 import storage
 import ./band
-import ./beats { beat_ms, time_of }
+import ./beats { beat_ms, open_beat, time_of }
 import ./chimes { Chimes }
 import ./cues
 import ./flock
@@ -47,6 +47,8 @@ pub fn match_timing() {
 
 fn game_time(page_time: F64) -> Int { (page_time - @origin).round().to_int_clamped() }
 
+fn present() -> Int { game_time(window.performance.now()) }
+
 fn set_clock(time: Int) {
   @now = time
   @origin = window.performance.now() - F64(time)
@@ -74,6 +76,9 @@ task pause_when_away {
 fn reach(time: Int) {
   @now = max(@now, time)
   beat = @game.dance.beat
+
+  // If the browser has frozen until it's too late for the next beat, that beat has to wait for you.
+  if open_beat(time) > beat and open_beat(present()) > beat + 1 { return pause() }
   @game.advance(time)
   if @game.dance.beat != beat { sound_beat() }
 }
@@ -112,7 +117,7 @@ pub fn press(move: Move, page_time: F64) {
 
 fn play(move: Move, time: Int) {
   reach(time)
-  if not @game.play(move, time) { return }
+  if @screen != :playing or not @game.play(move, time) { return }
   Speaker.play(cues.answer(@game, move, time), @origin + F64(time))
   if move == :dip { @dipped_at = time }
 }
@@ -141,7 +146,7 @@ pub fn pause() {
   if @screen != :playing { return }
   @screen = :paused
   Speaker.hush()
-  @chimes.cut_off(game_time(window.performance.now()) + head_start())
+  @chimes.cut_off(present() + head_start())
 }
 
 pub fn fly_on() { visit(@lagoon.next() else :first_light) }

@@ -155,7 +155,15 @@ test "the chick still peeps for its note if the browser freezes over the beat be
   player.tab.set_frame_rate(1)
   player.wait_until(time_of(beat + 5))
   expect counts(player.tab) == "Eaten 0, Fed 1, Missed 0"
-  expect Speaker.play.calls.count(call => call.args.sound == :peep) == 2
+  expect player.count_sent(sound => sound is :peep) == 2
+}
+
+test "the page pauses by itself only if a beat would be lost" {
+  (frames_a_second, pauses) = each((2, false), (1, true))
+  player = Player(:first_light)
+  player.tab.set_frame_rate(frames_a_second)
+  wait(20s)
+  expect player.is_paused() == pauses
 }
 
 test "a morsel rings once, whether you pause just before its note or just after" {

@@ -55,11 +55,13 @@
   window.booth = {
     speech,
 
-    async wait(ms) {
+    // While the page is frozen it has no frames, but the sound that it has sent goes on.
+    async wait(ms, { isFrozen = false } = {}) {
       for (const end = now + ms; now < end; await settle()) {
         now += frameMs
         if (state == "running") await renderToNow()
         else audioStart += frameMs
+        if (isFrozen) continue
         const due = [...frames.values()]
         frames.clear()
         for (const callback of due) callback(now)
