@@ -40,3 +40,10 @@ test "shutting your eyes hides the picture, and Space is still the beak after th
   tab.press("e")
   expect counts(tab) == "Eaten 2, Fed 0, Missed 0"
 }
+
+test "a finger that slips from F to V is told how to get the voice back" {
+  tab = open_briefing()
+  wade_in(tab)
+  tab.press("v")
+  expect last_said().contains("Press V")
+}
