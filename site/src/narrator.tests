@@ -47,3 +47,14 @@ test "a finger that slips from F to V is told how to get the voice back" {
   tab.press("v")
   expect last_said().contains("Press V")
 }
+
+test "in a menu or a dance, the voice says when it goes and when it comes back" {
+  tab = open_tab("/")
+  for key in ["space", "space", "escape"][..each(0..4)] { tab.press(key) }
+  screen_words = last_said()
+  uses_button = each(false, true) and tab.is_visible("Voice")
+  for words in ["The voice is off. Press V to bring it back.", "The voice is on. {screen_words}"] {
+    if uses_button { tab.click("Voice") } else { tab.press("v") }
+    expect last_said() == words
+  }
+}
