@@ -55,7 +55,7 @@ fn press_shortcut(event: KeyEvent) {
     :pause => session.pause()
     :leave => if session.screen == :paused { session.visit(session.lagoon) }
     :eyes => preferences.toggle_eyes()
-    :voice => preferences.toggle_speech()
+    :voice => narrator.toggle()
     :repeat => narrator.repeat()
     :timing => session.match_timing()
   }

@@ -28,9 +28,19 @@ fn timing_offer() -> Text {
 }
 
 task speak {
-  restart on @script, preferences.is_spoken
+  restart on @script
 
   Speaker.say(if preferences.is_spoken { @script } else { "" })
+}
+
+// V is next to a foot, so someone who isn't looking may not have meant this.
+pub fn toggle() {
+  preferences.toggle_speech()
+  if preferences.is_spoken {
+    Speaker.say("The voice is on. {@script}")
+  } else {
+    Speaker.say("The voice is off. Press V to bring it back.")
+  }
 }
 
 pub fn repeat() { Speaker.say(@script) }

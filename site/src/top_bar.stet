@@ -1,6 +1,7 @@
 // The bar along the top: how the lagoon is going, and the switches.
 import icons { Icon }
 import ./band
+import ./narrator
 import ./panels
 import ./preferences
 import ./session
@@ -35,7 +36,7 @@ pub view TopBar() {
           class="ghost"
           aria-label="Voice"
           aria-pressed={preferences.is_spoken}
-          on.click={preferences.toggle_speech()}
+          on.click={narrator.toggle()}
         >
           <Icon name={icons.speech}/>
           <span>"Voice"</span>
