@@ -1,4 +1,4 @@
-import test_tabs { css, open_blank_tab, wait }
+import test_tabs { BrowserTab, css, open_blank_tab, wait }
 import ./players { season_of }
 import ./speaker { Speaker }
 import ./tabs { Ears, heading, open_briefing, perform, wade_in }
@@ -33,6 +33,20 @@ test "the offer is spoken, and taking it corrects the delay that you already had
   tab.click("Match my timing")
   tab.click("Settings")
   expect tab.has_text(css("dialog"), "Headphone delay: 150 ms")
+}
+
+fn paused_after_stamping(late: Int, delay: Int) -> BrowserTab {
+  tab = open_briefing()
+  tab.store(:local, "preferences", "\{\"delay\":{delay}}")
+  wade_in(tab)
+  wait(Duration.from_ms(560 + late))
+  perform(tab, "FJFJFJFJ")
+  tab.press("escape")
+  tab
+}
+
+test "there's no offer to lengthen the longest delay" {
+  expect not paused_after_stamping(100, longest_delay).is_visible("Match my timing")
 }
 
 test "a delay sends the beat early, but not your own splash" {
