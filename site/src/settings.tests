@@ -49,6 +49,23 @@ test "there's no offer to lengthen the longest delay" {
   expect not paused_after_stamping(100, longest_delay).is_visible("Match my timing")
 }
 
+test "an offer is made whenever the delay has room to move, and taking it ends it" {
+  (late, delay, matched) = each(
+    (100, -100, 0),
+    (100, 349, 350),
+    (100, 350, 350),
+    (-100, 350, 250),
+    (-100, -99, -100),
+    (-100, -100, -100),
+  )
+  tab = paused_after_stamping(late, delay)
+  expect tab.is_visible("Match my timing") == (matched != delay)
+  tab.press("t")
+  expect not tab.is_visible("Match my timing")
+  tab.click("Settings")
+  expect tab.has_text(css("dialog"), "Headphone delay: {matched} ms")
+}
+
 test "a delay sends the beat early, but not your own splash" {
   tab = open_briefing()
   tab.click("Settings")
