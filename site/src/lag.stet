@@ -33,8 +33,15 @@ const noticeable_ms = 70
 // People are seldom this early, so an earlier stamp is taken to be late for the beat before.
 const earliest_ms = 180
 
+// Your lag, unless the delay has already gone as far as it can that way.
+pub fn correctable_lag(stamps: [Stamp], delay: Int) -> Int? {
+  lag = try steady_lag(stamps)
+  limit = if lag > 0 { longest_delay } else { shortest_delay }
+  if delay == limit { none } else { lag }
+}
+
 // How late your latest stamps have been, if they've been noticeably and steadily off.
-pub fn steady_lag(stamps: [Stamp]) -> Int? {
+fn steady_lag(stamps: [Stamp]) -> Int? {
   yours = stamps.filter(stamp => stamp.dancer == :you)
   if yours.size < stamps_judged { return none }
   lags = yours[yours.size - stamps_judged..].map(lag_of).sorted()

@@ -7,7 +7,7 @@ import ./chimes { Chimes }
 import ./cues
 import ./flock
 import ./game { Game, Move }
-import ./lag { patient_time, steady_lag }
+import ./lag { correctable_lag, patient_time }
 import ./lagoon { Lagoon }
 import ./preferences
 import ./season { Season }
@@ -33,7 +33,7 @@ var origin = 0.0
 
 // How many stamps had landed when the delay last changed. Those say nothing about the new one.
 var stale_stamps = 0
-pub live lateness = steady_lag(@game.dance.water.stamps[@stale_stamps..])
+pub live lateness = correctable_lag(@game.dance.water.stamps[@stale_stamps..], preferences.delay)
 
 task forget_lateness {
   restart on preferences.delay
