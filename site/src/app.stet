@@ -19,7 +19,13 @@ with Speaker = BrowserSpeaker {}
 
 // A season is forgotten only once you've said yes, and only these four functions save anything.
 claim before session.forget_season() { dialog.confirm returned true }
-claim never uses Storage.set except [session.forget_season, session.finish, preferences.toggle_speech, preferences.set_delay]
+
+claim never uses Storage.set except [
+  session.forget_season,
+  session.finish,
+  preferences.toggle_speech,
+  preferences.set_delay,
+]
 
 // The chick learns only as the session finishes a lagoon, and never from the title's demo.
 claim never uses season.Season.finish except [session.finish]

@@ -38,6 +38,9 @@ pub fn signals(dance: Dance) -> List<Cue> {
 
   // You're told to dip just when the next note is yours, so your ears never make you rob the chick.
   claim says_to_dip(result) == is_yours(dance, dance.beat + 1)
+  claim every cue in result {
+    cue.sound is not :surfacing(_, _) or cue.time == now + beat_ms / 2
+  }
 
   lagoon = dance.water.lagoon
   steps = dance.lifted.map(stamp => Cue { time: stamp.time, sound: footfall(lagoon, stamp) })
@@ -130,6 +133,8 @@ pub fn thanks(game: Game) -> List<Cue> {
 
 // A lagoon greets you with as many notes as its number, in its own scale.
 pub fn greeting(lagoon: Lagoon) -> List<Cue> {
+  claim result.size == Int(lagoon) + 1
+
   // It's sent at time 0, and a sound that's due too soon after that would lose its place.
   claim every cue in result { cue.time > longest_delay }
 

@@ -53,6 +53,9 @@ pub fn Season.finish(edit self, water: Water) {
 
   claim every lesson in old @lessons { lesson.lagoon == water.lagoon or @lessons.has(lesson) }
 
+  // Standing still makes it forget nothing.
+  claim if your_phrases(water.stamps, water.lagoon.phrases).is_empty() { @lessons == old @lessons }
+
   here = water.lagoon
   if not @finished.has(here) { @finished.push(here) }
   danced = your_phrases(water.stamps, here.phrases)
