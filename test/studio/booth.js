@@ -74,7 +74,7 @@
       for (const type of ["keydown", "keyup"]) {
         const event = new KeyboardEvent(type, { code, key, bubbles: true, cancelable: true })
         Object.defineProperty(event, "timeStamp", { value: now - age })
-        document.querySelector("main").dispatchEvent(event)
+        document.activeElement.dispatchEvent(event)
         await settle()
       }
     },
