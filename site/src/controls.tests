@@ -133,3 +133,20 @@ test "whatever you touch on the title, you're greeted once, and only when sound 
   expect Speaker.play.calls.size == 1 and words_said().starts_with("First Light.")
   expect tab.is_visible("Wade in")
 }
+
+// A key that's pressed while nothing has the focus is passed on to the page with a later time.
+test "the focus is in the game whenever you dance, however you got there" {
+  tab = open_tab("/")
+  for step in each(
+    "space,space",
+    "Begin,Wade in",
+    "space,space,Pause,space",
+    "space,space,escape,Carry on",
+    "space,Voice,space",
+    "space,Settings,Done,space",
+  ).split(',') {
+    if step is "space" | "escape" { tab.press(step) } else { tab.click(step) }
+  }
+
+  expect tab.is_visible("Pause") and tab.is_focused(css("main"))
+}
