@@ -34,11 +34,13 @@ claim never uses season.Season.finish except [session.finish]
 claim never uses water.Water.land except [game.Game.play, game.Game.advance]
 claim never uses game.Game.play except [session.press, demo.play]
 
+// It takes the focus, because a key keeps its own time only if the focus is somewhere inside.
 view Page() {
   <main
     class="dark stage in-{session.lagoon.name} is-{session.screen.name}"
     class.eyes-shut={preferences.are_eyes_shut}
     tabindex="-1"
+    autofocus
     on.keydown={controls.press_key(event)}
     on.keyup={controls.release_key(event)}
   >
