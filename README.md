@@ -13,17 +13,24 @@ It's written in Stet, whose pages are experimental. It has been tried only in Ch
 
 ## Open questions
 
-- Should the game stop the clock if the browser freezes for most of a beat or more? For now time goes
-  on. The notes that fell in the gap ring late, at the next frame, and any of yours that you didn't
-  dip for are misses. A beat that had no frame at all loses its other sounds, even its peeps.
 - Should a note that rang just before a pause ring again after it? For now it doesn't, so that each
   morsel has one note. If it wasn't yet too late for that beat, you're counted back in to it, and a
-  note of yours has its loud bubble again and can still be caught.
+  note of yours has its loud bubble again and can still be caught. One that you'd already caught
+  bubbles again too, though it counts only once.
+- If you start a new season while another tab is in a lagoon, should that dance count? For now it
+  does, so that no dance is lost. The new chick learns it, and the lagoon after it opens out of turn.
+- Should the keys be named for other layouts? The voice always says F and J. Where a shortcut's letter
+  is in a foot's place, as T is on Colemak, the foot wins, and you need that shortcut's button.
+- Should the voice read the title, Settings and the notice that a save failed? For now those need
+  eyes or a screen reader.
+- Does it need to suit headphones that lag by over 400 ms in all, counting what the browser reports
+  and the delay that you set? For now the beat then comes late, and out of step with the count-in.
+  To mend that, the chick would have to ask a beat sooner, or its peeps be allowed to come late.
 
 ## Playing
 
 **F** and **J** are your feet, and **Space** is your beak. The left, right and down arrows do the
-same, as do the pads on the screen. Those three keys work the menus too, which are read aloud from
+same, as do the pads on the screen. They all work the menus too, which are read aloud from
 your first press on. Enter works any other button.
 
 | You hear | It means |
@@ -44,20 +51,22 @@ after each lagoon.
 
 Escape pauses, and Q then leaves. E hides the picture, R repeats what was said, and V turns the
 voice off and gives its words to a screen reader. If your headphones lag, stamp eight times and
-pause, and the game offers to match your timing. There's a slider in Settings too.
+pause, and the game offers to match your timing. There's a slider in Settings too. The game pauses
+by itself if you leave its window, or if the browser freezes until it's too late for the next beat.
+A shorter stall makes that one beat's sounds late.
 
 ## The rules that it keeps
 
 | Rule | Proved | Only tested |
 |-|-|-|
-| Every morsel comes from a real stamp | The morsels match the stamps that were on the beat, yours and the chick's, one for one. Time passing makes no stamp of yours, and nor does a dip. A move is refused only if its beat has been settled or is outside the lagoon, or it's a stamp while your feet rest. | That each key and pad moves its own foot or the beak, once, at the moment of the press. |
+| Every morsel comes from a real stamp | The morsels match the stamps that were on the beat, yours and the chick's, one for one. Time passing makes no stamp of yours, and nor does a dip. A move is refused only if its beat has been settled or is outside the lagoon, or it's a stamp while your feet rest. The rule for frames holds each beat open 60 ms longer for a press that's on its way, if your headphones lag by 290 ms or less. | That each key and pad moves its own foot or the beak, once, at the moment of the press, and that the page's frames follow that rule. |
 | Each kind always takes the same time to rise | A morsel is of the kind under that foot, and arrives that kind's number of beats after its stamp's beat, before the lagoon ends. Its note has its foot and kind, and is timed for that beat at the season's one tempo. | That those numbers are 2, 4 and 6, that a note is sent in time, and that it's drawn to match. |
-| Each morsel rings once | For any frames, presses and pauses, the morsels that are sent to ring, less those that a pause cuts off, are just those that arrive. | That the page takes the same steps as the proof does. Its notes are held against the morsels through all six lagoons, with pauses, uneven frames and headphone delays. |
+| Each morsel rings once | For any frames, presses and pauses, the morsels that are sent to ring, less those that a pause cuts off, are just those that arrive. | That the page takes the same steps as the proof does, and knows which notes a pause came too late to stop. Its notes are held against the morsels through all six lagoons, with pauses, uneven frames and headphone delays. |
 | You eat by dipping, and feed by leaving alone | Each beat that has passed was settled once, by what arrived, whose it was and whether you dipped on it. A dip eats your note, and no dip feeds the chick its own. The counts add those up. The chick never asks for a note that isn't coming. | How often the chick asks, and that the page shows and says the counts. |
 | Misses only thin the music | Dips and misses change nothing about the morsels, the chick's wishes and steps, or a lagoon's length. Finishing a lagoon opens the next. A miss lowers the music's fullness unless it's empty, and a catch never does. | That the band follows the fullness, and that the page finishes a lagoon however you did. |
-| The solo uses phrases you played | The chick learns just the phrases that you stamped, step for step, apart from the still ones. The solo is chosen from those, and is empty only if there are none. In it, the chick makes each step once, and no other. | Which phrases count as still, which it picks, and that its steps are heard in time. That lessons last through a reload and a second tab, and that leaving early teaches none. |
-| It's playable with eyes shut | Each beat's cues have a pulse, a loud bubble just when the next beat has a note of yours, and a peep just when it has the chick's. Nothing that you do afterward changes that note. Your stamp splashes just when it's on the beat, and your dip gulps just when it's on a note of yours. Every sound has at least one tone. | That the page plays those cues, that they're loud enough and no two are the same, that a player who only listens can catch and feed, and that three keys work the menus, which are spoken. |
-| A season isn't lost by accident | The page calls `forget_season` only after you've said yes. | That Cancel keeps the season. |
+| The solo uses phrases you played | The chick learns just the phrases that you stamped, step for step, apart from the still ones. A visit with no steps makes it forget none. The solo is chosen from those that it knows, and is empty only if there are none. In it, the chick makes each step once, and no other. | Which phrases count as still, which it picks, and that its steps are heard in time. That lessons last through a reload and a second tab, and that leaving early teaches none. That its practice before the solo follows your steps. |
+| It's playable with eyes shut | Each beat's cues have a pulse, a loud bubble half a beat later just when the next beat has a note of yours, and a peep just when it has the chick's. Nothing that you do afterward changes that note. Your stamp splashes just when it's on the beat, and your dip gulps just when it's on a note of yours. Every sound has at least one tone. | That the page plays those cues for every beat, that they're loud enough and no two are the same, that a player who only listens can catch and feed, and that the three keys and the pads work the menus, which are spoken. |
+| A season isn't lost by accident | The page calls `forget_season` only after you've said yes. Nothing else saves, apart from finishing a lagoon and changing a preference. | That Cancel keeps the season. |
 
 **Where the proofs stop.** They're about the rules and the cues, for calls that return. The proof
 that each morsel rings once, in chimes/once.stet, drives the real rules with its own loop and its own
@@ -68,16 +77,17 @@ teaches the chick.
 **Checked at run time.** A saved season's shape is checked as it's read, and a damaged one starts
 afresh. Nothing can tell whether a well-formed one was really danced.
 
-**The sound itself** is tested by test/listen.mjs. It plays the built page in Chromium on a stepped
-clock, and renders its audio offline. It measures the beat's level and timing, which ear a splash and
-a note are in, the chick's peeps, the silence of a pause, and that a busy dance doesn't clip. It also
-reads the words that the browser is asked to say. No test uses a real sound card or hears a voice, and
-nobody has yet judged the mix by ear. The speaking voice is the browser's own, so a browser that has
-none needs a screen reader for the menus.
+**The sound itself** is tested by the scripts in test/. They play the built page in Chromium on a
+stepped clock, and render its audio offline. They measure the beat's level and timing, which ear a
+splash and a note are in, the chick's peeps, the silence of a pause, and that a busy dance doesn't
+clip. They try late presses, a freeze and sound that's slow to wake, and they read the words that
+the browser is asked to say. No test uses a real sound card or hears a voice, and nobody has yet
+judged the mix by ear. The speaking voice is the browser's own, so a browser that has none needs a
+screen reader for the menus.
 
 ## The code
 
-It's in site/src, apart from the listening script in test/.
+It's in site/src, apart from the listening scripts in test/.
 
 - **The rules** have no vars or views: beats, mud, lagoon, water, meal, phrase, season, chick, dance,
   game and lag.
