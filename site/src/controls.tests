@@ -113,6 +113,33 @@ fn uncovered_pads(tab: BrowserTab) -> List<BoundingBox> {
   tab.bounding_boxes(css(".pad")).filter(pad => not pad.overlaps(panel))
 }
 
+// `point_at` fails the test if anything else is at that point.
+fn point_all_over_the_pads(tab: BrowserTab) {
+  for pad in ["Left foot", "Beak", "Right foot"] {
+    box = tab.bounding_box(pad)
+    for x in [6.0, box.width / 2.0, box.width - 6.0] {
+      for y in [6.0, box.height / 2.0, box.height - 6.0] { tab.point_at(pad, x, y) }
+    }
+  }
+}
+
+test "a failed save leaves the pads clear, on the summary and in the next dance" {
+  set_time_limit(120s)
+  (width, height) = each((390, 800), (1280, 760))
+  tab = open_briefing()
+  tab.resize(width, height)
+  tab.set_frame_rate(2)
+  tab.set_storage_full(true)
+  wade_in(tab)
+  wait(62s)
+  expect tab.has_text(css("body"), "couldn't be saved")
+  point_all_over_the_pads(tab)
+  tab.tap("Beak")
+  wade_in(tab)
+  expect tab.is_visible("Pause")
+  point_all_over_the_pads(tab)
+}
+
 fn words_said() -> Text { Speaker.say.calls.map(call => call.args.words).join("") }
 
 // A browser refuses to speak or to play anything until the first finger has been lifted.

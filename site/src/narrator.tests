@@ -1,9 +1,7 @@
 import test_tabs { css, open_tab, role, wait }
-import ./tabs { Ears, counts, one_beat, open_briefing, perform, wade_in }
+import ./tabs { Ears, counts, last_said, one_beat, open_briefing, perform, wade_in }
 
 with test_tabs, Speaker = Ears {}
-
-fn last_said() -> Text { Speaker.say.calls.last()?.args.words else "" }
 
 test "every screen is spoken, and the voice stops when the dance starts" {
   tab = open_briefing()
@@ -57,4 +55,15 @@ test "in a menu or a dance, the voice says when it goes and when it comes back" 
     if uses_button { tab.click("Voice") } else { tab.press("v") }
     expect last_said() == words
   }
+}
+
+test "a season that can't be saved is spoken of, in the same breath as the summary" {
+  tab = open_briefing()
+  tab.set_frame_rate(2)
+  tab.set_storage_full(true)
+  wade_in(tab)
+  perform(tab, "F.v")
+  wait(1m)
+  expect last_said().contains("You ate 1, fed 0 and missed 0. Fly on to The Nursery with Space")
+  expect last_said().contains("Your season couldn't be saved")
 }

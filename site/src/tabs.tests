@@ -49,3 +49,6 @@ pub fn perform(tab: BrowserTab, letters: Str) {
 
 pub fn counts(tab: BrowserTab) -> Text { tab.texts(css(".counts div")).join(", ") }
 pub fn heading(tab: BrowserTab) -> Text { tab.texts(css("h1")).join(", ") }
+
+// Anything that was said before this has been cut off by it.
+pub fn last_said() -> Text { Speaker.say.calls.last()?.args.words else "" }
