@@ -101,3 +101,19 @@ test("the browser is asked to say the briefing, and to stop when the dance start
   const text = `First Light. ${shown} Press Space to wade in.`
   assert.deepEqual(speech, ["cancel", "cancel", { text, lang: "en", volume: 1 }, "cancel"])
 })
+
+// A page test would fail at the panic.
+test("a fault in the page itself is spoken, and its notice is clear of the pads", async () => {
+  const { said, noticeBottom, padsTop } = await record(async () => {
+    await booth.press("Space")
+    await booth.wait(200)
+    window.GainNode = function () { throw new Error("broken") }
+    for (const key of ["Space", "Escape", "KeyQ"]) await booth.press(key)
+    await booth.wait(200)
+    const box = selector => document.querySelector(selector).getBoundingClientRect()
+    const said = booth.speech.at(-1).text
+    return { said, noticeBottom: box("#notices").bottom, padsTop: box(".pads").top }
+  })
+  assert.match(said, /^First Light\..* Something went wrong/)
+  assertBetween(1, noticeBottom, padsTop)
+})

@@ -4,7 +4,7 @@ import ./lagoon { Lagoon }
 import ./players { season_of }
 import ./sounds { Sound }
 import ./speaker { Speaker }
-import ./tabs { Ears, open_briefing, wade_in }
+import ./tabs { Ears, open_briefing, perform, wade_in }
 
 with test_tabs, Speaker = Ears {}
 
@@ -138,6 +138,24 @@ test "a failed save leaves the pads clear, on the summary and in the next dance"
   wade_in(tab)
   expect tab.is_visible("Pause")
   point_all_over_the_pads(tab)
+}
+
+test "nothing covers a pad on a screen of any shape, even with two failures and an offer" {
+  set_time_limit(120s)
+  tab = open_briefing()
+  tab.set_frame_rate(2)
+  tab.set_storage_full(true)
+  tab.press("v")
+  wade_in(tab)
+  wait(200ms)
+  perform(tab, "FJFJFJFJ")
+  wait(1m)
+  expect tab.is_visible("Match my timing") and tab.has_text(css("body"), "couldn't be saved")
+  for (width, height) in [(320, 520), (568, 320), (844, 390), (768, 1024), (1024, 530), (1280, 640)] {
+    tab.resize(width, height)
+    point_all_over_the_pads(tab)
+    expect uncovered_pads(tab).size == 3
+  }
 }
 
 fn words_said() -> Text { Speaker.say.calls.map(call => call.args.words).join("") }

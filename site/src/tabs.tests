@@ -18,8 +18,8 @@ pub Ears is Speaker {
 }
 
 // Opens the briefing of the first lagoon that's still to be finished.
-pub fn open_briefing(season: Season = Season()) -> BrowserTab {
-  tab = open_blank_tab()
+pub fn open_briefing(season: Season = Season(), browser: Str = "tab") -> BrowserTab {
+  tab = open_blank_tab(browser: browser)
   tab.store(:local, "season", json.encode(season))
   tab.visit("/")
   tab.set_frame_rate(5)
