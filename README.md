@@ -21,8 +21,7 @@ It's written in Stet, whose pages are experimental. It has been tried only in Ch
   does, so that no dance is lost. The new chick learns it, and the lagoon after it opens out of turn.
 - Should the keys be named for other layouts? The voice always says F and J. Where a shortcut's letter
   is in a foot's place, as T is on Colemak, the foot wins, and you need that shortcut's button.
-- Should the voice read the title, Settings and the notice that a save failed? For now those need
-  eyes or a screen reader.
+- Should the voice read the title and Settings? For now those need eyes or a screen reader.
 - Does it need to suit headphones that lag by over 400 ms in all, counting what the browser reports
   and the delay that you set? For now the beat then comes late, and out of step with the count-in.
   To mend that, the chick would have to ask a beat sooner, or its peeps be allowed to come late.
@@ -54,6 +53,9 @@ voice off and gives its words to a screen reader. If your headphones lag, stamp 
 pause, and the game offers to match your timing. There's a slider in Settings too. The game pauses
 by itself if you leave its window, or if the browser freezes until it's too late for the next beat.
 A shorter stall makes that one beat's sounds late.
+
+If the season or a setting can't be saved, the voice says so after its usual words. Each menu shows
+and says that until a later save works, and there's nothing to dismiss. You can play on meanwhile.
 
 ## The rules that it keeps
 

@@ -12,6 +12,7 @@
   --faint: #cfc3d8;
   --pink: #ff9db0;
   --chick: #bfe6ff;
+  --pad-height: 2.8rem;
 }
 
 body { margin: 0; background: var(--night); }
@@ -58,7 +59,7 @@ body { margin: 0; background: var(--night); }
 .band span { padding: 0.1rem 0.55rem; border-radius: 1rem; background: #15122840; color: #ffffffa0; transition: background 0.5s, color 0.5s; }
 .band .lit { background: var(--cream); color: var(--night); }
 
-/* The panel of words. */
+/* The panel of words. It scrolls before it reaches the pads. */
 
 .panel {
   grid-area: top / top / deck / deck;
@@ -67,7 +68,7 @@ body { margin: 0; background: var(--night); }
   display: grid;
   gap: 1rem;
   width: 26rem;
-  max-height: calc(100% - 3rem);
+  max-height: calc(100% - var(--pad-height) - 2.5rem);
   margin: 1.5rem max(1.5rem, 50vw - 46rem);
   padding: 1.75rem;
   overflow-y: auto;
@@ -96,6 +97,11 @@ body { margin: 0; background: var(--night); }
 
 .stage dialog { background: #211c3a; }
 
+.stage .unsaved { margin: 0; padding: 0.5rem 0.8rem; border-radius: 10px; background: var(--cream); color: var(--night); font-size: 0.85rem; line-height: 1.35; }
+
+/* Stet's own notices would otherwise lie over the pads. */
+#notices { inset-block: 0.5rem auto; }
+
 /* The pads along the bottom. */
 
 .deck { grid-area: deck; z-index: 1; display: grid; justify-items: center; grid-template-columns: minmax(0, 1fr); gap: 0.4rem; padding: 0.6rem 0.75rem 0.75rem; }
@@ -107,7 +113,7 @@ body { margin: 0; background: var(--night); }
   align-items: center;
   justify-content: center;
   gap: 0.6rem;
-  height: 2.8rem;
+  height: var(--pad-height);
   border: 1px solid #ffffff26;
   border-radius: 14px;
   background: #ffffff0f;
@@ -129,13 +135,13 @@ body { margin: 0; background: var(--night); }
 
 @media (max-height: 520px) {
   .ribbon, .stage:not(.is-playing) .caption { display: none; }
-  .panel { gap: 0.7rem; width: 23rem; max-height: calc(100% - 1rem); margin: 0.5rem; padding: 1.1rem; line-height: 1.35; }
+  .panel { gap: 0.7rem; width: 23rem; max-height: calc(100% - var(--pad-height) - 1.5rem); margin: 0.5rem; padding: 1.1rem; line-height: 1.35; }
   .panel h1 { font-size: 1.8rem; }
   .keepsake .counts { flex-direction: row; gap: 0.8rem; }
   .keepsake .counts div { flex-direction: column; align-items: center; gap: 0; }
   .wreath { width: 17vh; }
   .pads { width: 100%; }
-  .pad { height: 4rem; }
+  :root { --pad-height: 4rem; }
 }
 
 @media (max-width: 700px) and (orientation: portrait) {
@@ -145,6 +151,7 @@ body { margin: 0; background: var(--night); }
   .panel { grid-area: middle; place-self: end stretch; width: auto; max-height: 100%; gap: 0.8rem; margin: 0; padding: 1.25rem; border-radius: 22px 22px 0 0; background: var(--night); }
   .panel h1 { font-size: 2rem; }
   .caption { font-size: 0.9rem; }
-  .pad { height: 6rem; flex-direction: column; }
+  :root { --pad-height: 6rem; }
+  .pad { flex-direction: column; }
   .stage:not(.is-playing) :is(.ribbon, .caption) { display: none; }
 }

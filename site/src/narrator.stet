@@ -1,4 +1,5 @@
 // Says aloud what each screen shows and which keys work there, or hands that to a screen reader.
+import ./failures
 import ./preferences
 import ./session
 import ./speaker { Speaker }
@@ -27,23 +28,38 @@ fn timing_offer() -> Text {
   " {words.lateness(ms)} Press T to match your timing."
 }
 
+// The failures that stood when the voice last spoke.
+var reported: List<Text> = []
+
+// Failures go in the same breath as the rest, because each thing that's said cuts off the last.
+fn say(sentences: Str) {
+  @reported = failures.all
+  Speaker.say(([Text(sentences)] + @reported).join(" "))
+}
+
 task speak {
   restart on @script
 
-  Speaker.say(if preferences.is_spoken { @script } else { "" })
+  if preferences.is_spoken and @script != "" { say(@script) } else { Speaker.say("") }
+}
+
+task report_failures {
+  restart on failures.all
+
+  if preferences.is_spoken and failures.all.any(it => not @reported.has(it)) { say(@script) }
 }
 
 // V is next to a foot, so someone who isn't looking may not have meant this.
 pub fn toggle() {
   preferences.toggle_speech()
   if preferences.is_spoken {
-    Speaker.say("The voice is on. {@script}")
+    say("The voice is on. {@script}")
   } else {
-    Speaker.say("The voice is off. Press V to bring it back.")
+    say("The voice is off. Press V to bring it back.")
   }
 }
 
-pub fn repeat() { Speaker.say(@script) }
+pub fn repeat() { say(@script) }
 
 pub view Transcript() {
   <p class="sr-only" role="status">

@@ -1,4 +1,5 @@
 // The words and buttons that show whenever you aren't dancing.
+import ./failures
 import ./lagoon { Lagoon }
 import ./score
 import ./session
@@ -6,6 +7,7 @@ import ./words
 
 pub view Panel() {
   <section class="panel" key={session.screen}>
+    <failures.Unsaved/>
     match session.screen {
       :title => <Title/>
       :briefing => <Briefing/>

@@ -6,8 +6,9 @@ import ./lag { Delay, longest_delay, shortest_delay }
 data Preferences { is_spoken: Bool = true, delay: Delay = 0 }
 Preferences is Json
 
-live saved = storage.slot("preferences", Preferences {})
+live saved = storage.slot("preferences", Preferences {}, shows_notice: false)
 
+pub live are_unsaved = @saved.has_failed
 pub live is_spoken = @saved.value.is_spoken
 pub live delay: Int = @saved.value.delay
 pub var are_eyes_shut = false

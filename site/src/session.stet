@@ -16,8 +16,9 @@ import ./speaker { Speaker }
 
 pub type Screen = title | briefing | playing | paused | summary
 
-live saved = storage.slot("season", Season())
+live saved = storage.slot("season", Season(), shows_notice: false)
 pub live season = @saved.value
+pub live is_unsaved = @saved.has_failed
 
 pub var screen = Screen.title
 pub var game = Game(:first_light, Season())

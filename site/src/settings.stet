@@ -2,6 +2,7 @@
 import widgets/dialog
 import widgets/shortcuts
 import ./controls
+import ./failures
 import ./lag { longest_delay, shortest_delay }
 import ./preferences
 import ./session
@@ -10,6 +11,7 @@ pub view Settings(on.close) {
   <dialog.Dialog class="settings" aria-label="Settings" on.close={on.close()}>
     <div class="stack">
       <h2>"Settings"</h2>
+      <failures.Unsaved/>
       <label>
         "Headphone delay: {preferences.delay} ms"
         <input

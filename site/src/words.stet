@@ -72,3 +72,7 @@ pub fn caption(game: Game, now: Int) -> Text {
 pub fn lateness(ms: Int) -> Text {
   "Your stamps are running {ms.abs()} milliseconds {if ms > 0 { "late" } else { "early" }}."
 }
+
+pub fn unsaved(what: Str) -> Text {
+  "Your {what} couldn't be saved, and will last only while this page is open."
+}
