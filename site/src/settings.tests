@@ -1,7 +1,7 @@
-import test_tabs { BrowserTab, css, open_blank_tab, wait }
+import test_tabs { BrowserTab, becomes_true, css, open_blank_tab, wait }
 import ./players { season_of }
 import ./speaker { Speaker }
-import ./tabs { Ears, heading, open_briefing, perform, wade_in }
+import ./tabs { Ears, heading, last_said, open_briefing, perform, wade_in }
 
 with test_tabs, Speaker = Ears {}
 
@@ -64,6 +64,41 @@ test "an offer is made whenever the delay has room to move, and taking it ends i
   expect not tab.is_visible("Match my timing")
   tab.click("Settings")
   expect tab.has_text(css("dialog"), "Headphone delay: {matched} ms")
+}
+
+fn saved_delay_is(tab: BrowserTab, ms: Int) -> Bool {
+  (tab.stored(:local, "preferences") else "").ends_with("\"delay\":{ms}\}")
+}
+
+test "the right foot's pad takes the offer in a pause, but not while you may still be dancing" {
+  tab = open_briefing()
+  wade_in(tab)
+  wait(200ms)
+  perform(tab, "FJFJFJF")
+  tab.press("j")
+  wait(280ms)
+  tab.press("escape")
+  wait(1s)
+  tab.press("j")
+  expect tab.is_visible("Match my timing") and tab.stored(:local, "preferences") is none
+  wait(1s)
+  tab.tap("Right foot")
+  expect saved_delay_is(tab, 200) and last_said().starts_with("Your timing is matched")
+  expect heading(tab) == "Paused" and not tab.is_visible("Match my timing")
+}
+
+test "on a summary, J takes the offer and stays, and J again flies on" {
+  tab = open_briefing()
+  tab.set_frame_rate(2)
+  wade_in(tab)
+  wait(200ms)
+  perform(tab, "FJFJFJFJ")
+  expect becomes_true(1m, () => tab.is_visible("Fly on"))
+  wait(2s)
+  tab.press("j")
+  expect saved_delay_is(tab, 200) and tab.is_visible("Fly on")
+  tab.press("j")
+  expect heading(tab) == "The Nursery"
 }
 
 test "a delay sends the beat early, but not your own splash" {
