@@ -1,7 +1,7 @@
 import test_tabs { BrowserTab, becomes_true, css, open_blank_tab, wait }
 import ./players { season_of }
 import ./speaker { Speaker }
-import ./tabs { Ears, heading, last_said, open_briefing, perform, wade_in }
+import ./tabs { Ears, heading, last_said, one_beat, open_briefing, perform, wade_in }
 
 with test_tabs, Speaker = Ears {}
 
@@ -99,6 +99,65 @@ test "on a summary, J takes the offer and stays, and J again flies on" {
   expect saved_delay_is(tab, 200) and tab.is_visible("Fly on")
   tab.press("j")
   expect heading(tab) == "The Nursery"
+}
+
+// Returns within 100 ms of the start of the pause or the summary.
+fn stopped_after_stamping(late: Duration, is_paused: Bool) -> BrowserTab {
+  tab = open_briefing()
+  tab.set_frame_rate(2)
+  wade_in(tab)
+  wait(late)
+  perform(tab, "FJFJFJFJ")
+  if is_paused {
+    // The wait has to begin again with each pause.
+    tab.press("escape")
+    wait(5s)
+    for key in ["space", "escape"] { tab.press(key) }
+  } else {
+    wait(one_beat * 94 - late)
+    tab.set_frame_rate(30)
+    wait(one_beat + 250ms)
+  }
+
+  tab
+}
+
+test "each way of moving the right foot takes an offer on either screen, after 1.5 seconds" {
+  (is_paused, way) = (each(true, false), each("j", "right", "Right foot"))
+  tab = stopped_after_stamping(200ms, is_paused)
+  (usual, offer) = last_said().cut_text(" Your stamps are running 200 milliseconds late. ")
+  expect offer == "Press J to match your timing." and tab.texts(css(".hint kbd")) == ["J"]
+  for (time, is_taken) in [(1400ms, false), (110ms, true)] {
+    wait(time)
+    if way == "Right foot" { tab.press_in(way, "enter") } else { tab.press(way) }
+    expect saved_delay_is(tab, 200) == is_taken and tab.is_visible("Match my timing") != is_taken
+    expect tab.is_visible(if is_paused { "Carry on" } else { "Fly on" })
+  }
+
+  expect last_said() == "Your timing is matched. {usual}"
+}
+
+test "T and the button take an offer at once, and only that pause says so" {
+  tab = stopped_after_stamping(200ms, true)
+  if each(true, false) { tab.press("t") } else { tab.click("Match my timing") }
+  expect saved_delay_is(tab, 200) and last_said().starts_with("Your timing is matched. Paused.")
+  for key in ["space", "escape"] { tab.press(key) }
+  expect last_said().starts_with("Paused.")
+}
+
+test "the left foot and the beak take no offer, and without one the right foot sets nothing" {
+  (late, is_paused, key, button) = each(
+    (200ms, true, "f", "Carry on"),
+    (200ms, true, "space", "Pause"),
+    (200ms, false, "f", "Wade in"),
+    (200ms, false, "space", "Wade in"),
+    (40ms, true, "j", "Carry on"),
+    (40ms, false, "j", "Wade in"),
+  )
+  tab = stopped_after_stamping(late, is_paused)
+  wait(2s)
+  tab.press(key)
+  expect tab.is_visible(button) and tab.stored(:local, "preferences") is none
 }
 
 test "a delay sends the beat early, but not your own splash" {

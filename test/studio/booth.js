@@ -51,6 +51,8 @@
   }
 
   const settle = () => scheduler.postTask(() => {})
+  const onUsKeyboard = code =>
+    code == "Space" ? " " : code.replace(/^Key(.)/, (_, it) => it.toLowerCase())
 
   window.booth = {
     speech,
@@ -68,9 +70,8 @@
       }
     },
 
-    // The key went down `age` milliseconds before the page hears of it.
-    async press(code, age = 0) {
-      const key = code == "Space" ? " " : code.replace(/^Key(.)/, (_, it) => it.toLowerCase())
+    // The key went down `age` milliseconds before the page hears of it, and types `key`.
+    async press(code, age = 0, key = onUsKeyboard(code)) {
       for (const type of ["keydown", "keyup"]) {
         const event = new KeyboardEvent(type, { code, key, bubbles: true, cancelable: true })
         Object.defineProperty(event, "timeStamp", { value: now - age })
