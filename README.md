@@ -19,8 +19,6 @@ It's written in Stet, whose pages are experimental. It has been tried only in Ch
   bubbles again too, though it counts only once.
 - If you start a new season while another tab is in a lagoon, should that dance count? For now it
   does, so that no dance is lost. The new chick learns it, and the lagoon after it opens out of turn.
-- Should the keys be named for other layouts? The voice always says F and J. Where a shortcut's letter
-  is in a foot's place, as T is on Colemak, the foot wins, and you need that shortcut's button.
 - Should the voice read the title and Settings? For now those need eyes or a screen reader.
 - Does it need to suit headphones that lag by over 400 ms in all, counting what the browser reports
   and the delay that you set? For now the beat then comes late, and out of step with the count-in.
@@ -49,10 +47,13 @@ learned there, and if you never stamp at all, it has no solo. The season is save
 after each lagoon.
 
 Escape pauses, and Q then leaves. E hides the picture, R repeats what was said, and V turns the
-voice off and gives its words to a screen reader. If your headphones lag, stamp eight times and
-pause, and the game offers to match your timing. There's a slider in Settings too. The game pauses
-by itself if you leave its window, or if the browser freezes until it's too late for the next beat.
-A shorter stall makes that one beat's sounds late.
+voice off and gives its words to a screen reader. Where a shortcut's letter is in a foot's place, as
+T is on Colemak, the foot wins. The game pauses by itself if you leave its window, or if the browser
+freezes until it's too late for the next beat. A shorter stall makes that one beat's sounds late.
+
+If your headphones lag, stamp eight times, and the next pause or summary offers to match your
+timing. Your right foot takes the offer once that screen is 1.5 seconds old, and T or the button
+takes it at any time. There's a slider in Settings too.
 
 If the season or a setting can't be saved, the voice says so after its usual words. Each menu shows
 and says that until a later save works, and there's nothing to dismiss. You can play on meanwhile.

@@ -27,7 +27,7 @@ body { margin: 0; background: var(--night); }
   outline: none;
 }
 
-:is(.pad, .choice) kbd {
+:is(.pad, .choice, .hint) kbd {
   padding: 0.1em 0.55em;
   border: 1px solid color-mix(in srgb, currentColor 45%, transparent);
   border-radius: 6px;

@@ -8,8 +8,8 @@ import ./words
 live script = match session.screen {
   :title | :playing => ""
   :briefing => briefing()
-  :paused => "Paused. Press Space to carry on, or Q to leave." + timing_offer()
-  :summary => summary() + timing_offer()
+  :paused => with_timing("Paused. Press Space to carry on, or Q to leave.")
+  :summary => with_timing(summary())
 }
 
 fn briefing() -> Text {
@@ -23,9 +23,10 @@ fn summary() -> Text {
     + "{words.onward(session.lagoon)} with Space, or press F to stay."
 }
 
-fn timing_offer() -> Text {
-  ms = session.lateness else return ""
-  " {words.lateness(ms)} Press T to match your timing."
+fn with_timing(usual: Str) -> Text {
+  if session.is_timing_matched { return "Your timing is matched. {usual}" }
+  ms = session.lateness else return usual
+  "{usual} {words.lateness(ms)} Press J to match your timing."
 }
 
 // The failures that stood when the voice last spoke.

@@ -19,6 +19,8 @@ pub view Panel() {
       <p class="hint">
         "{words.lateness(ms)} "
         <button class="link" on.click={session.match_timing()}>"Match my timing"</button>
+        " "
+        <kbd>"J"</kbd>
       </p>
     }
   </section>

@@ -42,8 +42,14 @@ task forget_lateness {
   @stale_stamps = @game.dance.water.stamps.size
 }
 
+// Whether you've taken the offer since you last danced.
+pub var is_timing_matched = false
+
 pub fn match_timing() {
-  if @screen != :playing and @lateness is some(ms) { preferences.set_delay(preferences.delay + ms) }
+  if @screen == :playing { return }
+  ms = @lateness else return
+  preferences.set_delay(preferences.delay + ms)
+  @is_timing_matched = true
 }
 
 fn game_time(page_time: F64) -> Int { (page_time - @origin).round().to_int_clamped() }
@@ -109,8 +115,9 @@ pub fn press(move: Move, page_time: F64) {
     (:briefing | :paused, :dip) => wade_in()
     (:briefing, :stamp(:left)) => if @lagoon.previous() is some(other) { visit(other) }
     (:briefing, :stamp(:right)) => if @lagoon.next() is some(other) { visit(other) }
+    (:paused | :summary, _) if catch_breath.running => {}
+    (:paused | :summary, :stamp(:right)) if @lateness is not none => match_timing()
     (:paused, :stamp(_)) => {}
-    (:summary, _) if catch_breath.running => {}
     (:summary, :stamp(:left)) => visit(@lagoon)
     (:summary, _) => fly_on()
   }
@@ -137,6 +144,7 @@ pub fn visit(wanted: Lagoon) {
 // Starts a lagoon or comes back from a pause, either way with a count-in.
 pub fn wade_in() {
   @screen = :playing
+  @is_timing_matched = false
   Speaker.hush()
   set_clock(time_of(@game.dance.beat - cues.count_in_beats) - beat_ms)
   schedule(cues.count_in(@game.dance, has_rung: @chimes.rang_before_pause(@game.dance.beat)))
@@ -148,6 +156,7 @@ pub fn pause() {
   @screen = :paused
   Speaker.hush()
   @chimes.cut_off(present() + head_start())
+  catch_breath()
 }
 
 pub fn fly_on() { visit(@lagoon.next() else :first_light) }
@@ -164,7 +173,7 @@ fn finish() {
   catch_breath()
 }
 
-// Fingers that are still dancing when a lagoon ends shouldn't skip its summary.
+// Fingers that are still dancing shouldn't skip a summary, or take the offer to match your timing.
 action catch_breath() {
   restart if running
 

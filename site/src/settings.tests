@@ -29,7 +29,7 @@ test "the offer is spoken, and taking it corrects the delay that you already had
   perform(tab, "FJFJFJFJ")
   tab.press("escape")
   said = Speaker.say.calls.last()?.args.words else ""
-  expect said.ends_with("running 100 milliseconds early. Press T to match your timing.")
+  expect said.ends_with("running 100 milliseconds early. Press J to match your timing.")
   tab.click("Match my timing")
   tab.click("Settings")
   expect tab.has_text(css("dialog"), "Headphone delay: 150 ms")
