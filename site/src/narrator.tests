@@ -126,3 +126,9 @@ test "a failure is repeated in each menu but not in a dance, until a save works"
   tab.press("space")
   expect last_said().starts_with("Salt Mirror.")
 }
+
+test "R on the title reads it, and says how to begin" {
+  open_tab("/").press("r")
+  expect last_said().starts_with("Stamp now, eat later. A rhythm game played by ear.")
+  expect last_said().contains("Press Space to begin.")
+}

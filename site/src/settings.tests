@@ -198,3 +198,23 @@ test "a saved phrase of the wrong length starts a fresh season, and breaks nothi
   tab.press("space")
   expect heading(tab) == "First Light"
 }
+
+const question = "Start a new season? You'll have a new chick, which knows none of your steps."
+
+test "Settings can be opened, used and left by ear" {
+  tab = open_briefing(season_of([(:first_light, "L.......")]))
+  (briefing, season) = (last_said(), tab.stored(:local, "season"))
+  tab.press("s")
+  expect last_said().starts_with("Settings.") and last_said().contains("delay, 0 milliseconds")
+  tab.press("right")
+  expect last_said() == "1 millisecond."
+  tab.press("tab")
+  expect last_said() == "Start a new season."
+  tab.press("enter")
+  expect last_said().starts_with(question)
+  for key in ["enter", "escape"] { tab.press(key) }
+  expect last_said() == briefing and tab.stored(:local, "season") == season
+  tab.press("space")
+  tab.press("s")
+  expect tab.is_visible("Pause") and tab.count(css("dialog")) == 0 and last_said() == ""
+}
