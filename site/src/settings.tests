@@ -218,3 +218,88 @@ test "Settings can be opened, used and left by ear" {
   tab.press("s")
   expect tab.is_visible("Pause") and tab.count(css("dialog")) == 0 and last_said() == ""
 }
+
+fn open_menu(screen: session.Screen) -> BrowserTab {
+  tab = open_blank_tab()
+  tab.store(:local, "season", `{"finished":["first_light"]}`)
+  tab.visit("/")
+  tab.set_frame_rate(2)
+  if screen != :title { tab.press("space") }
+  if screen is :paused | :summary { wade_in(tab) }
+  if screen == :paused { tab.press("escape") }
+  if screen == :summary { wait(80s) }
+  tab
+}
+
+test "every menu mentions S, and however Settings closes, it's read again and the keys work" {
+  set_time_limit(120s)
+  screen = each(session.Screen.title, :briefing, :paused, :summary)
+  tab = open_menu(screen)
+  tab.press("r")
+  usual = last_said()
+  expect usual.contains("S opens Settings.")
+  for way_out in ["tab tab enter", "tab tab space", "tab enter escape escape", "right escape"] {
+    tab.press("s")
+    expect last_said().starts_with(
+      "Settings. Tab moves between the controls, Enter presses a button, and Escape leaves."
+    )
+    for key in way_out.words() { tab.press(key) }
+    expect last_said() == usual and tab.is_focused(css("main"))
+  }
+
+  tab.press("space")
+  expect tab.is_visible(if screen is :title | :summary { "Wade in" } else { "Pause" })
+}
+
+test "Tab goes round Settings and its question, and the voice names each control on the way" {
+  tab = open_menu(:briefing)
+  (way_in, controls) = each(("s", 3), ("s tab enter", 2))
+  for key in way_in.words() { tab.press(key) }
+  expect last_said().contains(tab.name_of(css(":focus")).cut(':').0)
+  for key in ["tab", "shift+tab"] {
+    var names = Set<Text>()
+    for _ in 0..2 * controls {
+      tab.press(key)
+      name = Text(tab.name_of(css("dialog :focus")).cut(':').0)
+      expect last_said().starts_with(name)
+      names.add(name)
+    }
+
+    expect names.size == controls
+  }
+}
+
+test "the voice reads every key that Settings lists" {
+  tab = open_menu(:briefing)
+  tab.click("Settings")
+  (labels, keys) = (tab.texts(css(".shortcuts dt")), tab.texts(css(".shortcuts dd")))
+  expect keys.has("S")
+  for i, label in labels { expect last_said().contains("{label}: {keys[i]}") }
+}
+
+test "the question is read each time that it's asked, and a new season can be begun by ear" {
+  tab = open_menu(each(session.Screen.title, :briefing, :paused))
+  for key in ["s", "tab"] { tab.press(key) }
+  for way_back in ["escape", "enter"] {
+    tab.press("enter")
+    expect last_said().starts_with(question)
+    tab.press(way_back)
+    expect last_said() == "Start a new season."
+  }
+
+  for key in ["enter", "tab", "enter"] { tab.press(key) }
+  expect last_said().starts_with("First Light.") and tab.is_disabled("The Nursery")
+  tab.press("space")
+  expect tab.is_visible("Pause") and tab.is_focused(css("main"))
+}
+
+test "with the voice off, Settings stays silent" {
+  tab = open_menu(:briefing)
+  tab.press("v")
+  before = Speaker.say.calls.size
+  tab.set_storage_full(each(false, true))
+  for key in ["s", "right", "tab", "enter", "tab"] { tab.press(key) }
+  expect tab.is_focused("Start again")
+  for key in ["escape", "escape"] { tab.press(key) }
+  expect Speaker.say.calls[before..].all(call => call.args.words == "")
+}
