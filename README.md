@@ -19,7 +19,6 @@ It's written in Stet, whose pages are experimental. It has been tried only in Ch
   bubbles again too, though it counts only once.
 - If you start a new season while another tab is in a lagoon, should that dance count? For now it
   does, so that no dance is lost. The new chick learns it, and the lagoon after it opens out of turn.
-- Should the voice read the title and Settings? For now those need eyes or a screen reader.
 - Does it need to suit headphones that lag by over 400 ms in all, counting what the browser reports
   and the delay that you set? For now the beat then comes late, and out of step with the count-in.
   To mend that, the chick would have to ask a beat sooner, or its peeps be allowed to come late.
@@ -54,6 +53,9 @@ freezes until it's too late for the next beat. A shorter stall makes that one be
 If your headphones lag, stamp eight times, and the next pause or summary offers to match your
 timing. Your right foot takes the offer once that screen is 1.5 seconds old, and T or the button
 takes it at any time. There's a slider in Settings too.
+
+S opens Settings whenever you aren't dancing. The voice reads it out, and names each control as Tab
+goes round them. The title is read when you press R, or come back to it from Settings.
 
 If the season or a setting can't be saved, the voice says so after its usual words. Each menu shows
 and says that until a later save works, and there's nothing to dismiss. You can play on meanwhile.

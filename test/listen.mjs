@@ -98,7 +98,7 @@ test("the browser is asked to say the briefing, and to stop when the dance start
     return { shown, speech: booth.speech }
   })
   assert.match(shown, /^Stamp on the beat/)
-  const text = `First Light. ${shown} Press Space to wade in.`
+  const text = `First Light. ${shown} Press Space to wade in. S opens Settings.`
   assert.deepEqual(speech, ["cancel", "cancel", { text, lang: "en", volume: 1 }, "cancel"])
 })
 

@@ -10,6 +10,7 @@ import ./scene/scene { Scene }
 import ./score
 import ./season
 import ./session
+import ./settings
 import ./speaker { BrowserSpeaker, Speaker }
 import ./top_bar { TopBar }
 import ./water
@@ -66,6 +67,7 @@ view Page() {
       <controls.Pads/>
     </footer>
     <narrator.Transcript/>
-    <dialog.ConfirmDialog/>
+    if session.shows_settings { <settings.Settings/> }
+    <settings.Question/>
   </main>
 }

@@ -37,6 +37,7 @@ pub table Shortcut | keys: Str | label: Str {
   voice            | "v"       | "Turn the voice on or off"
   repeat           | "r"       | "Say that again"
   timing           | "t"       | "Match my timing, when offered"
+  settings         | "s"       | "Open Settings"
 }
 
 pub fn commands() -> List<shortcuts.Command<Shortcut>> { Shortcut.all.map(command_for) }
@@ -58,6 +59,7 @@ fn press_shortcut(event: KeyEvent) {
     :voice => narrator.toggle()
     :repeat => narrator.repeat()
     :timing => session.match_timing()
+    :settings => session.open_settings()
   }
 }
 

@@ -151,7 +151,9 @@ test "nothing covers a pad on a screen of any shape, even with two failures and 
   perform(tab, "FJFJFJFJ")
   wait(1m)
   expect tab.is_visible("Match my timing") and tab.has_text(css("body"), "couldn't be saved")
-  for (width, height) in [(320, 520), (568, 320), (844, 390), (768, 1024), (1024, 530), (1280, 640)] {
+  for (width, height) in [
+    (320, 520), (568, 320), (844, 390), (768, 1024), (1024, 530), (1280, 640),
+  ] {
     tab.resize(width, height)
     point_all_over_the_pads(tab)
     expect uncovered_pads(tab).size == 3

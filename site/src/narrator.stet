@@ -5,16 +5,28 @@ import ./session
 import ./speaker { Speaker }
 import ./words
 
-live script = match session.screen {
-  :title | :playing => ""
+const settings_key = "S opens Settings."
+
+// The words of a dialog that's over the screen.
+var dialog_script: Text? = none
+
+pub fn read_instead(sentences: Text?) { @dialog_script = sentences }
+
+live script = @dialog_script else @screen_script
+
+live screen_script = match session.screen {
+  :playing => ""
+  :title =>
+    "Stamp now, eat later. {words.tagline}. {words.premise} Press Space to begin. {settings_key}"
   :briefing => briefing()
-  :paused => with_timing("Paused. Press Space to carry on, or Q to leave.")
+  :paused => with_timing("Paused. Press Space to carry on, or Q to leave. {settings_key}")
   :summary => with_timing(summary())
 }
 
 fn briefing() -> Text {
   choosing = if session.season.is_open(:nursery) { " F and J choose another lagoon." } else { "" }
-  "{session.lagoon.title}. {words.briefing(session.game.dance)} Press Space to wade in.{choosing}"
+  "{session.lagoon.title}. {words.briefing(session.game.dance)} "
+    + "Press Space to wade in. {settings_key}{choosing}"
 }
 
 fn summary() -> Text {
@@ -38,10 +50,19 @@ fn say(sentences: Str) {
   Speaker.say(([Text(sentences)] + @reported).join(" "))
 }
 
+// A browser allows no speech before the first press, so the title isn't read as the page opens.
+var has_opened = false
+
 task speak {
   restart on @script
 
-  if preferences.is_spoken and @script != "" { say(@script) } else { Speaker.say("") }
+  if @has_opened and preferences.is_spoken and @script != "" {
+    say(@script)
+  } else {
+    Speaker.say("")
+  }
+
+  @has_opened = true
 }
 
 task report_failures {

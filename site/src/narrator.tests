@@ -6,12 +6,13 @@ with test_tabs, Speaker = Ears {}
 
 test "every screen is spoken, and the voice stops when the dance starts" {
   tab = open_briefing()
-  expect last_said().starts_with("First Light. Stamp on the beat with F and J.")
+  expect last_said()
+    .starts_with("First Light. Stamp on the beat with F and J. They're the keys with the bumps.")
   wade_in(tab)
   expect last_said() == ""
   perform(tab, "FJvvF...")
   tab.press("escape")
-  expect last_said() == "Paused. Press Space to carry on, or Q to leave."
+  expect last_said() == "Paused. Press Space to carry on, or Q to leave. S opens Settings."
   wade_in(tab)
   wait(one_beat * 100)
   expect last_said().ends_with(
@@ -50,6 +51,7 @@ test "a finger that slips from F to V is told how to get the voice back" {
 test "in a menu or a dance, the voice says when it goes and when it comes back" {
   tab = open_tab("/")
   for key in ["space", "space", "escape"][..each(0..4)] { tab.press(key) }
+  tab.press("r")
   screen_words = last_said()
   uses_button = each(false, true) and tab.is_visible("Voice")
   for words in ["The voice is off. Press V to bring it back.", "The voice is on. {screen_words}"] {

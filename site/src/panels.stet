@@ -27,12 +27,9 @@ pub view Panel() {
 }
 
 view Title() {
-  <p class="eyebrow">"A rhythm game played by ear"</p>
+  <p class="eyebrow">{words.tagline}</p>
   <h1>"Stamp now, " <em>"eat later"</em></h1>
-  <p>
-    "You're a flamingo. Every stamp stirs up a morsel, which comes back a few beats later as a note. "
-    "Dip your beak to catch it, while your feet are stirring the next."
-  </p>
+  <p>{words.premise}</p>
   <div class="row">
     <Choice
       label="Begin"

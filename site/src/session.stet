@@ -21,6 +21,7 @@ pub live season = @saved.value
 pub live is_unsaved = @saved.has_failed
 
 pub var screen = Screen.title
+pub var shows_settings = false
 pub var game = Game(:first_light, Season())
 pub live lagoon = @game.dance.water.lagoon
 var chimes = Chimes()
@@ -42,7 +43,7 @@ task forget_lateness {
   @stale_stamps = @game.dance.water.stamps.size
 }
 
-// Whether you've taken the offer since you last danced.
+// Whether you've taken the offer since you last danced or were in Settings.
 pub var is_timing_matched = false
 
 pub fn match_timing() {
@@ -157,6 +158,13 @@ pub fn pause() {
   Speaker.hush()
   @chimes.cut_off(present() + head_start())
   catch_breath()
+}
+
+pub fn open_settings() { @shows_settings = @screen != :playing }
+
+pub fn close_settings() {
+  @shows_settings = false
+  @is_timing_matched = false
 }
 
 pub fn fly_on() { visit(@lagoon.next() else :first_light) }

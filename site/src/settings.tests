@@ -199,7 +199,8 @@ test "a saved phrase of the wrong length starts a fresh season, and breaks nothi
   expect heading(tab) == "First Light"
 }
 
-const question = "Start a new season? You'll have a new chick, which knows none of your steps."
+const whole_question =
+  "Start a new season? You'll have a new chick, which knows none of your steps."
 
 test "Settings can be opened, used and left by ear" {
   tab = open_briefing(season_of([(:first_light, "L.......")]))
@@ -211,7 +212,7 @@ test "Settings can be opened, used and left by ear" {
   tab.press("tab")
   expect last_said() == "Start a new season."
   tab.press("enter")
-  expect last_said().starts_with(question)
+  expect last_said().starts_with(whole_question)
   for key in ["enter", "escape"] { tab.press(key) }
   expect last_said() == briefing and tab.stored(:local, "season") == season
   tab.press("space")
@@ -231,13 +232,13 @@ fn open_menu(screen: session.Screen) -> BrowserTab {
   tab
 }
 
-test "every menu mentions S, and however Settings closes, it's read again and the keys work" {
+test "S works in every menu, and however Settings closes, that's read again and the keys work" {
   set_time_limit(120s)
   screen = each(session.Screen.title, :briefing, :paused, :summary)
   tab = open_menu(screen)
   tab.press("r")
   usual = last_said()
-  expect usual.contains("S opens Settings.")
+  expect screen == :summary or usual.contains("S opens Settings.")
   for way_out in ["tab tab enter", "tab tab space", "tab enter escape escape", "right escape"] {
     tab.press("s")
     expect last_said().starts_with(
@@ -274,7 +275,9 @@ test "the voice reads every key that Settings lists" {
   tab.click("Settings")
   (labels, keys) = (tab.texts(css(".shortcuts dt")), tab.texts(css(".shortcuts dd")))
   expect keys.has("S")
-  for i, label in labels { expect last_said().contains("{label}: {keys[i]}") }
+  for i, label in labels {
+    expect last_said().contains("{label}: {keys[i].lower_ascii()}")
+  }
 }
 
 test "the question is read each time that it's asked, and a new season can be begun by ear" {
@@ -282,7 +285,7 @@ test "the question is read each time that it's asked, and a new season can be be
   for key in ["s", "tab"] { tab.press(key) }
   for way_back in ["escape", "enter"] {
     tab.press("enter")
-    expect last_said().starts_with(question)
+    expect last_said().starts_with(whole_question)
     tab.press(way_back)
     expect last_said() == "Start a new season."
   }

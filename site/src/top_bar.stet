@@ -5,11 +5,8 @@ import ./narrator
 import ./panels
 import ./preferences
 import ./session
-import ./settings { Settings }
 
 pub view TopBar() {
-  var shows_settings = false
-
   <header class="top-bar">
     if session.screen == :playing and not preferences.are_eyes_shut {
       <h1>{session.lagoon.title}</h1>
@@ -41,14 +38,13 @@ pub view TopBar() {
           <Icon name={icons.speech}/>
           <span>"Voice"</span>
         </button>
-        <button class="ghost" aria-label="Settings" on.click={@shows_settings = true}>
+        <button class="ghost" aria-label="Settings" on.click={session.open_settings()}>
           <Icon name={icons.settings}/>
           <span>"Settings"</span>
         </button>
       }
     </div>
   </header>
-  if @shows_settings { <Settings on.close={@shows_settings = false}/> }
 }
 
 view BandLights() {

@@ -4,12 +4,19 @@ import ./dance { Dance }
 import ./game { Game }
 import ./lagoon { Lagoon }
 
+pub const tagline = "A rhythm game played by ear"
+
+pub const premise =
+  "You're a flamingo. Every stamp stirs up a morsel, which comes back a few beats later as a note. "
+    + "Dip your beak to catch it, while your feet are stirring the next."
+
 pub fn place_in_season(lagoon: Lagoon) -> Text { "Lagoon {Int(lagoon) + 1} of {Lagoon.all.size}" }
 
 pub fn briefing(dance: Dance) -> Text {
   match dance.water.lagoon {
     :first_light =>
-      "Stamp on the beat with F and J. Each stamp stirs up a shrimp, which rings two beats later. "
+      "Stamp on the beat with F and J. They're the keys with the bumps. "
+        + "Each stamp stirs up a shrimp, which rings two beats later. "
         + "Press Space as it rings, and you eat it. Further round there are seeds, which take four beats."
     :nursery =>
       "Your chick is awake, and hungry. When it peeps twice, the very next note is the chick's. "
