@@ -1,6 +1,7 @@
 // One tab starts a new season while another is still in the old one.
 import json
 import test_tabs { BrowserTab, css, open_tab, wait }
+import ./lagoon { Lagoon }
 import ./phrase { written }
 import ./players { season_of }
 import ./season { Lesson, Season }
@@ -61,4 +62,76 @@ test "an old dance doesn't replace what the new chick has learned in the same la
   expect saved_season(tab).lessons == [Lesson { lagoon: :first_light, phrase: written("R.......") }]
   tab.press("space")
   expect heading(tab) == "The Nursery"
+}
+
+// Leaves the saved season as it was before, with just First Light finished, so that nothing but
+// its being new can tell it from the old one.
+fn replay_first_light() { dance_to_the_end(start_new_season(), letters: "F") }
+
+test "whenever the new season begins, its chick knows just the dances that were waded into since" {
+  set_time_limit(120s)
+  moment = each("briefing", "count-in", "dance", "summary")
+  tab = open_briefing(season_of([(:first_light, "L.......")]))
+  replay_first_light()
+  for key in ["f", "j"] { tab.press(key) }
+  match moment {
+    "count-in" => for key in ["space", "escape"] { tab.press(key) }
+    "dance" => dance_and_pause(tab, "JJ")
+    "summary" => dance_to_the_end(tab, letters: "JJ")
+    else => {}
+  }
+
+  replay_first_light()
+  if moment != "summary" { dance_to_the_end(tab, letters: "JJ") }
+  is_old = moment != "briefing"
+  season = saved_season(tab)
+  expect season.finished == [Lagoon.first_light, :nursery][..if is_old { 1 } else { 2 }]
+  expect season.lessons.map(lesson => lesson.lagoon) == season.finished
+
+  next = if is_old { "The Nursery" } else { "Salt Mirror" }
+  tab.press("r")
+  expect last_said().contains(news) == is_old and last_said().contains("Fly on to {next}")
+  tab.press("j")
+  expect heading(tab) == next and tab.is_visible("Wade in")
+}
+
+test "an old dance is left out however its season ended, and the next dance counts" {
+  set_time_limit(120s)
+  ending = each("erased", "unheard", "after a failed save")
+  tab = open_briefing(season_of([(:first_light, "L.......")]))
+  tab.set_storage_full(ending == "after a failed save")
+  dance_to_the_end(tab, letters: "F")
+  tab.set_storage_full(false)
+  tab.press("space")
+  dance_and_pause(tab, "JJ")
+  match ending {
+    "erased" => tab.store(:local, "season", none)
+    "unheard" => tab.store(:local, "season", `{"id":"another"}`, is_heard: false)
+    else => _ = start_new_season()
+  }
+
+  dance_to_the_end(tab)
+  expect last_said().contains(news) and last_said().ends_with("Fly on to First Light with Space.")
+  expect tab.texts(css(".choice")).size == 1
+  tab.press("space")
+  dance_to_the_end(tab, letters: "J")
+  expect saved_season(tab).lessons == [Lesson { lagoon: :first_light, phrase: written("R.......") }]
+  expect saved_season(tab).finished == [:first_light]
+}
+
+test "the old chick's solo can't be begun from a briefing that was left open" {
+  tab = open_briefing(season_of(Lagoon.all[..5].map(lagoon => (lagoon, "L......."))))
+  _ = start_new_season()
+  tab.press("space")
+  expect tab.is_visible("Wade in") and last_said().starts_with("First Light.")
+}
+
+test "a summary that was left open doesn't talk over the tab that you're using" {
+  set_time_limit(120s)
+  tab = open_briefing(season_of([(:first_light, "L.......")]))
+  dance_to_the_end(tab)
+  before = Speaker.say.calls.size
+  replay_first_light()
+  expect tab.has_text(css(".panel"), news)
+  expect not Speaker.say.calls[before..].any(call => call.args.words.contains(news))
 }
