@@ -17,8 +17,6 @@ It's written in Stet, whose pages are experimental. It has been tried only in Ch
   morsel has one note. If it wasn't yet too late for that beat, you're counted back in to it, and a
   note of yours has its loud bubble again and can still be caught. One that you'd already caught
   bubbles again too, though it counts only once.
-- If you start a new season while another tab is in a lagoon, should that dance count? For now it
-  does, so that no dance is lost. The new chick learns it, and the lagoon after it opens out of turn.
 - Does it need to suit headphones that lag by over 400 ms in all, counting what the browser reports
   and the delay that you set? For now the beat then comes late, and out of step with the count-in.
   To mend that, the chick would have to ask a beat sooner, or its peeps be allowed to come late.
@@ -44,6 +42,10 @@ Morsels that arrive on the same beat are caught, or left, together. The solo has
 eight beats that you danced most in each lagoon. Dancing a lagoon again replaces what the chick
 learned there, and if you never stamp at all, it has no solo. The season is saved in the browser
 after each lagoon.
+
+A dance belongs to the season in which you waded in. If another tab starts a new one, you can dance
+to the end, but it teaches nothing and opens nothing. Its summary says so, and leads to the new
+season's first unfinished lagoon. So does wading in from the briefing of a lagoon that has closed.
 
 Escape pauses, and Q then leaves. E hides the picture, R repeats what was said, and V turns the
 voice off and gives its words to a screen reader. Where a shortcut's letter is in a foot's place, as

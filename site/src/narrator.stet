@@ -31,8 +31,10 @@ fn briefing() -> Text {
 
 fn summary() -> Text {
   tally = session.game.meal.tally()
+  news = if session.is_out_of_season { "{words.new_season} " } else { "" }
+  staying = if session.season.is_open(session.lagoon) { ", or press F to stay" } else { "" }
   "{words.farewell(session.game)} You ate {tally.eaten}, fed {tally.fed} and missed {tally.missed}. "
-    + "{words.onward(session.lagoon)} with Space, or press F to stay."
+    + "{news}{words.onward(session.onward)} with Space{staying}."
 }
 
 fn with_timing(usual: Str) -> Text {
@@ -53,8 +55,9 @@ fn say(sentences: Str) {
 // A browser allows no speech before the first press, so the title isn't read as the page opens.
 var has_opened = false
 
+// Another tab can change the script too, but this one mustn't talk over it.
 task speak {
-  restart on @script
+  restart on session.screen, session.lagoon, session.is_timing_matched, @dialog_script
 
   if @has_opened and preferences.is_spoken and @script != "" {
     say(@script)

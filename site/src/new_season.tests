@@ -135,3 +135,17 @@ test "a summary that was left open doesn't talk over the tab that you're using" 
   expect tab.has_text(css(".panel"), news)
   expect not Speaker.say.calls[before..].any(call => call.args.words.contains(news))
 }
+
+test "a season that was saved before there were ids still opens, and goes on learning" {
+  tab = open_tab("/")
+  lesson = Lesson { lagoon: :first_light, phrase: written("L.......") }
+  tab.store(
+    :local,
+    "season",
+    `{"finished":["first_light"],"lessons":[` + json.encode(lesson) + "]\}",
+  )
+  tab.press("space")
+  dance_to_the_end(tab, letters: "J")
+  expect saved_season(tab).lessons
+    == [lesson, Lesson { lagoon: :nursery, phrase: written("R.......") }]
+}

@@ -78,15 +78,18 @@ view Summary() {
   <p class="eyebrow">{words.place_in_season(session.lagoon)}</p>
   <h1>{session.lagoon.title}</h1>
   <p>{words.farewell(session.game)}</p>
+  if session.is_out_of_season { <p>{words.new_season}</p> }
   <div class="keepsake"><score.Wreath game={session.game}/><Counts/></div>
   <div class="row">
     <Choice
-      label={if session.lagoon.is_solo() { "Fly home" } else { "Fly on" }}
+      label={if session.onward is none { "Fly home" } else { "Fly on" }}
       cap="Space"
       is_main={true}
       on.choose={session.fly_on()}
     />
-    <Choice label="Again" cap="F" on.choose={session.visit(session.lagoon)}/>
+    if session.season.is_open(session.lagoon) {
+      <Choice label="Again" cap="F" on.choose={session.visit(session.lagoon)}/>
+    }
   </div>
 }
 

@@ -9,16 +9,26 @@ pub data Lesson { lagoon: Lagoon, phrase: Phrase }
 pub Lesson is Json
 
 pub type Season {
+  // A browser's first season has an empty id, as does any that was saved before there were ids.
+  pub readonly id: Text = "",
   pub readonly finished: List<Lagoon> = [],
   pub readonly lessons: List<Lesson> = [],
 }
 
 pub Season is Json
 
-pub fn Season.new() -> Season {
+pub fn Season.new(id: Str = "") -> Season {
   claim result.lessons.is_empty()
 
-  Season {}
+  Season { id }
+}
+
+// Whether this is still the same season. One that has lost a lagoon was erased, and began afresh.
+pub fn Season.continues(self, earlier: Season) -> Bool {
+  claim if @id != earlier.id { not result }
+  claim if identical(self, earlier) { result }
+
+  @id == earlier.id and earlier.finished.all(lagoon => @finished.has(lagoon))
 }
 
 pub fn Season.is_open(self, lagoon: Lagoon) -> Bool {
@@ -32,7 +42,17 @@ pub fn Season.furthest(self) -> Lagoon {
 
 // This is the only way that the chick learns. A second visit to a lagoon replaces the lessons of
 // the first, unless you stood still all the way through.
-pub fn Season.finish(edit self, water: Water) {
+pub fn Season.finish(edit self, water: Water, began_in: Season) {
+  spec counts = (old self).continues(began_in)
+
+  // A dance from another season teaches nothing, and opens nothing.
+  claim if not counts { identical(self, old self) }
+
+  // It's still the same season afterward, so a dance that another tab has begun will count too.
+  claim every earlier: Season {
+    if (old self).continues(earlier) { @continues(earlier) }
+  }
+
   claim every lesson in @lessons {
     old @lessons.has(lesson)
       or (lesson.lagoon == water.lagoon and any index in 0..water.lagoon.phrases {
@@ -40,15 +60,16 @@ pub fn Season.finish(edit self, water: Water) {
       })
   }
 
-  claim @finished.has(water.lagoon) and every lagoon in old @finished { @finished.has(lagoon) }
+  claim if counts { @finished.has(water.lagoon) }
+  claim every lagoon in old @finished { @finished.has(lagoon) }
 
   // However you did, the next lagoon opens.
-  claim if water.lagoon.next() is some(next) { @is_open(next) }
+  claim if counts and water.lagoon.next() is some(next) { @is_open(next) }
 
   // It learns every phrase that you danced here, and forgets none from elsewhere.
   claim every index in 0..water.lagoon.phrases {
     phrase = danced_in(water.stamps, :you, index)
-    is_still(phrase) or @lessons.has(Lesson { lagoon: water.lagoon, phrase })
+    not counts or is_still(phrase) or @lessons.has(Lesson { lagoon: water.lagoon, phrase })
   }
 
   claim every lesson in old @lessons { lesson.lagoon == water.lagoon or @lessons.has(lesson) }
@@ -56,6 +77,7 @@ pub fn Season.finish(edit self, water: Water) {
   // Standing still makes it forget nothing.
   claim if your_phrases(water.stamps, water.lagoon.phrases).is_empty() { @lessons == old @lessons }
 
+  if not @continues(began_in) { return }
   here = water.lagoon
   if not @finished.has(here) { @finished.push(here) }
   danced = your_phrases(water.stamps, here.phrases)

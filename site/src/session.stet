@@ -1,5 +1,6 @@
 // The page's state: which screen is showing, the game on it, and the clock that it runs by.
 import browser
+import page
 import storage
 import ./band
 import ./beats { beat_ms, open_beat, time_of }
@@ -17,14 +18,28 @@ import ./speaker { Speaker }
 pub type Screen = title | briefing | playing | paused | summary
 
 live saved = storage.slot("season", Season(), shows_notice: false)
-pub live season = @saved.value
-pub live is_unsaved = @saved.has_failed
+
+// A slot that has failed to save ignores other tabs. This one never saves, so it still sees a new
+// season begin, which then takes the place of the unsaved one.
+live stored = storage.slot("season", Season())
+var stored_at_save = Season()
+live is_superseded = @saved.has_failed and not @stored.value.continues(@stored_at_save)
+
+pub live season = if @is_superseded { @stored.value } else { @saved.value }
+pub live is_unsaved = @saved.has_failed and not @is_superseded
 
 pub var screen = Screen.title
 pub var shows_settings = false
 pub var game = Game(:first_light, Season())
 pub live lagoon = @game.dance.water.lagoon
 var chimes = Chimes()
+
+// The season that the game was set up in. Another tab may have started a new one since.
+var began_in = Season()
+pub live is_out_of_season = not @season.continues(@began_in)
+
+// Where a summary leads. After the solo there's only home.
+pub live onward: Lagoon? = if @is_out_of_season { @season.furthest() } else { @lagoon.next() }
 
 // The game's time at the latest frame, and at the latest dip.
 pub var now = 0
@@ -134,6 +149,7 @@ fn play(move: Move, time: Int) {
 pub fn visit(wanted: Lagoon) {
   destination = if @season.is_open(wanted) { wanted } else { @season.furthest() }
   @game = Game(destination, @season)
+  @began_in = @season
   @chimes = Chimes()
   @dipped_at = none
   @stale_stamps = 0
@@ -144,6 +160,13 @@ pub fn visit(wanted: Lagoon) {
 
 // Starts a lagoon or comes back from a pause, either way with a count-in.
 pub fn wade_in() {
+  // A briefing that's left from an old season has the old chick, and its lagoon may have closed.
+  if @screen == :briefing and @is_out_of_season {
+    is_open = @season.is_open(@lagoon)
+    visit(@lagoon)
+    if not is_open { return }
+  }
+
   @screen = :playing
   @is_timing_matched = false
   Speaker.hush()
@@ -167,16 +190,19 @@ pub fn close_settings() {
   @is_timing_matched = false
 }
 
-pub fn fly_on() { visit(@lagoon.next() else :first_light) }
+pub fn fly_on() { visit(@onward else :first_light) }
 
 pub fn forget_season() {
-  @saved.set(Season())
+  @stored_at_save = @stored.value
+  @saved.set(Season(id: page.uuid()))
   visit(:first_light)
 }
 
 fn finish() {
-  water = @game.dance.water
-  @saved.change(it => it.finish(water))
+  if @is_superseded { @saved.set(@stored.value) }
+  @stored_at_save = @stored.value
+  (water, its_season) = (@game.dance.water, @began_in)
+  @saved.change(it => it.finish(water, its_season))
   @screen = :summary
   catch_breath()
 }

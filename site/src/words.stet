@@ -52,8 +52,10 @@ pub fn farewell(game: Game) -> Text {
   }
 }
 
-pub fn onward(lagoon: Lagoon) -> Text {
-  next = lagoon.next() else return "Fly home to First Light"
+pub const new_season = "A new season has begun, and this dance isn't part of it."
+
+pub fn onward(destination: Lagoon?) -> Text {
+  next = destination else return "Fly home to First Light"
   "Fly on to {next.title}"
 }
 
