@@ -194,6 +194,25 @@ test "a morsel that rang just before a pause can still be caught after it" {
   expect counts(player.tab) == "Eaten 1, Fed 0, Missed 0"
 }
 
+test "a morsel that was eaten just before a pause has no bubble in the count-in" {
+  has_dipped = each(true, false)
+  var player = Player(:first_light)
+  player.wait_until(0)
+  player.press(:stamp(:left))
+  player.wait_until(1120)
+  if has_dipped { player.press(:dip) }
+  player.wait_until(1180)
+  player.take_a_break()
+
+  // The fifth knock is the beat that the count-in leads to.
+  expect player.count_sent(sound => sound is :pulse(_)) == 5
+  expect player.count_sent(sound => sound is :surfacing(_, _)) == if has_dipped { 0 } else { 1 }
+  player.wait_until(1120)
+  if not has_dipped { player.press(:dip) }
+  player.wait_until(time_of(4))
+  expect player.sent() == [] and counts(player.tab) == "Eaten 1, Fed 0, Missed 0"
+}
+
 test "a count-in repeats the chick's peeps only if its note is still to ring" {
   (late, peeps) = each((-50, 2), (50, 0))
   var player = Player(:nursery)
