@@ -49,11 +49,14 @@ pub fn signals(dance: Dance) -> List<Cue> {
 
 // The last beat of a count-in repeats its warnings, which a pause may have made you forget. But if
 // the open beat's note has already rung, a peep would seem to ask for the one after it.
-pub fn count_in(dance: Dance, has_rung: Bool = false) -> List<Cue> {
-  claim says_to_dip(result) == is_yours(dance, dance.beat)
-  claim (any cue in result { cue.sound is :peep })
-    == (dance.wishes.has(dance.beat) and not has_rung)
+pub fn count_in(game: Game, has_rung: Bool = false) -> List<Cue> {
+  spec beat = game.dance.beat
 
+  // You're told to dip just when there's a note of yours that you haven't yet eaten.
+  claim says_to_dip(result) == (is_yours(game.dance, beat) and not game.meal.dips.has(beat))
+  claim (any cue in result { cue.sound is :peep }) == (game.dance.wishes.has(beat) and not has_rung)
+
+  dance = game.dance
   List.filled_by(count_in_beats, i => pulse(dance.beat - count_in_beats + i))
     + warnings(dance, dance.beat - 1).filter(cue => not (has_rung and cue.sound is :peep))
 }

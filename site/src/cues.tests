@@ -32,7 +32,7 @@ test "new mud is heard under each foot just before you reach it, and a gong ends
 }
 
 test "a count-in leads up to the open beat, and repeats a peep" {
-  cues = count_in(played(:nursery, ["L...R..."], :idle, until: 14).dance)
+  cues = count_in(played(:nursery, ["L...R..."], :idle, until: 14))
   expect cues.filter(cue => cue.sound is :pulse(_)).map(cue => cue.time) == [5600, 6160, 6720, 7280]
   expect cues.has(on_beat(13, :peep))
 }

@@ -171,7 +171,7 @@ pub fn wade_in() {
   @is_timing_matched = false
   Speaker.hush()
   set_clock(time_of(@game.dance.beat - cues.count_in_beats) - beat_ms)
-  schedule(cues.count_in(@game.dance, has_rung: @chimes.rang_before_pause(@game.dance.beat)))
+  schedule(cues.count_in(@game, has_rung: @chimes.rang_before_pause(@game.dance.beat)))
   sound_beat()
 }
 

@@ -213,6 +213,30 @@ test "a morsel that was eaten just before a pause has no bubble in the count-in"
   expect player.sent() == [] and counts(player.tab) == "Eaten 1, Fed 0, Missed 0"
 }
 
+test "wherever you dip and pause, just the morsels still in the water bubble, and each rings once" {
+  // These are how late the dip and the pause are. The first dip is too early to catch anything.
+  (dipped, paused, loud) = each((-141, -60, 2), (-140, -60, 0), (-140, 60, 0), (139, 140, 0))
+  var player = Player(:salt_mirror)
+  for (beat, foot) in [(0, Foot.left), (0, :right), (2, :left)] {
+    player.wait_until(time_of(beat))
+    player.press(:stamp(foot))
+  }
+
+  player.wait_until(time_of(4) + dipped)
+  player.press(:dip)
+  player.wait_until(time_of(4) + paused)
+  for _ in 0..2 {
+    player.take_a_break()
+    expect player.count_sent(sound => sound is :surfacing(_, _)) == loud
+
+    // The later seed bubbles at the end of the count-in, and on the beat that it leads to.
+    expect player.count_sent(sound => sound is :bubble(_, _, _)) == 2
+  }
+
+  player.wait_until(time_of(7))
+  expect player.heard().size == 3 and player.heard() == player.stirred()
+}
+
 test "a count-in repeats the chick's peeps only if its note is still to ring" {
   (late, peeps) = each((-50, 2), (50, 0))
   var player = Player(:nursery)
