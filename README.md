@@ -13,10 +13,6 @@ It's written in Stet, whose pages are experimental. It has been tried only in Ch
 
 ## Open questions
 
-- Should a note that rang just before a pause ring again after it? For now it doesn't, so that each
-  morsel has one note. If it wasn't yet too late for that beat, you're counted back in to it, and a
-  note of yours has its loud bubble again and can still be caught. One that you'd already caught
-  bubbles again too, though it counts only once.
 - Does it need to suit headphones that lag by over 400 ms in all, counting what the browser reports
   and the delay that you set? For now the beat then comes late, and out of step with the count-in.
   To mend that, the chick would have to ask a beat sooner, or its peeps be allowed to come late.
@@ -51,6 +47,9 @@ Escape pauses, and Q then leaves. E hides the picture, R repeats what was said, 
 voice off and gives its words to a screen reader. Where a shortcut's letter is in a foot's place, as
 T is on Colemak, the foot wins. The game pauses by itself if you leave its window, or if the browser
 freezes until it's too late for the next beat. A shorter stall makes that one beat's sounds late.
+
+A note that rang just before a pause doesn't ring again. If it wasn't yet too late to catch, you're
+counted back in to it, with its bubble. One that you'd already caught has no bubble.
 
 If your headphones lag, stamp eight times, and the next pause or summary offers to match your
 timing. Your right foot takes the offer once that screen is 1.5 seconds old, and T or the button

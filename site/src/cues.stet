@@ -58,7 +58,8 @@ pub fn count_in(game: Game, has_rung: Bool = false) -> List<Cue> {
 
   dance = game.dance
   List.filled_by(count_in_beats, i => pulse(dance.beat - count_in_beats + i))
-    + warnings(dance, dance.beat - 1).filter(cue => not (has_rung and cue.sound is :peep))
+    + warnings(dance, dance.beat - 1, dips: game.meal.dips)
+      .filter(cue => not (has_rung and cue.sound is :peep))
 }
 
 fn pulse(beat: Int) -> Cue { on_beat(beat, :pulse(beat.floor_mod(4) == 0)) }
@@ -80,10 +81,13 @@ fn note_of(lagoon: Lagoon, morsel: Morsel) -> Sound {
   :note(morsel.stamp.foot, morsel.kind, pitch_of(lagoon, morsel))
 }
 
-fn warnings(dance: Dance, beat: Int) -> List<Cue> {
-  claim says_to_dip(result) == is_yours(dance, beat + 1)
+// A count-in goes back to before your latest `dips`, but what they caught has left the water.
+fn warnings(dance: Dance, beat: Int, dips: [Int] = []) -> List<Cue> {
+  claim says_to_dip(result) == (is_yours(dance, beat + 1) and not dips.has(beat + 1))
 
-  rising = dance.water.morsels.filter(morsel => morsel.stirred < beat < morsel.arrives)
+  rising = dance.water.morsels.filter(
+    morsel => morsel.stirred < beat < morsel.arrives and not dips.has(morsel.arrives)
+  )
   is_wanted = dance.wishes.has(beat + 1)
   bubbles = rising.map(morsel => after_beat(beat, bubbling(morsel, beat, is_wanted)))
   if is_wanted { bubbles + [on_beat(beat, :peep), after_beat(beat, :peep)] } else { bubbles }
