@@ -11,17 +11,12 @@ its music is synthesized in the page.
 
 It's written in Stet, whose pages are experimental. It has been tried only in Chromium.
 
-## Open questions
-
-- Does it need to suit headphones that lag by over 400 ms in all, counting what the browser reports
-  and the delay that you set? For now the beat then comes late, and out of step with the count-in.
-  To mend that, the chick would have to ask a beat sooner, or its peeps be allowed to come late.
-
 ## Playing
 
 **F** and **J** are your feet, and **Space** is your beak. The left, right and down arrows do the
 same, as do the pads on the screen. They all work the menus too, which are read aloud from
-your first press on. Enter works any other button.
+your first press on. Enter works any other button. The voice says F and J on every layout, meaning
+the two keys with the bumps.
 
 | You hear | It means |
 |-|-|
@@ -42,6 +37,7 @@ after each lagoon.
 A dance belongs to the season in which you waded in. If another tab starts a new one, you can dance
 to the end, but it teaches nothing and opens nothing. Its summary says so, and leads to the new
 season's first unfinished lagoon. So does wading in from the briefing of a lagoon that has closed.
+A season that's erased from the browser counts as a new one too.
 
 Escape pauses, and Q then leaves. E hides the picture, R repeats what was said, and V turns the
 voice off and gives its words to a screen reader. Where a shortcut's letter is in a foot's place, as
@@ -53,13 +49,16 @@ counted back in to it, with its bubble. One that you'd already caught has no bub
 
 If your headphones lag, stamp eight times, and the next pause or summary offers to match your
 timing. Your right foot takes the offer once that screen is 1.5 seconds old, and T or the button
-takes it at any time. There's a slider in Settings too.
+takes it at any time. There's a slider in Settings too. Headphones may lag by up to 400 ms in all,
+counting what the browser reports and the delay that you set. Past that, the beat comes late.
 
 S opens Settings whenever you aren't dancing. The voice reads it out, and names each control as Tab
 goes round them. The title is read when you press R, or come back to it from Settings.
 
 If the season or a setting can't be saved, the voice says so after its usual words. Each menu shows
 and says that until a later save works, and there's nothing to dismiss. You can play on meanwhile.
+If another tab saves the same season first, that one is kept, and this tab can't save until it's
+reloaded.
 
 ## The rules that it keeps
 
@@ -69,9 +68,11 @@ and says that until a later save works, and there's nothing to dismiss. You can 
 | Each kind always takes the same time to rise | A morsel is of the kind under that foot, and arrives that kind's number of beats after its stamp's beat, before the lagoon ends. Its note has its foot and kind, and is timed for that beat at the season's one tempo. | That those numbers are 2, 4 and 6, that a note is sent in time, and that it's drawn to match. |
 | Each morsel rings once | For any frames, presses and pauses, the morsels that are sent to ring, less those that a pause cuts off, are just those that arrive. | That the page takes the same steps as the proof does, and knows which notes a pause came too late to stop. Its notes are held against the morsels through all six lagoons, with pauses, uneven frames and headphone delays. |
 | You eat by dipping, and feed by leaving alone | Each beat that has passed was settled once, by what arrived, whose it was and whether you dipped on it. A dip eats your note, and no dip feeds the chick its own. The counts add those up. The chick never asks for a note that isn't coming. | How often the chick asks, and that the page shows and says the counts. |
-| Misses only thin the music | Dips and misses change nothing about the morsels, the chick's wishes and steps, or a lagoon's length. Finishing a lagoon opens the next. A miss lowers the music's fullness unless it's empty, and a catch never does. | That the band follows the fullness, and that the page finishes a lagoon however you did. |
-| The solo uses phrases you played | The chick learns just the phrases that you stamped, step for step, apart from the still ones. A visit with no steps makes it forget none. The solo is chosen from those that it knows, and is empty only if there are none. In it, the chick makes each step once, and no other. | Which phrases count as still, which it picks, and that its steps are heard in time. That lessons last through a reload and a second tab, and that leaving early teaches none. That its practice before the solo follows your steps. |
-| It's playable with eyes shut | Each beat's cues have a pulse, a loud bubble half a beat later just when the next beat has a note of yours, and a peep just when it has the chick's. Nothing that you do afterward changes that note. Your stamp splashes just when it's on the beat, and your dip gulps just when it's on a note of yours. Every sound has at least one tone. | That the page plays those cues for every beat, that they're loud enough and no two are the same, that a player who only listens can catch and feed, and that the three keys and the pads work the menus, which are spoken. |
+| Misses only thin the music | Dips and misses change nothing about the morsels, the chick's wishes and steps, or a lagoon's length. Finishing a lagoon in its own season opens the next. A miss lowers the music's fullness unless it's empty, and a catch never does. | That the band follows the fullness, and that the page finishes a lagoon however you did. |
+| The solo uses phrases you played | From a dance of its own season, the chick learns just the phrases that you stamped, step for step, apart from the still ones. A visit with no steps makes it forget none. The solo is chosen from those that it knows, and is empty only if there are none. In it, the chick makes each step once, and no other. | Which phrases count as still, which it picks, and that its steps are heard in time. That lessons last through a reload and a second tab, and that leaving early teaches none. That its practice before the solo follows your steps. |
+| It's playable with eyes shut | Each beat's cues have a pulse, a loud bubble half a beat later just when the next beat has a note of yours, and a peep just when it has the chick's. Nothing that you do afterward changes that note. A count-in has the loud bubble just when it leads to a note of yours that you haven't caught. Your stamp splashes just when it's on the beat, and your dip gulps just when it's on a note of yours. Every sound has at least one tone. | That the page plays those cues for every beat, that they're loud enough and no two are the same, that a player who only listens can catch and feed, and that the three keys and the pads work the menus, which are spoken. |
+| Every choice and every failure can be heard, and dealt with, without looking | Nothing. | That each kind of save is spoken of if it fails, as is a fault in the page, and that no notice covers a pad. That the right foot takes the timing offer. That Settings opens from each menu, names its controls and reads its question. |
+| A new season's chick knows only dances that began in that season | A new season has no lessons, and a dance that began in a season with another id changes nothing in it. Finishing a lagoon never makes it another season. | That each new season gets its own id, that the page knows which season you waded in, and what the summary then says and leads to. |
 | A season isn't lost by accident | The page calls `forget_season` only after you've said yes. Nothing else saves, apart from finishing a lagoon and changing a preference. | That Cancel keeps the season. |
 
 **Where the proofs stop.** They're about the rules and the cues, for calls that return. The proof
@@ -101,7 +102,8 @@ It's in site/src, apart from the listening scripts in test/.
   keeps track of which notes have been sent. instruments and voices turn each sound into tones, and
   synth plays those, behind the port in speaker.
 - **The page.** session, preferences and demo have the state, scene/ and score draw the game, and app
-  puts it together with the panels, controls, narrator and settings.
+  puts it together with the panels, controls, narrator, failures and settings.
 
 It uses Stet's look, icons, dialog and shortcuts. The feet and the beak don't go through shortcuts,
-because they're found by their place on the keyboard, whatever letter is printed there.
+because they're found by their place on the keyboard, whatever letter is printed there. A failed save
+doesn't use Stet's own notice, which has to be seen to be dismissed.
