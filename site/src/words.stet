@@ -14,10 +14,9 @@ pub fn place_in_season(lagoon: Lagoon) -> Text { "Lagoon {Int(lagoon) + 1} of {L
 
 pub fn briefing(dance: Dance) -> Text {
   match dance.water.lagoon {
-    :first_light =>
-      "Stamp on the beat with F and J. They're the keys with the bumps. "
-        + "Each stamp stirs up a shrimp, which rings two beats later. "
-        + "Press Space as it rings, and you eat it. Further round there are seeds, which take four beats."
+    :first_light => "Stamp on the beat with F and J. They're the keys with the bumps. "
+      + "Each stamp stirs up a shrimp, which rings two beats later. "
+      + "Press Space as it rings, and you eat it. Further round there are seeds, which take four beats."
     :nursery =>
       "Your chick is awake, and hungry. When it peeps twice, the very next note is the chick's. "
         + "Leave that one alone."
