@@ -60,6 +60,48 @@ and says that until a later save works, and there's nothing to dismiss. You can 
 If another tab saves the same season first, that one is kept, and this tab can't save until it's
 reloaded.
 
+## The practice pool
+
+P or the Practice button opens the pool from a lagoon's briefing or summary, as does the left foot
+on First Light's briefing. Practice never changes your season, and every drill is always open.
+
+| Drill | Mud | Its sounds | Goal |
+|-|-|-|-|
+| Feet | shrimp | knock, splash, slosh, gong | Stamp on eight different beats. |
+| Beak | shrimp | loud bubble, note, catch, empty dip | Eat four. |
+| Slow Mud | two phrases of seeds, then snails | gurgle, both kinds' splashes and notes | Eat two seeds and two snails. |
+| Chick | shrimp | peeps, chick fed, chick robbed | Eat two and feed two. |
+| Round | shrimp | each foot's honk, cheer | Dance one phrase as the flock calls it, and eat its three notes. |
+
+**A drill's briefing** says what each sound means and then plays it, and ends with the goal and the
+keys. The feet choose a drill, and Space wades in. Q or the button leads to the first unfinished
+lagoon, and so does J from Round, so the pads alone can leave. Leaving the screen or opening Settings
+stops the sounds at once. R, V and closing Settings start them over. With the voice off, even after
+R, or with none in the browser, they come three seconds apart, and each one's words are marked and
+given to a screen reader. A voice that takes far too long over a sentence is cut off.
+
+**A try** is a count-in, four phrases, the gong and a closing phrase, timed and paused as a lagoon
+is. The chick never stamps, and begs only in Chick, at least five beats apart. The flock calls only
+in Round: left, right and left, on each phrase's first, third and fifth beats. A try passes if it
+meets its goal with at most four empty dips, in Feet too. Goals count morsels, as Eaten and Fed do.
+After a pass Space goes on, and otherwise it counts you straight in again. F returns to the briefing,
+and J goes on either way, unless it's taking the timing offer.
+
+**Advice.** Every summary, in a lagoon too, gives your commonest slip, how many times you made it
+and what to listen for. A tie goes to the first here, and with no slips there's no advice.
+
+| Slip | A lagoon's advice names |
+|-|-|
+| A stamp of yours between beats | Feet |
+| Early: a note of yours went uneaten, with a dip 141 to 280 ms before it | Beak |
+| Late: otherwise, with a dip 141 to 279 ms after it | Beak |
+| Any other uneaten note of yours | Beak |
+| Taking the chick's note | Chick |
+| An empty dip: a beat with a dip and no note | Beak |
+
+Morsels that arrive together are one slip, and an ignored press is none. Feet counts only the first
+kind. P and the button open the drill that the advice names, or else Feet.
+
 ## The rules that it keeps
 
 | Rule | Proved | Only tested |
