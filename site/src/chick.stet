@@ -4,16 +4,19 @@ import ./beats { open_beat, time_of }
 import ./lagoon { Lagoon }
 import ./mud { Foot }
 import ./phrase { Step, moves }
+import ./place { Place }
 import ./water { Stamp }
 
 // The fewest beats between two notes that it asks for. These are odd, so that its wishes wander
 // through your pattern. In the first lagoon it's asleep, and in the last it feeds you.
-pub table appetite(lagoon: Lagoon) -> Int? {
-  :first_light or :far_shore => none
-  :nursery                   => 11
-  :salt_mirror               => 13
-  :ember_flats               => 9
-  :moon_water                => 7
+pub table appetite(place: Place) -> Int? {
+  :lagoon(:first_light | :far_shore) => none
+  :lagoon(:nursery)                  => 11
+  :lagoon(:salt_mirror)              => 13
+  :lagoon(:ember_flats)              => 9
+  :lagoon(:moon_water)               => 7
+  :pool(:chick)                      => 5
+  :pool(_)                           => none
 }
 
 // Whether it tries your steps in this phrase.

@@ -5,6 +5,7 @@ import ./game { Game, Move }
 import ./lag { longest_delay }
 import ./lagoon { Lagoon }
 import ./mud { Foot }
+import ./place { Place }
 import ./sounds { Cue, Sound }
 import ./tuning { octave, pitch, pitch_of }
 import ./water { Morsel, Stamp }
@@ -42,8 +43,8 @@ pub fn signals(dance: Dance) -> List<Cue> {
     cue.sound is not :surfacing(_, _) or cue.time == now + beat_ms / 2
   }
 
-  lagoon = dance.water.lagoon
-  steps = dance.lifted.map(stamp => Cue { time: stamp.time, sound: footfall(lagoon, stamp) })
+  place = dance.water.place
+  steps = dance.lifted.map(stamp => Cue { time: stamp.time, sound: footfall(place, stamp) })
   [pulse(dance.beat)] + warnings(dance, dance.beat) + steps + landmarks(dance)
 }
 
@@ -103,16 +104,19 @@ fn bubbling(morsel: Morsel, beat: Int, is_wanted: Bool) -> Sound {
 }
 
 fn landmarks(dance: Dance) -> List<Cue> {
-  (lagoon, beat) = (dance.water.lagoon, dance.beat)
-  if beat == dance.resting_beat() { return [on_beat(beat, :gong(pitch(lagoon, -octave)))] }
-  ahead = lagoon.mud_at(beat + 1)
-  if ahead == lagoon.mud_at(beat) or beat + 1 >= dance.resting_beat() { return [] }
+  (place, beat) = (dance.water.place, dance.beat)
+  if beat == dance.resting_beat() {
+    return [on_beat(beat, :gong(pitch(place.setting(), -octave)))]
+  }
+
+  ahead = place.mud_at(beat + 1)
+  if ahead == place.mud_at(beat) or beat + 1 >= dance.resting_beat() { return [] }
   Foot.all.map(foot => after_beat(beat, :new_mud(foot, ahead.under(foot))))
 }
 
-fn footfall(lagoon: Lagoon, stamp: Stamp) -> Sound {
+fn footfall(place: Place, stamp: Stamp) -> Sound {
   beat = beat_at(stamp.time) else return :slosh(stamp.dancer, stamp.foot)
-  :splash(stamp.dancer, stamp.foot, lagoon.mud_at(beat).under(stamp.foot))
+  :splash(stamp.dancer, stamp.foot, place.mud_at(beat).under(stamp.foot))
 }
 
 // What you hear at once when you make a move.
@@ -124,13 +128,13 @@ pub fn answer(game: Game, move: Move, time: Int) -> Sound {
 
   water = game.dance.water
   if move is :stamp(foot) {
-    return footfall(water.lagoon, Stamp { dancer: :you, foot, time })
+    return footfall(water.place, Stamp { dancer: :you, foot, time })
   }
 
   beat = beat_at(time) else return :sip
   caught = water.arriving(beat)
   morsel = caught.first() else return :sip
-  if game.dance.wishes.has(beat) { :sigh } else { :gulp(pitch_of(water.lagoon, morsel)) }
+  if game.dance.wishes.has(beat) { :sigh } else { :gulp(pitch_of(water.place.setting(), morsel)) }
 }
 
 pub fn thanks(game: Game) -> List<Cue> {

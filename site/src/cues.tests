@@ -1,7 +1,7 @@
 import ./players { played }
 
 fn heard(lagoon: Lagoon, letters: Str, beat: Int) -> List<(Int, Sound)> {
-  dance = played(lagoon, [letters], :idle, until: beat).dance
+  dance = played(:lagoon(lagoon), [letters], :idle, until: beat).dance
   (signals(dance) + notes(lagoon, dance.water.arriving(beat))).map(cue => (cue.time, cue.sound))
 }
 
@@ -32,13 +32,13 @@ test "new mud is heard under each foot just before you reach it, and a gong ends
 }
 
 test "a count-in leads up to the open beat, and repeats a peep" {
-  cues = count_in(played(:nursery, ["L...R..."], :idle, until: 14))
+  cues = count_in(played(:lagoon(:nursery), ["L...R..."], :idle, until: 14))
   expect cues.filter(cue => cue.sound is :pulse(_)).map(cue => cue.time) == [5600, 6160, 6720, 7280]
   expect cues.has(on_beat(13, :peep))
 }
 
 test "each way that a move can turn out has its own sound" {
-  game = played(:nursery, ["L...R..."], :idle, until: 14)
+  game = played(:lagoon(:nursery), ["L...R..."], :idle, until: 14)
   expect answer(game, :stamp(:left), time_of(14)) == :splash(:you, :left, :shrimp)
   expect answer(game, :stamp(:left), time_of(14) - 200) == :slosh(:you, :left)
   expect answer(game, :dip, time_of(14)) == :sigh

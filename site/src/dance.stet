@@ -1,10 +1,10 @@
-// A lagoon as time passes: both dancers' feet, and the chick's wishes. Nothing here knows about
-// your beak, so no miss can change what happens next.
+// A lagoon or a drill as time passes: both dancers' feet, and the chick's wishes. Nothing here
+// knows about your beak, so no miss can change what happens next.
 import ./beats { beat_ms, open_beat, phrase_beats, time_of }
 import ./chick
-import ./lagoon { Lagoon }
 import ./mud { Foot }
 import ./phrase { moves, your_phrases }
+import ./place { Place }
 import ./season { Lesson, Season }
 import ./water { Stamp, Water }
 
@@ -28,16 +28,22 @@ pub type Dance {
   claim @lifted.is_empty() or @beat < @resting_beat()
   claim every morsel in @water.morsels { 0 <= morsel.arrives < @length() }
   // In its solo, the chick makes no stamp that isn't in a phrase that it learned from you.
-  claim if @water.lagoon.is_solo() {
+  claim if @water.place.is_solo() {
     (every stamp in @water.stamps { is_learned(stamp, @repertoire) })
       and every stamp in @lifted { is_learned(stamp, @repertoire) }
   }
   // And so far it has left no step out, and made none twice.
-  claim if @water.lagoon.is_solo() {
+  claim if @water.place.is_solo() {
     every step: Stamp {
       @water.stamps.count_of(step) + @lifted.count_of(step)
         == if is_due(step, @repertoire, @beat) { 1 } else { 0 }
     }
+  }
+  // In the pool the chick never stamps, and it begs only in its own drill.
+  claim if @water.place is :pool(drill) {
+    @lifted.is_empty()
+      and (every stamp in @water.stamps { stamp.dancer == :you })
+      and (drill == :chick or @wishes.is_empty())
   }
 
 spec fn is_due(step: Stamp, repertoire: [Lesson], beat: Int) -> Bool {
@@ -52,18 +58,18 @@ spec fn is_learned(stamp: Stamp, repertoire: [Lesson]) -> Bool {
     and moves(lesson.phrase[beat % phrase_beats], stamp.foot)
 }
 
-pub fn Dance.new(lagoon: Lagoon, season: Season) -> Dance {
+pub fn Dance.new(place: Place, season: Season) -> Dance {
   claim every lesson in result.repertoire { season.lessons.has(lesson) }
   claim result.repertoire.is_empty() == season.lessons.is_empty()
-  claim result.water.lagoon == lagoon and result.water.stamps.is_empty()
+  claim result.water.place == place and result.water.stamps.is_empty()
 
-  (water, repertoire) = (Water(lagoon), season.solo())
+  (water, repertoire) = (Water(place), season.solo())
   Dance { lifted: chick_stamps(water, repertoire, 0), water, repertoire }
 }
 
 // The beat on which all feet come to rest.
 pub fn Dance.resting_beat(self) -> Int {
-  phrases = if @water.lagoon.is_solo() { @repertoire.size } else { @water.lagoon.phrases }
+  phrases = if @water.place.is_solo() { @repertoire.size } else { @water.place.phrases() }
   phrases * phrase_beats
 }
 
@@ -72,13 +78,13 @@ pub fn Dance.length(self) -> Int { @resting_beat() + phrase_beats }
 
 pub fn Dance.is_over(self) -> Bool { @beat >= @length() }
 
-pub fn Dance.can_stamp(self) -> Bool { @beat < @resting_beat() and not @water.lagoon.is_solo() }
+pub fn Dance.can_stamp(self) -> Bool { @beat < @resting_beat() and not @water.place.is_solo() }
 
 // The phrase of yours that the chick is dancing, if this is its solo.
-pub fn Dance.solo_lesson(self) -> Lesson? { lesson_at(@water.lagoon, @repertoire, @beat) }
+pub fn Dance.solo_lesson(self) -> Lesson? { lesson_at(@water.place, @repertoire, @beat) }
 
-fn lesson_at(lagoon: Lagoon, repertoire: [Lesson], beat: Size) -> Lesson? {
-  if lagoon.is_solo() { repertoire.get(beat / phrase_beats) } else { none }
+fn lesson_at(place: Place, repertoire: [Lesson], beat: Size) -> Lesson? {
+  if place.is_solo() { repertoire.get(beat / phrase_beats) } else { none }
 }
 
 // What has been announced stays true. Nothing changes which morsels arrive, or whose they are, up
@@ -132,20 +138,21 @@ fn Dance.land_chick(edit self, time: Int) {
 }
 
 fn Dance.is_tempted(self, beat: Int) -> Bool {
-  gap = chick.appetite(@water.lagoon) else return false
+  gap = chick.appetite(@water.place) else return false
   beat >= (@wishes.last() else 0) + gap and @water.morsels.any(morsel => morsel.arrives == beat)
 }
 
 // In practice it copies your latest phrase, or an older one if you haven't yet danced here.
 fn chick_stamps(water: Water, repertoire: [Lesson], beat: Size) -> List<Stamp> {
-  (index, place) = (beat / phrase_beats, beat % phrase_beats)
-  if lesson_at(water.lagoon, repertoire, beat) is some(lesson) {
-    return chick.perfect_stamps(lesson.phrase[place], beat)
+  :lagoon(lagoon) = water.place else return []
+  (index, within) = (beat / phrase_beats, beat % phrase_beats)
+  if lesson_at(water.place, repertoire, beat) is some(lesson) {
+    return chick.perfect_stamps(lesson.phrase[within], beat)
   }
 
-  if not chick.practices(water.lagoon, index) { return [] }
+  if not chick.practices(lagoon, index) { return [] }
 
   known = repertoire.map(lesson => lesson.phrase) + your_phrases(water.stamps, index)
   latest = known.last() else return []
-  chick.clumsy_stamps(latest[place], beat, water.lagoon)
+  chick.clumsy_stamps(latest[within], beat, lagoon)
 }

@@ -8,7 +8,7 @@ import ./session
 
 const steps = written("LR..L...")
 
-pub var game = Game(:first_light, Season())
+pub var game = Game(:lagoon(:first_light), Season())
 pub var now = 0
 pub live dipped_at = @game.meal.dips.last().map(beat => time_of(beat))
 
@@ -18,7 +18,7 @@ task perform {
   if Window.matches_media("(prefers-reduced-motion: reduce)") { return }
   loop {
     origin = await Window.next_frame()
-    @game = Game(:first_light, Season())
+    @game = Game(:lagoon(:first_light), Season())
     @now = 0
     for beat in 0..@game.dance.length() {
       play(beat)

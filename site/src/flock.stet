@@ -3,28 +3,34 @@ import math { tau }
 import ./beats { phrase_beats }
 import ./cues { after_beat, on_beat }
 import ./dance { Dance }
-import ./lagoon { Lagoon, turn_beats }
+import ./lagoon { turn_beats }
 import ./mud { Foot }
 import ./phrase { Phrase, danced_in, moves, written }
+import ./place { Place }
 import ./sounds { Cue }
 import ./tuning { pitch }
 
-const calling_beats = 2 * phrase_beats
+// In a lagoon it soon leaves you to it, but in the pool it calls until your feet rest.
+fn calling_beats(place: Place) -> Int {
+  phrase_beats * if place is :pool(_) { place.phrases() } else { 2 }
+}
 
-pub table step_for(lagoon: Lagoon) -> Phrase? {
-  :first_light => written("L...R...")
-  :nursery     => written("LR..L...")
-  :salt_mirror => written("LRL...R.")
-  :ember_flats => written("L..R..L.")
-  :moon_water  => written("LR.LR.L.")
-  :far_shore   => none
+pub table step_for(place: Place) -> Phrase? {
+  :lagoon(:first_light) => written("L...R...")
+  :lagoon(:nursery)     => written("LR..L...")
+  :lagoon(:salt_mirror) => written("LRL...R.")
+  :lagoon(:ember_flats) => written("L..R..L.")
+  :lagoon(:moon_water)  => written("LR.LR.L.")
+  :lagoon(:far_shore)   => none
+  :pool(:round)         => written("L.R.L...")
+  :pool(_)              => none
 }
 
 // You turn to your right, so the flock slides away to your left, and comes round behind you.
 pub fn bearing_at(beats: F64) -> F64 { -tau * beats / F64(turn_beats) }
 
 pub fn chatter(dance: Dance) -> List<Cue> {
-  (lagoon, beat) = (dance.water.lagoon, dance.beat)
+  (lagoon, beat) = (dance.water.place.setting(), dance.beat)
   bearing = bearing_at(F64(beat))
   var heard =
     called_feet(dance).map(foot => on_beat(beat, :call(foot, pitch(lagoon, 3 * Int(foot)))))
@@ -36,14 +42,14 @@ pub fn chatter(dance: Dance) -> List<Cue> {
 }
 
 fn called_feet(dance: Dance) -> List<Foot> {
-  step = step_for(dance.water.lagoon) else return []
-  if dance.beat >= calling_beats { return [] }
+  step = step_for(dance.water.place) else return []
+  if dance.beat >= calling_beats(dance.water.place) { return [] }
   Foot.all.filter(foot => moves(step[dance.beat % phrase_beats], foot))
 }
 
 // Whether a phrase has just ended in which you danced the flock's step.
 fn has_joined_in(dance: Dance) -> Bool {
   dance.beat % phrase_beats == 0
-    and step_for(dance.water.lagoon)
+    and step_for(dance.water.place)
       == danced_in(dance.water.stamps, :you, dance.beat / phrase_beats - 1)
 }

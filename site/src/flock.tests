@@ -3,7 +3,7 @@ import ./players { played }
 import ./sounds { Sound }
 
 fn heard(letters: Str, beat: Int) -> List<Sound> {
-  chatter(played(:first_light, [letters], :idle, until: beat).dance).map(cue => cue.sound)
+  chatter(played(:lagoon(:first_light), [letters], :idle, until: beat).dance).map(cue => cue.sound)
 }
 
 test "the murmur wheels from ahead, through the left ear and behind, to the right" {

@@ -1,9 +1,9 @@
-// One visit to a lagoon, played with three keys.
+// One visit to a lagoon or one try at a drill, played with three keys.
 import ./beats { beat_at, open_beat }
 import ./dance { Dance }
-import ./lagoon { Lagoon }
 import ./meal { Meal, Outcome }
 import ./mud { Foot }
+import ./place { Place }
 import ./season { Season }
 import ./water { Stamp }
 
@@ -33,8 +33,8 @@ spec fn fair_outcome(dance: Dance, dips: [Int], beat: Int) -> Outcome? {
   }
 }
 
-pub fn Game.new(lagoon: Lagoon, season: Season) -> Game {
-  Game { dance: Dance(lagoon, season), meal: Meal() }
+pub fn Game.new(place: Place, season: Season) -> Game {
+  Game { dance: Dance(place, season), meal: Meal() }
 }
 
 // What a dance becomes by `time` if it's left to itself.
@@ -71,7 +71,7 @@ pub fn Game.play(edit self, move: Move, time: Int) -> Bool {
 
   // A move is refused only if its beat has passed, the lagoon is over, or your feet are resting.
   spec may_stamp =
-    open_beat(time) < old @dance.resting_beat() and not old @dance.water.lagoon.is_solo()
+    open_beat(time) < old @dance.resting_beat() and not old @dance.water.place.is_solo()
   claim result
     == (old @dance.beat <= open_beat(time) < @dance.length() and (move == :dip or may_stamp))
 

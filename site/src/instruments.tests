@@ -84,13 +84,13 @@ fn can_be_heard(tone: Tone) -> Bool {
 
 test "every tone in a season has a pitch, a level and a length that can be heard" {
   var sounds = signals()
-  var game = Game(Lagoon.all[each(0..6)], season_of([(:first_light, "BBBBBBBB")]))
+  var game = Game(:lagoon(Lagoon.all[each(0..6)]), season_of([(:first_light, "BBBBBBBB")]))
   while not game.dance.is_over() {
     (water, beat) = (game.dance.water, game.dance.beat)
     heard = cues.signals(game.dance)
-      + cues.notes(water.lagoon, water.arriving(beat))
+      + cues.notes(water.place.setting(), water.arriving(beat))
       + flock.chatter(game.dance)
-      + band.backing(water.lagoon, beat, fullest)
+      + band.backing(water.place.setting(), beat, fullest)
     sounds += heard.map(cue => cue.sound)
     play_beat(edit game, ["BBBBBBBB"], :careful)
   }

@@ -1,22 +1,23 @@
 // Players for other tests to borrow.
 import ./beats { phrase_beats, time_of }
-import ./game { Game }
+import ./game { Game, Move }
 import ./lagoon { Lagoon }
 import ./mud { Foot }
 import ./phrase { moves, written }
+import ./place { Place }
 import ./season { Season }
 
 pub type Beak = careful | greedy | idle
 
 // Dances `phrases` round and round, until it's too late for every beat before `until`.
 pub fn played(
-  lagoon: Lagoon,
+  place: Place,
   phrases: [Str],
   beak: Beak,
   season: Season = Season(),
   until: Int = 200,
 ) -> Game {
-  var game = Game(lagoon, season)
+  var game = Game(place, season)
   for _ in 0..min(until, game.dance.length()) { play_beat(edit game, phrases, beak) }
   game
 }
@@ -36,8 +37,22 @@ pub fn play_beat(edit game: Game, phrases: [Str], beak: Beak) {
 pub fn season_of(visits: [(Lagoon, Str)]) -> Season {
   var season = Season()
   for (lagoon, letters) in visits {
-    season.finish(played(lagoon, [letters], :idle).dance.water, Season())
+    season.finish(played(:lagoon(lagoon), [letters], :idle).dance.water, Season())
   }
 
   season
 }
+
+// Makes each move at its time, and lets the dance run to its end.
+pub fn pressed(place: Place, presses: [(Move, Int)]) -> Game {
+  var game = Game(place, Season())
+  for (move, time) in presses.sorted_by(it => it.1) { _ = game.play(move, time) }
+  game.advance(time_of(game.dance.length()))
+  game
+}
+
+pub fn stamps_on(beats: [Int], foot: Foot = :left) -> List<(Move, Int)> {
+  beats.map(beat => (Move.stamp(foot), time_of(beat)))
+}
+
+pub fn dips_on(beats: [Int]) -> List<(Move, Int)> { beats.map(beat => (Move.dip, time_of(beat))) }

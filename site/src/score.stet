@@ -65,7 +65,7 @@ view BeatMark(game: Game, beat: Int) {
 
 fn suggested_foot(game: Game, beat: Int) -> Foot? {
   if beat < game.dance.beat or beat >= game.dance.resting_beat() { return none }
-  step = try flock.step_for(game.dance.water.lagoon)
+  step = try flock.step_for(game.dance.water.place)
   Foot.all.first_where(foot => moves(step[beat % phrase_beats], foot))
 }
 

@@ -43,9 +43,9 @@ pub fn Season.furthest(self) -> Lagoon {
 // This is the only way that the chick learns. A second visit to a lagoon replaces the lessons of
 // the first, unless you stood still all the way through.
 pub fn Season.finish(edit self, water: Water, began_in: Season) {
-  spec counts = (old self).continues(began_in)
+  spec counts = water.place is :lagoon(_) and (old self).continues(began_in)
 
-  // A dance from another season teaches nothing, and opens nothing.
+  // Practice teaches nothing and opens nothing, and nor does a dance from another season.
   claim if not counts { identical(self, old self) }
 
   // It's still the same season afterward, so a dance that another tab has begun will count too.
@@ -55,30 +55,36 @@ pub fn Season.finish(edit self, water: Water, began_in: Season) {
 
   claim every lesson in @lessons {
     old @lessons.has(lesson)
-      or (lesson.lagoon == water.lagoon and any index in 0..water.lagoon.phrases {
+      or (water.place == :lagoon(lesson.lagoon) and any index in 0..water.place.phrases() {
         was_danced(lesson.phrase, water.stamps, :you, index)
       })
   }
 
-  claim if counts { @finished.has(water.lagoon) }
+  claim if counts and water.place is :lagoon(lagoon) { @finished.has(lagoon) }
   claim every lagoon in old @finished { @finished.has(lagoon) }
 
   // However you did, the next lagoon opens.
-  claim if counts and water.lagoon.next() is some(next) { @is_open(next) }
-
-  // It learns every phrase that you danced here, and forgets none from elsewhere.
-  claim every index in 0..water.lagoon.phrases {
-    phrase = danced_in(water.stamps, :you, index)
-    not counts or is_still(phrase) or @lessons.has(Lesson { lagoon: water.lagoon, phrase })
+  claim if counts and water.place is :lagoon(lagoon) and lagoon.next() is some(next) {
+    @is_open(next)
   }
 
-  claim every lesson in old @lessons { lesson.lagoon == water.lagoon or @lessons.has(lesson) }
+  // It learns every phrase that you danced here, and forgets none from elsewhere.
+  claim if counts and water.place is :lagoon(lagoon) {
+    every index in 0..lagoon.phrases {
+      phrase = danced_in(water.stamps, :you, index)
+      is_still(phrase) or @lessons.has(Lesson { lagoon, phrase })
+    }
+  }
+
+  claim every lesson in old @lessons {
+    water.place == :lagoon(lesson.lagoon) or @lessons.has(lesson)
+  }
 
   // Standing still makes it forget nothing.
-  claim if your_phrases(water.stamps, water.lagoon.phrases).is_empty() { @lessons == old @lessons }
+  claim if your_phrases(water.stamps, water.place.phrases()).is_empty() { @lessons == old @lessons }
 
   if not @continues(began_in) { return }
-  here = water.lagoon
+  :lagoon(here) = water.place else return
   if not @finished.has(here) { @finished.push(here) }
   danced = your_phrases(water.stamps, here.phrases)
   if danced.is_empty() { return }

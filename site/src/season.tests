@@ -4,7 +4,7 @@ import ./phrase { moves, written }
 import ./water { Stamp }
 
 fn danced(lagoon: Lagoon, phrases: [Str]) -> Water {
-  var water = Water(lagoon)
+  var water = Water(:lagoon(lagoon))
   for beat, step in phrases.flat_map(written) {
     for foot in Foot.all {
       if moves(step, foot) {
@@ -23,7 +23,7 @@ fn repeated(count: Size, lagoon: Lagoon, letters: Str) -> List<Lesson> {
 test "finishing a lagoon opens the next, even if you never moved" {
   var season = Season()
   expect Lagoon.all.filter(lagoon => season.is_open(lagoon)) == [:first_light]
-  season.finish(Water(:first_light), Season())
+  season.finish(Water(:lagoon(:first_light)), Season())
   expect Lagoon.all.filter(lagoon => season.is_open(lagoon)) == [:first_light, :nursery]
   expect season.furthest() == :nursery and season.solo().is_empty()
 }

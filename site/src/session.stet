@@ -30,8 +30,8 @@ pub live is_unsaved = @saved.has_failed and not @is_superseded
 
 pub var screen = Screen.title
 pub var shows_settings = false
-pub var game = Game(:first_light, Season())
-pub live lagoon = @game.dance.water.lagoon
+pub var game = Game(:lagoon(:first_light), Season())
+pub live lagoon = @game.dance.water.place.setting()
 var chimes = Chimes()
 
 // The season that the game was set up in. Another tab may have started a new one since.
@@ -148,7 +148,7 @@ fn play(move: Move, time: Int) {
 
 pub fn visit(wanted: Lagoon) {
   destination = if @season.is_open(wanted) { wanted } else { @season.furthest() }
-  @game = Game(destination, @season)
+  @game = Game(:lagoon(destination), @season)
   @began_in = @season
   @chimes = Chimes()
   @dipped_at = none

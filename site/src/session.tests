@@ -27,7 +27,7 @@ fn Player.new(lagoon: Lagoon, delay: Int = 0) -> Player {
   so_far = season_of(Lagoon.all[..Int(lagoon)].map(earlier => (earlier, "LR.B..R.")))
   tab = open_briefing(so_far)
   tab.store(:local, "preferences", "\{\"delay\":{delay}}")
-  var player = Player { tab, delay, model: Game(lagoon, so_far) }
+  var player = Player { tab, delay, model: Game(:lagoon(lagoon), so_far) }
   player.wade_in()
   player
 }

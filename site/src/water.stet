@@ -1,7 +1,7 @@
-// The stamps that have landed in a lagoon, and the morsels that they stirred up.
+// The stamps that have landed in one place, and the morsels that they stirred up.
 import ./beats { beat_at, open_beat }
-import ./lagoon { Lagoon }
 import ./mud { Foot, Kind }
+import ./place { Place }
 
 pub type Dancer = you | chick
 
@@ -11,7 +11,7 @@ pub data Stamp { dancer: Dancer, foot: Foot, time: Int }
 pub data Morsel { stamp: Stamp, kind: Kind, stirred: Int, arrives: Int }
 
 pub type Water {
-  pub readonly lagoon: Lagoon,
+  pub readonly place: Place,
   pub readonly stamps: List<Stamp> = [],
   pub readonly morsels: List<Morsel> = [],
 }
@@ -25,14 +25,14 @@ pub type Water {
   claim every morsel in @morsels { morsel.arrives - morsel.stirred == morsel.kind.rise_beats }
   // A morsel is of the kind that lay under that foot.
   claim every morsel in @morsels {
-    morsel.kind == @lagoon.mud_at(morsel.stirred).under(morsel.stamp.foot)
+    morsel.kind == @place.mud_at(morsel.stirred).under(morsel.stamp.foot)
   }
 
-pub fn Water.new(lagoon: Lagoon) -> Water { Water { lagoon } }
+pub fn Water.new(place: Place) -> Water { Water { place } }
 
 // A stamp between two beats only sloshes, and stirs nothing up.
 pub fn Water.land(edit self, stamp: Stamp) {
-  claim @stamps == old @stamps + [stamp] and @lagoon == old @lagoon
+  claim @stamps == old @stamps + [stamp] and @place == old @place
   claim every i, morsel in old @morsels { @morsels.get(i) == morsel }
   claim every beat: Int {
     if beat <= open_beat(stamp.time) + 1 { @arriving(beat) == old @arriving(beat) }
@@ -40,7 +40,7 @@ pub fn Water.land(edit self, stamp: Stamp) {
 
   @stamps.push(stamp)
   stirred = beat_at(stamp.time) else return
-  kind = @lagoon.mud_at(stirred).under(stamp.foot)
+  kind = @place.mud_at(stirred).under(stamp.foot)
   @morsels.push(Morsel { stamp, kind, stirred, arrives: stirred + kind.rise_beats })
 }
 

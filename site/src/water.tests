@@ -1,7 +1,8 @@
 import ./beats { time_of }
+import ./lagoon { Lagoon }
 
 fn stamped(lagoon: Lagoon, steps: [(Foot, Int)]) -> Water {
-  var water = Water(lagoon)
+  var water = Water(:lagoon(lagoon))
   for (foot, time) in steps { water.land(Stamp { dancer: :you, foot, time }) }
   water
 }

@@ -13,7 +13,7 @@ pub const premise =
 pub fn place_in_season(lagoon: Lagoon) -> Text { "Lagoon {Int(lagoon) + 1} of {Lagoon.all.size}" }
 
 pub fn briefing(dance: Dance) -> Text {
-  match dance.water.lagoon {
+  match dance.water.place.setting() {
     :first_light => "Stamp on the beat with F and J. They're the keys with the bumps. "
       + "Each stamp stirs up a shrimp, which rings two beats later. "
       + "Press Space as it rings, and you eat it. Further round there are seeds, which take four beats."
@@ -37,7 +37,7 @@ pub fn briefing(dance: Dance) -> Text {
 
 pub fn farewell(game: Game) -> Text {
   has_practiced = game.dance.water.stamps.any(stamp => stamp.dancer == :chick)
-  match game.dance.water.lagoon {
+  match game.dance.water.place.setting() {
     _ if game.dance.water.morsels.is_empty() =>
       "The mud lay still. It takes a stamp on the beat to stir it."
     :first_light => "The sun is up, and something small is stirring beside you."

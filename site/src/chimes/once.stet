@@ -3,7 +3,7 @@
 part of chimes
 
 import ../game { Game, Move }
-import ../lagoon { Lagoon }
+import ../place { Place }
 import ../season { Season }
 
 // The times can be in any order, and any distance apart. A pause includes carrying on after it.
@@ -12,7 +12,7 @@ pub type Event = frame(time: Int) | press(move: Move, time: Int) | pause(time: I
 pub data Hearing { dance: Dance, heard: List<Morsel> }
 
 // Goes through the events, and gives the notes for `beat` that the speaker has rung or still holds.
-pub fn listen_for(beat: Int, lagoon: Lagoon, season: Season, events: [Event]) -> Hearing {
+pub fn listen_for(beat: Int, place: Place, season: Season, events: [Event]) -> Hearing {
   // They're just that beat's morsels, once it has opened. None is left over at the end.
   claim result.heard
     == if beat <= result.dance.beat or result.dance.is_over() {
@@ -21,7 +21,7 @@ pub fn listen_for(beat: Int, lagoon: Lagoon, season: Season, events: [Event]) ->
       []
     }
 
-  var game = Game(lagoon, season), chimes = Chimes()
+  var game = Game(place, season), chimes = Chimes()
   var queued = chimes.send(game.dance).filter(morsel => morsel.arrives == beat)
   var rung = List<Morsel>()
   for event in events {

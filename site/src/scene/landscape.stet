@@ -3,8 +3,8 @@ import math { tau }
 import random
 import ../beats { phrase_beats }
 import ../flock { bearing_at }
-import ../lagoon { Lagoon }
 import ../mud { Mud }
+import ../place { Place }
 import ./layout { Point, bed, height, horizon, left, waterline, width }
 import ./morsels { Shape }
 
@@ -87,7 +87,7 @@ fn beds_crossed(beats: F64) -> F64 {
   0.2 * phrases + 0.8 * strides
 }
 
-pub view Depths(lagoon: Lagoon, beats: F64) {
+pub view Depths(place: Place, beats: F64) {
   live crossed = beds_crossed(beats)
   live underfoot = @crossed.round().to_int_clamped()
 
@@ -95,7 +95,7 @@ pub view Depths(lagoon: Lagoon, beats: F64) {
   <g transform="translate({layout.your_x - 50.0 - @crossed * bed_width} {bed})">
     for index in @underfoot - 4..=@underfoot + 4 {
       <g transform="translate({F64(index) * bed_width} 0)" class.underfoot={index == @underfoot}>
-        <Bed mud={lagoon.mud_at(index * phrase_beats)}/>
+        <Bed mud={place.mud_at(index * phrase_beats)}/>
       </g>
     }
   </g>

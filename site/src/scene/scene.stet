@@ -7,7 +7,7 @@ import ./layout { bed, catch_point, fading, height, left, waterline, width }
 import ./morsels
 
 pub view Scene(game: Game, now: Int, dipped_at: Int?) {
-  live lagoon = game.dance.water.lagoon
+  live place = game.dance.water.place
   live beats = F64(max(now, 0)) / F64(beat_ms)
   live throb = fading(now.floor_mod(beat_ms), 260)
 
@@ -16,11 +16,11 @@ pub view Scene(game: Game, now: Int, dipped_at: Int?) {
     viewBox="{left} 0 {width} {height}"
     preserveAspectRatio="xMidYMax slice"
     role="img"
-    aria-label="A flamingo and its chick, wading at {@lagoon.title}"
+    aria-label="A flamingo and its chick, wading at {@place.title()}"
   >
     <Gradients/>
     <landscape.Distance beats={@beats}/>
-    <landscape.Depths lagoon={@lagoon} beats={@beats}/>
+    <landscape.Depths place={@place} beats={@beats}/>
     <birds.Flamingo dance={game.dance} now={now} dipped_at={dipped_at}/>
     <birds.Chick dance={game.dance} now={now}/>
     <rect
@@ -39,7 +39,7 @@ pub view Scene(game: Game, now: Int, dipped_at: Int?) {
       r={33.0 + 5.0 * @throb}
       opacity={0.45 + 0.55 * @throb}
     />
-    <morsels.Morsels game={game} now={now} chick_beak={birds.chick_beak(@lagoon)}/>
+    <morsels.Morsels game={game} now={now} chick_beak={birds.chick_beak(@place.setting())}/>
   </svg>
 }
 
