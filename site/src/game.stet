@@ -48,7 +48,7 @@ pub fn Game.advance(edit self, time: Int) {
   // Misses only thin the music: the dance goes on in the same way, whatever became of the meal.
   claim identical(@dance, left_alone(old @dance, time))
   claim @dance.follows_from(old @dance)
-  claim @meal.dips == old @meal.dips
+  claim @meal.dips == old @meal.dips and @meal.stray_dips == old @meal.stray_dips
 
   from = @dance.beat
   @dance.advance(time)
@@ -81,12 +81,20 @@ pub fn Game.play(edit self, move: Move, time: Int) -> Bool {
       == (old @meal.dips.has(beat) or (result and move == :dip and beat_at(time) == beat))
   }
 
+  // A dip between beats is remembered by its time, unless it was refused.
+  claim @meal.stray_dips
+    == if result and move == :dip and beat_at(time) is none {
+      old @meal.stray_dips + [time]
+    } else {
+      old @meal.stray_dips
+    }
+
   @advance(time)
   if open_beat(time) != @dance.beat or @dance.is_over() { return false }
   match move {
     :stamp(foot) if @dance.can_stamp() => @dance.stamp(foot, time)
     :stamp(_) => return false
-    :dip => if beat_at(time) is some(beat) { @meal.dip(beat) }
+    :dip => if beat_at(time) is some(beat) { @meal.dip(beat) } else { @meal.stray(time) }
   }
 
   true

@@ -1,4 +1,5 @@
 // What became of the morsels, and how full that has left the music.
+import ./beats { beat_at }
 
 pub const fullest = 16
 
@@ -30,15 +31,24 @@ pub data Tally { eaten: Int, fed: Int, missed: Int }
 pub type Meal {
   // The beats on which your beak was in the water.
   pub readonly dips: List<Int> = [],
+  // The times of your dips between beats, which catch nothing.
+  pub readonly stray_dips: List<Int> = [],
   pub readonly mouthfuls: List<Mouthful> = [],
   pub readonly fullness: Fullness = 4,
 }
   // No beat is settled twice.
   claim every i in 1..@mouthfuls.size { @mouthfuls[i - 1].beat < @mouthfuls[i].beat }
+  claim every time in @stray_dips { beat_at(time) is none }
 
 pub fn Meal.new() -> Meal { Meal {} }
 
 pub fn Meal.dip(edit self, beat: Int) { @dips.push(beat) }
+
+pub fn Meal.stray(edit self, time: Int) {
+  proved require beat_at(time) is none
+
+  @stray_dips.push(time)
+}
 
 // Call this once it's too late to dip on `beat`.
 pub fn Meal.settle(edit self, beat: Int, morsels: Size, is_wanted: Bool) {
