@@ -93,7 +93,7 @@ test("the browser is asked to say the briefing, and to stop when the dance start
   const { shown, speech } = await record(async () => {
     await booth.press("Space")
     await booth.wait(100)
-    const shown = document.querySelector("h1 + p").textContent
+    const shown = [...document.querySelectorAll("h1 ~ p")].map(it => it.textContent).join(" ")
     await booth.wadeIn()
     return { shown, speech: booth.speech }
   })

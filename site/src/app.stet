@@ -23,13 +23,13 @@ claim before session.forget_season() { dialog.confirm returned true }
 
 claim never uses Storage.set except [
   session.forget_season,
-  session.finish,
+  session.save_dance,
   preferences.toggle_speech,
   preferences.set_delay,
 ]
 
 // The chick learns only as the session finishes a lagoon, and never from the title's demo.
-claim never uses season.Season.finish except [session.finish]
+claim never uses season.Season.finish except [session.save_dance]
 
 // A stamp comes only from a move or from the chick, and a move only from `press` or the demo.
 claim never uses water.Water.land except [game.Game.play, game.Game.advance]
@@ -38,7 +38,7 @@ claim never uses game.Game.play except [session.press, demo.play]
 // It takes the focus, because a key keeps its own time only if the focus is somewhere inside.
 view Page() {
   <main
-    class="dark stage in-{session.lagoon.name} is-{session.screen.name}"
+    class="dark stage in-{session.place.setting().name} is-{session.screen.name}"
     class.eyes-shut={preferences.are_eyes_shut}
     tabindex="-1"
     autofocus

@@ -99,7 +99,7 @@ test "the summary's buttons and the pads are on the screen, on a laptop or a pho
   var boxes = tab.bounding_boxes(css(".pad"))
   wait(1m)
   boxes.append(tab.bounding_boxes(css(".choice")))
-  expect boxes.size == 5
+  expect boxes.size == 6
   expect boxes.all(box => box.x + box.width <= F64(width) and box.y + box.height <= F64(height))
 }
 

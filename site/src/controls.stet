@@ -32,11 +32,12 @@ pub fn release_key(event: KeyEvent) {
 
 pub table Shortcut | keys: Str | label: Str {
   pause            | "escape"  | "Pause"
-  leave            | "q"       | "Leave a paused lagoon"
+  leave            | "q"       | "Leave a pause, or the pool"
   eyes             | "e"       | "Shut or open your eyes"
   voice            | "v"       | "Turn the voice on or off"
   repeat           | "r"       | "Say that again"
   timing           | "t"       | "Match my timing, when offered"
+  practice         | "p"       | "Open the practice pool"
   settings         | "s"       | "Open Settings"
 }
 
@@ -54,11 +55,12 @@ fn press_shortcut(event: KeyEvent) {
   shortcut = @listener.press(event, commands()) else return
   match shortcut {
     :pause => session.pause()
-    :leave => if session.screen == :paused { session.visit(session.lagoon) }
+    :leave => session.leave()
     :eyes => preferences.toggle_eyes()
     :voice => narrator.toggle()
     :repeat => narrator.repeat()
     :timing => session.match_timing()
+    :practice => session.practice()
     :settings => session.open_settings()
   }
 }

@@ -1,5 +1,8 @@
 // Says aloud what each screen shows and which keys work there, or hands that to a screen reader.
+import ./drill { Drill }
 import ./failures
+import ./goal
+import ./lagoon { Lagoon }
 import ./preferences
 import ./session
 import ./speaker { Speaker }
@@ -18,23 +21,46 @@ live screen_script = match session.screen {
   :playing => ""
   :title =>
     "Stamp now, eat later. {words.tagline}. {words.premise} Press Space to begin. {settings_key}"
-  :briefing => briefing()
+  :briefing => match session.place {
+    :lagoon(lagoon) => briefing(lagoon)
+    :pool(drill) => "{drill.title}. {words.goal_of(drill)} {words.drill_keys(drill)} {settings_key}"
+  }
   :paused => with_timing("Paused. Press Space to carry on, or Q to leave. {settings_key}")
   :summary => with_timing(summary())
 }
 
-fn briefing() -> Text {
-  choosing = if session.season.is_open(:nursery) { " F and J choose another lagoon." } else { "" }
-  "{session.lagoon.title}. {words.briefing(session.game.dance)} "
+fn briefing(lagoon: Lagoon) -> Text {
+  (practicing, choosers) = if lagoon == :first_light {
+    (words.first_keys, "J chooses")
+  } else {
+    ("P opens the practice pool.", "F and J choose")
+  }
+
+  choosing = if session.season.is_open(:nursery) { " {choosers} another lagoon." } else { "" }
+  "{lagoon.title}. {words.briefing(lagoon, session.game.dance)} {practicing} "
     + "Press Space to wade in. {settings_key}{choosing}"
 }
 
 fn summary() -> Text {
   tally = session.game.meal.tally()
-  news = if session.is_out_of_season { "{words.new_season} " } else { "" }
-  staying = if session.season.is_open(session.lagoon) { ", or press F to stay" } else { "" }
+  keys = if session.place is :pool(drill) { keys_after_try(drill) } else { keys_after_lagoon() }
   "{words.farewell(session.game)} You ate {tally.eaten}, fed {tally.fed} and missed {tally.missed}. "
-    + "{news}{words.onward(session.onward)} with Space{staying}."
+    + keys
+}
+
+fn keys_after_lagoon() -> Text {
+  news = if session.is_out_of_season { "{words.new_season} " } else { "" }
+  staying = if session.is_open(session.place) { ", or press F to stay" } else { "" }
+  "{news}{words.onward(session.onward)} with Space{staying}."
+}
+
+fn keys_after_try(drill: Drill) -> Text {
+  (onward, back) = (words.onward(session.onward), "or press F to hear the sounds again.")
+  if goal.passes(drill, session.game) { return "{onward} with Space, {back}" }
+
+  // While there's an offer to match your timing, J takes that.
+  skipping = if session.lateness is none { " {onward} with J." } else { "" }
+  "Try again with Space, {back}{skipping}"
 }
 
 fn with_timing(usual: Str) -> Text {
@@ -57,7 +83,7 @@ var has_opened = false
 
 // Another tab can change the script too, but this one mustn't talk over it.
 task speak {
-  restart on session.screen, session.lagoon, session.is_timing_matched, @dialog_script
+  restart on session.screen, session.place, session.is_timing_matched, @dialog_script
 
   if @has_opened and preferences.is_spoken and @script != "" {
     say(@script)

@@ -112,7 +112,7 @@ test "an old dance is left out however its season ended, and the next dance coun
 
   dance_to_the_end(tab)
   expect last_said().contains(news) and last_said().ends_with("Fly on to First Light with Space.")
-  expect tab.texts(css(".choice")).size == 1
+  expect tab.count(css(".choice")) == 2 and not tab.is_visible("Again")
   tab.press("space")
   dance_to_the_end(tab, letters: "J")
   expect saved_season(tab).lessons == [Lesson { lagoon: :first_light, phrase: written("R.......") }]

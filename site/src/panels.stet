@@ -1,5 +1,7 @@
 // The words and buttons that show whenever you aren't dancing.
+import ./drill { Drill }
 import ./failures
+import ./goal
 import ./lagoon { Lagoon }
 import ./score
 import ./session
@@ -10,7 +12,10 @@ pub view Panel() {
     <failures.Unsaved/>
     match session.screen {
       :title => <Title/>
-      :briefing => <Briefing/>
+      :briefing => match session.place {
+        :lagoon(lagoon) => <Briefing here={lagoon}/>
+        :pool(drill) => <DrillBriefing here={drill}/>
+      }
       :paused => <Paused/>
       :summary => <Summary/>
       :playing => {}
@@ -31,31 +36,32 @@ view Title() {
   <h1>"Stamp now, " <em>"eat later"</em></h1>
   <p>{words.premise}</p>
   <div class="row">
-    <Choice
-      label="Begin"
-      cap="Space"
-      is_main={true}
-      on.choose={session.visit(session.season.furthest())}
-    />
+    <Choice label="Begin" cap="Space" is_main={true} on.choose={session.visit(session.furthest)}/>
   </div>
   <p class="hint">"Wear headphones if you can. You won't need your eyes."</p>
 }
 
-view Briefing() {
-  <p class="eyebrow">{words.place_in_season(session.lagoon)}</p>
-  <h1>{session.lagoon.title}</h1>
-  <p>{words.briefing(session.game.dance)}</p>
+view Heading() {
+  <p class="eyebrow">{words.whereabouts(session.place)}</p>
+  <h1>{session.place.title()}</h1>
+}
+
+view Briefing(here: Lagoon) {
+  <Heading/>
+  <p>{words.briefing(here, session.game.dance)}</p>
+  if here == :first_light { <p class="hint">{words.first_keys}</p> }
   <div class="row">
     <Choice label="Wade in" cap="Space" is_main={true} on.choose={session.wade_in()}/>
+    <Choice label="Practice" cap="P" on.choose={session.practice()}/>
   </div>
   <nav class="season" aria-label="Lagoons">
     for lagoon in Lagoon.all {
       <button
         class="plain"
         aria-label={lagoon.title}
-        aria-pressed={lagoon == session.lagoon}
+        aria-pressed={lagoon == here}
         disabled={not session.season.is_open(lagoon)}
-        on.click={session.visit(lagoon)}
+        on.click={session.visit(:lagoon(lagoon))}
       >
         "{Int(lagoon) + 1}"
       </button>
@@ -64,33 +70,79 @@ view Briefing() {
   </nav>
 }
 
+view DrillBriefing(here: Drill) {
+  <Heading/>
+  <p>{words.goal_of(here)}</p>
+  <div class="row">
+    <Choice label="Wade in" cap="Space" is_main={true} on.choose={session.wade_in()}/>
+    <Choice label="Leave the pool" cap="Q" on.choose={session.leave()}/>
+  </div>
+  <nav class="season" aria-label="Drills">
+    for drill in Drill.all {
+      <button
+        class="plain"
+        aria-label="{drill.title} drill"
+        aria-pressed={drill == here}
+        on.click={session.visit(:pool(drill))}
+      >
+        "{Int(drill) + 1}"
+      </button>
+    }
+  </nav>
+  <p class="hint">{words.drill_keys(here)}</p>
+}
+
 view Paused() {
-  <p class="eyebrow">{session.lagoon.title}</p>
+  <p class="eyebrow">{session.place.title()}</p>
   <h1>"Paused"</h1>
   <p>"Whatever is rising will wait for you. You'll be counted back in."</p>
   <div class="row">
     <Choice label="Carry on" cap="Space" is_main={true} on.choose={session.wade_in()}/>
-    <Choice label="Leave" cap="Q" on.choose={session.visit(session.lagoon)}/>
+    <Choice label="Leave" cap="Q" on.choose={session.leave()}/>
   </div>
 }
 
 view Summary() {
-  <p class="eyebrow">{words.place_in_season(session.lagoon)}</p>
-  <h1>{session.lagoon.title}</h1>
+  <Heading/>
   <p>{words.farewell(session.game)}</p>
   if session.is_out_of_season { <p>{words.new_season}</p> }
   <div class="keepsake"><score.Wreath game={session.game}/><Counts/></div>
   <div class="row">
-    <Choice
-      label={if session.onward is none { "Fly home" } else { "Fly on" }}
-      cap="Space"
-      is_main={true}
-      on.choose={session.fly_on()}
-    />
-    if session.season.is_open(session.lagoon) {
-      <Choice label="Again" cap="F" on.choose={session.visit(session.lagoon)}/>
+    if session.place is :pool(drill) {
+      <AfterTry has_passed={goal.passes(drill, session.game)}/>
+    } else {
+      <AfterLagoon/>
     }
   </div>
+}
+
+view AfterLagoon() {
+  <Choice
+    label={if session.onward is none { "Fly home" } else { "Fly on" }}
+    cap="Space"
+    is_main={true}
+    on.choose={session.fly_on()}
+  />
+  if session.is_open(session.place) {
+    <Choice label="Again" cap="F" on.choose={session.visit(session.place)}/>
+  }
+  <Choice label="Practice" cap="P" on.choose={session.practice()}/>
+}
+
+view AfterTry(has_passed: Bool) {
+  if has_passed {
+    <Choice label="Go on" cap="Space" is_main={true} on.choose={session.fly_on()}/>
+  } else {
+    <Choice label="Try again" cap="Space" is_main={true} on.choose={session.try_again()}/>
+  }
+  <Choice label="Sounds" cap="F" on.choose={session.visit(session.place)}/>
+  if not has_passed {
+    <Choice
+      label="Go on"
+      cap={if session.lateness is none { "J" } else { none }}
+      on.choose={session.fly_on()}
+    />
+  }
 }
 
 pub view Counts() {
@@ -103,9 +155,9 @@ pub view Counts() {
   </dl>
 }
 
-view Choice(label: Str, cap: Str, is_main: Bool = false, on.choose) {
+view Choice(label: Str, cap: Str?, is_main: Bool = false, on.choose) {
   <button class="choice" class.primary={is_main} aria-label={label} on.click={on.choose()}>
     {label}
-    <kbd>{cap}</kbd>
+    if cap is some(key) { <kbd>{key}</kbd> }
   </button>
 }

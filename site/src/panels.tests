@@ -5,15 +5,16 @@ import ./tabs { Ears, counts, heading, one_beat, open_briefing, perform, wade_in
 
 with test_tabs, Speaker = Ears {}
 
-test "F and J choose among the open lagoons, as the voice says, and stop at each end" {
+test "F and J choose among the open lagoons, as the voice says, and stop at the last" {
   tab = open_briefing(season_of([(:first_light, "L.......")]))
-  for (key, title) in [
-    ("f", "First Light"), ("f", "First Light"), ("j", "The Nursery"), ("j", "The Nursery"),
+  for (key, title, keys) in [
+    ("f", "First Light", "J chooses"), ("j", "The Nursery", "F and J choose"),
+    ("j", "The Nursery", "F and J choose"),
   ] {
     tab.press(key)
     said = Speaker.say.calls.last()?.args.words else ""
     expect heading(tab) == title and said.starts_with(title)
-    expect said.ends_with("F and J choose another lagoon.")
+    expect said.ends_with("{keys} another lagoon.")
   }
 }
 

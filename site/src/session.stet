@@ -8,8 +8,10 @@ import ./chimes { Chimes }
 import ./cues
 import ./flock
 import ./game { Game, Move }
+import ./goal
 import ./lag { correctable_lag, patient_time }
-import ./lagoon { Lagoon }
+import ./mud { Foot }
+import ./place { Place }
 import ./preferences
 import ./season { Season }
 import ./sounds { Cue }
@@ -31,15 +33,26 @@ pub live is_unsaved = @saved.has_failed and not @is_superseded
 pub var screen = Screen.title
 pub var shows_settings = false
 pub var game = Game(:lagoon(:first_light), Season())
-pub live lagoon = @game.dance.water.place.setting()
+pub live place = @game.dance.water.place
 var chimes = Chimes()
 
-// The season that the game was set up in. Another tab may have started a new one since.
+// The season that the game was set up in. Another tab may have started a new one since, which
+// makes no difference in the pool.
 var began_in = Season()
-pub live is_out_of_season = not @season.continues(@began_in)
+pub live is_out_of_season = @place is :lagoon(_) and not @season.continues(@began_in)
 
 // Where a summary leads. After the solo there's only home.
-pub live onward: Lagoon? = if @is_out_of_season { @season.furthest() } else { @lagoon.next() }
+pub live onward: Place? = match @place {
+  :lagoon(_) if @is_out_of_season => @furthest
+  :lagoon(lagoon) => lagoon.next().map(next => Place.lagoon(next))
+  :pool(drill) => if drill.next() is some(next) { Place.pool(next) } else { @furthest }
+}
+
+pub live furthest = Place.lagoon(@season.furthest())
+
+pub fn is_open(wanted: Place) -> Bool {
+  if wanted is :lagoon(lagoon) { @season.is_open(lagoon) } else { true }
+}
 
 // The game's time at the latest frame, and at the latest dip.
 pub var now = 0
@@ -107,11 +120,11 @@ fn reach(time: Int) {
 }
 
 fn sound_beat() {
-  schedule(cues.notes(@lagoon, @chimes.send(@game.dance)))
+  schedule(cues.notes(@place.setting(), @chimes.send(@game.dance)))
   if @game.dance.is_over() { return }
   schedule(cues.signals(@game.dance) + cues.thanks(@game))
   schedule(flock.chatter(@game.dance))
-  schedule(band.backing(@lagoon, @game.dance.beat, @game.meal.fullness))
+  schedule(band.backing(@place.setting(), @game.dance.beat, @game.meal.fullness))
 }
 
 fn schedule(upcoming: [Cue]) {
@@ -127,15 +140,26 @@ fn head_start() -> Int { Speaker.latency() + preferences.delay }
 pub fn press(move: Move, page_time: F64) {
   match (@screen, move) {
     (:playing, _) => play(move, game_time(page_time))
-    (:title, _) => visit(@season.furthest())
+    (:title, _) => visit(@furthest)
     (:briefing | :paused, :dip) => wade_in()
-    (:briefing, :stamp(:left)) => if @lagoon.previous() is some(other) { visit(other) }
-    (:briefing, :stamp(:right)) => if @lagoon.next() is some(other) { visit(other) }
+    (:briefing, :stamp(foot)) => choose(foot)
     (:paused | :summary, _) if catch_breath.running => {}
     (:paused | :summary, :stamp(:right)) if @lateness is not none => match_timing()
     (:paused, :stamp(_)) => {}
-    (:summary, :stamp(:left)) => visit(@lagoon)
+    (:summary, :stamp(:left)) => visit(@place)
+    (:summary, :dip) if @place is :pool(drill) and not goal.passes(drill, @game) => try_again()
     (:summary, _) => fly_on()
+  }
+}
+
+// The pool lies before the first lagoon, and going on from its last drill leaves it.
+fn choose(foot: Foot) {
+  match (@place, foot) {
+    (:lagoon(:first_light), :left) => practice()
+    (:lagoon(lagoon), :left) => if lagoon.previous() is some(other) { visit(:lagoon(other)) }
+    (:lagoon(lagoon), :right) => if lagoon.next() is some(other) { visit(:lagoon(other)) }
+    (:pool(drill), :left) => if drill.previous() is some(other) { visit(:pool(other)) }
+    (:pool(_), :right) => fly_on()
   }
 }
 
@@ -146,25 +170,43 @@ fn play(move: Move, time: Int) {
   if move == :dip { @dipped_at = time }
 }
 
-pub fn visit(wanted: Lagoon) {
-  destination = if @season.is_open(wanted) { wanted } else { @season.furthest() }
-  @game = Game(:lagoon(destination), @season)
+pub fn visit(wanted: Place) {
+  destination = if is_open(wanted) { wanted } else { @furthest }
+  @game = Game(destination, @season)
   @began_in = @season
   @chimes = Chimes()
   @dipped_at = none
   @stale_stamps = 0
   @screen = :briefing
   set_clock(0)
-  schedule(cues.greeting(destination))
+  if destination is :lagoon(lagoon) { schedule(cues.greeting(lagoon)) }
 }
 
-// Starts a lagoon or comes back from a pause, either way with a count-in.
+pub fn practice() {
+  if @place is :lagoon(_) and @screen is :briefing | :summary { visit(:pool(:feet)) }
+}
+
+pub fn try_again() {
+  visit(@place)
+  wade_in()
+}
+
+// A pause is left for its own briefing, and a drill's briefing for the season.
+pub fn leave() {
+  match (@screen, @place) {
+    (:paused, _) => visit(@place)
+    (:briefing, :pool(_)) => visit(@furthest)
+    else => {}
+  }
+}
+
+// Starts a dance or comes back from a pause, either way with a count-in.
 pub fn wade_in() {
   // A briefing that's left from an old season has the old chick, and its lagoon may have closed.
   if @screen == :briefing and @is_out_of_season {
-    is_open = @season.is_open(@lagoon)
-    visit(@lagoon)
-    if not is_open { return }
+    has_closed = not is_open(@place)
+    visit(@place)
+    if has_closed { return }
   }
 
   @screen = :playing
@@ -190,21 +232,25 @@ pub fn close_settings() {
   @is_timing_matched = false
 }
 
-pub fn fly_on() { visit(@onward else :first_light) }
+pub fn fly_on() { visit(@onward else :lagoon(:first_light)) }
 
 pub fn forget_season() {
   @stored_at_save = @stored.value
   @saved.set(Season(id: page.uuid()))
-  visit(:first_light)
+  visit(:lagoon(:first_light))
 }
 
 fn finish() {
+  if @place is :lagoon(_) { save_dance() }
+  @screen = :summary
+  catch_breath()
+}
+
+fn save_dance() {
   if @is_superseded { @saved.set(@stored.value) }
   @stored_at_save = @stored.value
   (water, its_season) = (@game.dance.water, @began_in)
   @saved.change(it => it.finish(water, its_season))
-  @screen = :summary
-  catch_breath()
 }
 
 // Fingers that are still dancing shouldn't skip a summary, or take the offer to match your timing.

@@ -2,6 +2,7 @@
 import random
 import test_tabs { BrowserTab, css, wait }
 import ./lag { longest_delay }
+import ./lagoon { Lagoon }
 import ./mud { Foot, Kind }
 import ./players { season_of }
 import ./sounds { Sound }
@@ -259,9 +260,9 @@ fn silent_beats(length: Int) -> List<Int> {
 // A lagoon takes seconds to play, so each has one fixed seed, and not a generated one.
 test "through pauses and uneven frames, each beat sounds and each morsel has one note" {
   set_time_limit(120s)
-  place = each(0..6)
-  var luck = random.new(place)
-  var player = Player(Lagoon.all[place], delay: [0, 350, -100][place % 3])
+  number = each(0..6)
+  var luck = random.new(number)
+  var player = Player(Lagoon.all[number], delay: [0, 350, -100][number % 3])
   end = time_of(player.model.dance.length())
   while player.time < end - 2000 {
     player.wait_until(player.time + luck.between(1, 700))

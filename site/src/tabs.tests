@@ -1,6 +1,8 @@
 // Ways for page tests to get to a lagoon, and to play it.
 import json
 import test_tabs { BrowserTab, css, open_blank_tab, wait }
+import ./drill { Drill }
+import ./game { Move }
 import ./season { Season }
 import ./sounds { Sound }
 import ./speaker { Speaker }
@@ -47,7 +49,42 @@ pub fn perform(tab: BrowserTab, letters: Str) {
   }
 }
 
+// Makes each move at its time, starting from beat 0, and then waits for the summary.
+pub fn perform_at(tab: BrowserTab, presses: [(Move, Int)], by_pads: Bool = false) {
+  var now = 0
+  for (move, time) in presses.sorted_by(it => it.1) {
+    wait(Duration.from_ms(time - now))
+    now = time
+    (key, pad) = controls_for(move)
+    if by_pads { tab.tap(pad) } else { tab.press(key) }
+  }
+
+  wait_for_summary(tab)
+}
+
+table controls_for(move: Move) -> (Str, Str) {
+  :stamp(:left)  => ("f", "Left foot")
+  :stamp(:right) => ("j", "Right foot")
+  :dip           => ("space", "Beak")
+}
+
+// It also waits until the three keys work there.
+pub fn wait_for_summary(tab: BrowserTab) {
+  while tab.count(css(".is-playing")) == 1 { wait(1s) }
+  wait(2s)
+}
+
+// Opens a drill's briefing, from that of the first lagoon that's still to be finished.
+pub fn open_drill(drill: Drill, season: Season = Season()) -> BrowserTab {
+  tab = open_briefing(season)
+  tab.set_frame_rate(2)
+  tab.press("p")
+  for _ in 0..Int(drill) { tab.press("j") }
+  tab
+}
+
 pub fn counts(tab: BrowserTab) -> Text { tab.texts(css(".counts div")).join(", ") }
+pub fn panel_text(tab: BrowserTab) -> Text { tab.texts(css(".panel p")).join(" ") }
 pub fn heading(tab: BrowserTab) -> Text { tab.texts(css("h1")).join(", ") }
 
 // Anything that was said before this has been cut off by it.

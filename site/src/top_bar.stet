@@ -9,7 +9,7 @@ import ./session
 pub view TopBar() {
   <header class="top-bar">
     if session.screen == :playing and not preferences.are_eyes_shut {
-      <h1>{session.lagoon.title}</h1>
+      <h1>{session.place.title()}</h1>
       <panels.Counts/>
       <BandLights/>
     }

@@ -1,8 +1,11 @@
 // What the page tells you. The same words are shown and spoken.
 import ./beats { beat_at, open_beat }
 import ./dance { Dance }
+import ./drill { Drill }
 import ./game { Game }
+import ./goal { Shortfall }
 import ./lagoon { Lagoon }
+import ./place { Place }
 
 pub const tagline = "A rhythm game played by ear"
 
@@ -10,10 +13,15 @@ pub const premise =
   "You're a flamingo. Every stamp stirs up a morsel, which comes back a few beats later as a note. "
     + "Dip your beak to catch it, while your feet are stirring the next."
 
-pub fn place_in_season(lagoon: Lagoon) -> Text { "Lagoon {Int(lagoon) + 1} of {Lagoon.all.size}" }
+pub fn whereabouts(place: Place) -> Text {
+  match place {
+    :lagoon(lagoon) => "Lagoon {Int(lagoon) + 1} of {Lagoon.all.size}"
+    :pool(drill) => "Practice pool, drill {Int(drill) + 1} of {Drill.all.size}"
+  }
+}
 
-pub fn briefing(dance: Dance) -> Text {
-  match dance.water.place.setting() {
+pub fn briefing(lagoon: Lagoon, dance: Dance) -> Text {
+  match lagoon {
     :first_light => "Stamp on the beat with F and J. They're the keys with the bumps. "
       + "Each stamp stirs up a shrimp, which rings two beats later. "
       + "Press Space as it rings, and you eat it. Further round there are seeds, which take four beats."
@@ -35,9 +43,61 @@ pub fn briefing(dance: Dance) -> Text {
   }
 }
 
+pub const first_keys = "To learn the sounds in the practice pool, press F, your left foot. "
+  + "Escape pauses a dance, and R repeats what was said."
+
+table aim_of(drill: Drill) -> Str {
+  :feet     => "Stamp on eight different beats."
+  :beak     => "Eat four."
+  :slow_mud => "Eat two seeds and two snails."
+  :chick    => "Eat two and feed two."
+  :round    => "Dance one phrase as the flock calls it, and eat its three notes."
+}
+
+pub fn goal_of(drill: Drill) -> Text {
+  "Your goal: {aim_of(drill)} Make no more than {goal.most_empty_dips} empty dips."
+}
+
+pub fn drill_keys(drill: Drill) -> Text {
+  back = if drill.previous() is some(other) { "F goes back to {other.title}, " } else { "" }
+  ahead = if drill.next() is some(other) {
+    "J goes on to {other.title}, and Q"
+  } else {
+    "and J or Q"
+  }
+
+  "Press Space to wade in. Then F and J stamp, and Space dips. "
+    + "From here, {back}{ahead} leaves the pool."
+}
+
+fn verdict(drill: Drill, game: Game) -> Text {
+  if goal.passes(drill, game) { return "You passed." }
+  "You fell short, with {goal.shortfalls(drill, game).map(shortfall).join(", and ")}."
+}
+
+fn shortfall(short: Shortfall) -> Text {
+  match short {
+    :too_few(:beats, count, needed) => "{count.with_noun("beat", "beats")} of {needed}"
+    :too_few(:eaten, count, needed) => "{count} eaten of {needed}"
+    :too_few(:eaten_of(kind), count, needed) =>
+      "{count.with_noun(kind.name, kind.plural)} eaten of {needed}"
+    :too_few(:fed, count, needed) => "{count} fed of {needed}"
+    :too_few(:rounds, _, _) => "no phrase danced as the flock calls it"
+    :too_few(:notes_of_round, count, needed) => "{count} of that phrase's {needed} notes eaten"
+    :empty_dips(count) => "{count} empty dips, when {goal.most_empty_dips} is the most"
+  }
+}
+
 pub fn farewell(game: Game) -> Text {
+  match game.dance.water.place {
+    :lagoon(lagoon) => parting(lagoon, game)
+    :pool(drill) => verdict(drill, game)
+  }
+}
+
+fn parting(lagoon: Lagoon, game: Game) -> Text {
   has_practiced = game.dance.water.stamps.any(stamp => stamp.dancer == :chick)
-  match game.dance.water.place.setting() {
+  match lagoon {
     _ if game.dance.water.morsels.is_empty() =>
       "The mud lay still. It takes a stamp on the beat to stir it."
     :first_light => "The sun is up, and something small is stirring beside you."
@@ -53,9 +113,9 @@ pub fn farewell(game: Game) -> Text {
 
 pub const new_season = "A new season has begun, and this dance isn't part of it."
 
-pub fn onward(destination: Lagoon?) -> Text {
+pub fn onward(destination: Place?) -> Text {
   next = destination else return "Fly home to First Light"
-  "Fly on to {next.title}"
+  "{if next is :pool(_) { "Go" } else { "Fly" }} on to {next.title()}"
 }
 
 // A line under the picture, for whatever the sound is saying just now.
@@ -69,9 +129,13 @@ pub fn caption(game: Game, now: Int) -> Text {
   if dance.wishes.any(wish => wish >= dance.beat) { return "Leave the blue note for your chick." }
   if not dance.can_stamp() { return "Rest your feet, and catch what's still rising." }
   last = dance.water.stamps.last_where(stamp => stamp.dancer == :you)
-    else return "Stamp with the flock's calls, or make up a step of your own."
-  if beat_at(last.time) is none {
+  if last is some(stamp) and beat_at(stamp.time) is none {
     return "That stamp fell between two beats, and stirred nothing."
+  }
+
+  if dance.water.place is :pool(drill) { return aim_of(drill) }
+  if last is none {
+    return "Stamp with the flock's calls, or make up a step of your own."
   }
 
   if game.meal.tally().eaten == 0 { "Dip your beak just as a morsel rings." } else { "" }

@@ -123,7 +123,8 @@ pub view Chick(dance: Dance, now: Int) {
   live lagoon = dance.water.place.setting()
   live footing = footing_of(dance, :chick, now)
   live is_peeping = dance.wishes.any(wish => time_of(wish - 1) <= now < time_of(wish))
-  live is_asleep = @lagoon == :first_light
+  live is_asleep =
+    dance.water.place is :lagoon(:first_light) | :pool(:feet | :beak | :slow_mud | :round)
   live tilt = 14.0 * (fading(@footing.right, 400) - fading(@footing.left, 400))
 
   <g class="chick">
