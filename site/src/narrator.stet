@@ -43,9 +43,10 @@ fn briefing(lagoon: Lagoon) -> Text {
 
 fn summary() -> Text {
   tally = session.game.meal.tally()
+  advice = words.advice(session.game).map(it => "{it} ") else ""
   keys = if session.place is :pool(drill) { keys_after_try(drill) } else { keys_after_lagoon() }
   "{words.farewell(session.game)} You ate {tally.eaten}, fed {tally.fed} and missed {tally.missed}. "
-    + keys
+    + "{advice}{keys}"
 }
 
 fn keys_after_lagoon() -> Text {

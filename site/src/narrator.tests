@@ -16,7 +16,9 @@ test "every screen is spoken, and the voice stops when the dance starts" {
   wade_in(tab)
   wait(one_beat * 100)
   expect last_said().ends_with(
-    "You ate 2, fed 0 and missed 1. Fly on to The Nursery with Space, or press F to stay."
+    "You ate 2, fed 0 and missed 1. You left 1 note of yours uneaten. "
+      + "Listen for the loud bubble, and dip on the note that follows. P opens the Beak drill. "
+      + "Fly on to The Nursery with Space, or press F to stay."
   )
 }
 

@@ -107,6 +107,7 @@ view Summary() {
   <p>{words.farewell(session.game)}</p>
   if session.is_out_of_season { <p>{words.new_season}</p> }
   <div class="keepsake"><score.Wreath game={session.game}/><Counts/></div>
+  if words.advice(session.game) is some(advice) { <p class="advice">{advice}</p> }
   <div class="row">
     if session.place is :pool(drill) {
       <AfterTry has_passed={goal.passes(drill, session.game)}/>

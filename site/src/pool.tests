@@ -81,6 +81,7 @@ fn seven_beats_and(last: Int) -> List<(Move, Int)> {
 test "seven beats fall short in Feet, Space counts you in again, and eight pass" {
   tab = after_try(:feet, seven_beats_and(4200))
   expect is_shown_and_said(tab, "You fell short, with 7 beats of 8.")
+  expect is_shown_and_said(tab, "You made 1 stamp between beats. Listen for the knock")
   expect last_said()
     .ends_with("Try again with Space, or press F to hear the sounds again. Go on to Beak with J.")
   wade_in(tab)
@@ -123,6 +124,92 @@ test "a try in which you do nothing says all that fell short, and can be tried a
   expect heading(tab) == drill.title and tab.is_visible("Listen for four beats…")
 }
 
+test "Beak passes with two early dips and a late one, but not with a dip on every beat" {
+  stamps = stamps_on([0, 4, 8, 12, 16, 20, 24])
+  strays = [9880, 12120, 14760].map(time => (Move.dip, time))
+  tab = after_try(:beak, stamps + dips_on([2, 6, 10, 14]) + strays)
+  expect is_shown_and_said(tab, "You passed.") and counts(tab) == "Eaten 4, Fed 0, Missed 3"
+  expect is_shown_and_said(tab, "You dipped early for 2 notes. Listen for the clear note")
+  expect not last_said().contains("P opens")
+
+  tab.press("f")
+  wade_in(tab)
+  perform_at(tab, stamps + dips_on(List.filled_by(32, beat => beat)))
+  expect is_shown_and_said(tab, "You fell short, with 25 empty dips, when 4 is the most.")
+  expect is_shown_and_said(tab, "You made 25 empty dips. Listen for the loud bubble")
+  expect counts(tab) == "Eaten 7, Fed 0, Missed 0"
+}
+
+test "Chick passes if you leave its two notes, and falls short if you take one" {
+  presses = stamps_on([0, 4, 8, 12, 16]) + dips_on([2, 10, 18])
+  tab = after_try(:chick, presses)
+  expect panel_text(tab).ends_with("You passed.") and counts(tab) == "Eaten 3, Fed 2, Missed 0"
+
+  tab.press("f")
+  wade_in(tab)
+  perform_at(tab, presses + dips_on([14]))
+  expect is_shown_and_said(tab, "You fell short, with 1 fed of 2.")
+  expect is_shown_and_said(tab, "You took 1 of the chick's notes. Listen for two peeps")
+}
+
+test "a lagoon's advice names a drill, which P and the button open, and the next lagoon is open" {
+  set_time_limit(120s)
+  stamps = stamps_on([0, 4, 9]) + stamps_on([0], foot: :right)
+  (presses, tally, advice, title, way) = [
+    (
+      stamps + [(Move.dip, 3560)] + dips_on([11]),
+      "Eaten 0, Fed 0, Missed 4",
+      "You dipped late for 1 note.",
+      "Beak",
+      "p",
+    ),
+    (
+      stamps + dips_on([2, 6, 11]),
+      "Eaten 3, Fed 0, Missed 1",
+      "You took 1 of the chick's notes.",
+      "Chick",
+      "p",
+    ),
+    (
+      stamps + dips_on([2, 6, 11]),
+      "Eaten 3, Fed 0, Missed 1",
+      "You took 1 of the chick's notes.",
+      "Chick",
+      "Practice",
+    ),
+    (
+      dips_on([14]) + [(Move.stamp(:left), 280)],
+      "Eaten 0, Fed 0, Missed 0",
+      "You made 1 stamp between beats.",
+      "Feet",
+      "p",
+    ),
+  ][each(0..4)]
+  tab = open_briefing(season_of([(:first_light, "L.......")]))
+  tab.set_frame_rate(2)
+  wade_in(tab)
+  perform_at(tab, presses)
+  expect counts(tab) == tally and is_shown_and_said(tab, advice)
+  expect is_shown_and_said(tab, "P opens the {title} drill.")
+  if way == "p" { tab.press(way) } else { tab.click(way) }
+  expect is_briefing(tab, title)
+  tab.press("q")
+  expect is_briefing(tab, "Salt Mirror")
+}
+
+test "P opens Feet from a summary with no advice, and from the briefing after one with some" {
+  has_slipped = each(false, true)
+  tab = open_briefing()
+  tab.set_frame_rate(2)
+  wade_in(tab)
+  perform_at(tab, stamps_on([0]) + dips_on([if has_slipped { 3 } else { 2 }]))
+  expect tab.count(css(".advice")) == if has_slipped { 1 } else { 0 }
+  expect last_said().contains("Listen for") == has_slipped
+  if has_slipped { tab.press("f") }
+  tab.press("p")
+  expect is_briefing(tab, "Feet")
+}
+
 test "in Slow Mud seeds and snails ring on time and pass, with or without a pause" {
   tab = open_drill(:slow_mud)
   before = Speaker.play.calls.size
@@ -155,6 +242,7 @@ test "in Slow Mud seeds and snails ring on time and pass, with or without a paus
 test "in a try, J takes the timing offer and stays, and J again goes on" {
   tab = after_try(:feet, List.filled_by(8, beat => (Move.stamp(:left), beat * 560 + 200)))
   expect is_shown_and_said(tab, "You fell short, with 0 beats of 8.")
+  expect is_shown_and_said(tab, "You made 8 stamps between beats.")
   expect last_said().ends_with("Press J to match your timing.")
     and not last_said().contains("with J")
   tab.press("j")

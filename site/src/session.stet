@@ -2,6 +2,7 @@
 import browser
 import page
 import storage
+import ./advice { advice_for }
 import ./band
 import ./beats { beat_ms, open_beat, time_of }
 import ./chimes { Chimes }
@@ -182,8 +183,10 @@ pub fn visit(wanted: Place) {
   if destination is :lagoon(lagoon) { schedule(cues.greeting(lagoon)) }
 }
 
+// Opens the drill that a lagoon's advice names. A briefing has no dance yet, and so no advice.
 pub fn practice() {
-  if @place is :lagoon(_) and @screen is :briefing | :summary { visit(:pool(:feet)) }
+  if @place is :pool(_) or @screen is not (:briefing | :summary) { return }
+  visit(:pool(advice_for(@game)?.slip.drill else :feet))
 }
 
 pub fn try_again() {

@@ -1,4 +1,5 @@
 // What the page tells you. The same words are shown and spoken.
+import ./advice { Slip, advice_for }
 import ./beats { beat_at, open_beat }
 import ./dance { Dance }
 import ./drill { Drill }
@@ -109,6 +110,34 @@ fn parting(lagoon: Lagoon, game: Game) -> Text {
     :moon_water => "It hardly looks at your feet any more. Tomorrow it will dance by itself."
     :far_shore => "Every one of those steps was yours. They belong to your chick now."
   }
+}
+
+pub fn advice(game: Game) -> Text? {
+  commonest = try advice_for(game)
+  (slip, times) = (commonest.slip, commonest.times)
+  practicing = if game.dance.water.place is :lagoon(_) { " P opens the {slip.drill.title} drill." } else { "" }
+  "{slips_made(slip, times)}. {remedy(slip)}{practicing}"
+}
+
+fn slips_made(slip: Slip, times: Int) -> Text {
+  notes = times.with_noun("note", "notes")
+  match slip {
+    :between_beats => "You made {times.with_noun("stamp", "stamps")} between beats"
+    :early => "You dipped early for {notes}"
+    :late => "You dipped late for {notes}"
+    :uneaten => "You left {notes} of yours uneaten"
+    :robbery => "You took {times} of the chick's notes"
+    :empty_dip => "You made {times.with_noun("empty dip", "empty dips")}"
+  }
+}
+
+table remedy(slip: Slip) -> Str {
+  :between_beats => "Listen for the knock, and stamp with it."
+  :early => "Listen for the clear note after the loud bubble, and dip with that."
+  :late => "Listen for the loud bubble, and be ready to dip on the next knock."
+  :uneaten => "Listen for the loud bubble, and dip on the note that follows."
+  :robbery => "Listen for two peeps, and leave the next note alone."
+  :empty_dip => "Listen for the loud bubble, and dip only after one."
 }
 
 pub const new_season = "A new season has begun, and this dance isn't part of it."
