@@ -3,11 +3,11 @@ import math { tau }
 import ./beats { phrase_beats }
 import ./cues { after_beat, on_beat }
 import ./dance { Dance }
-import ./lagoon { turn_beats }
+import ./lagoon { Lagoon, turn_beats }
 import ./mud { Foot }
 import ./phrase { Phrase, danced_in, moves, written }
 import ./place { Place }
-import ./sounds { Cue }
+import ./sounds { Cue, Sound }
 import ./tuning { pitch }
 
 // In a lagoon it soon leaves you to it, but in the pool it calls until your feet rest.
@@ -29,11 +29,12 @@ pub table step_for(place: Place) -> Phrase? {
 // You turn to your right, so the flock slides away to your left, and comes round behind you.
 pub fn bearing_at(beats: F64) -> F64 { -tau * beats / F64(turn_beats) }
 
+pub fn call_for(lagoon: Lagoon, foot: Foot) -> Sound { :call(foot, pitch(lagoon, 3 * Int(foot))) }
+
 pub fn chatter(dance: Dance) -> List<Cue> {
   (lagoon, beat) = (dance.water.place.setting(), dance.beat)
   bearing = bearing_at(F64(beat))
-  var heard =
-    called_feet(dance).map(foot => on_beat(beat, :call(foot, pitch(lagoon, 3 * Int(foot)))))
+  var heard = called_feet(dance).map(foot => on_beat(beat, call_for(lagoon, foot)))
   if has_joined_in(dance) {
     heard.push(after_beat(beat - 1, :cheer(bearing, pitch(lagoon, 0))))
   }

@@ -34,7 +34,7 @@ const buried_tune = [0, 1, 2, 3, 1, 2, 1, 0, 2, 3, 4, 2, 3, 1, 0, -1]
 // The tune is moved up or down the scale each time through.
 const verses = [0, -1, 1, 0]
 
-table register(kind: Kind) -> Int {
+pub table register(kind: Kind) -> Int {
   :shrimp => octave
   :seed   => 0
   :snail  => -octave
