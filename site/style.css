@@ -95,6 +95,10 @@ body { margin: 0; background: var(--night); }
 .season button:disabled { opacity: 0.35; }
 .season .hint { margin-left: auto; }
 
+.panel .examples { display: grid; gap: 0.3rem; padding: 0; list-style: none; color: var(--faint); font-size: 0.9rem; line-height: 1.3; }
+.examples li { margin: 0; padding-left: 0.6rem; border-left: 3px solid #ffffff26; }
+.examples [aria-current="true"] { border-color: var(--pink); color: var(--cream); }
+
 .stage dialog { background: #211c3a; }
 
 .stage .unsaved { margin: 0; padding: 0.5rem 0.8rem; border-radius: 10px; background: var(--cream); color: var(--night); font-size: 0.85rem; line-height: 1.35; }

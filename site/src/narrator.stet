@@ -1,5 +1,7 @@
 // Says aloud what each screen shows and which keys work there, or hands that to a screen reader.
+import browser
 import ./drill { Drill }
+import ./examples { examples_for }
 import ./failures
 import ./goal
 import ./lagoon { Lagoon }
@@ -23,7 +25,7 @@ live screen_script = match session.screen {
     "Stamp now, eat later. {words.tagline}. {words.premise} Press Space to begin. {settings_key}"
   :briefing => match session.place {
     :lagoon(lagoon) => briefing(lagoon)
-    :pool(drill) => "{drill.title}. {words.goal_of(drill)} {words.drill_keys(drill)} {settings_key}"
+    :pool(drill) => drill_briefing(drill)
   }
   :paused => with_timing("Paused. Press Space to carry on, or Q to leave. {settings_key}")
   :summary => with_timing(summary())
@@ -39,6 +41,19 @@ fn briefing(lagoon: Lagoon) -> Text {
   choosing = if session.season.is_open(:nursery) { " {choosers} another lagoon." } else { "" }
   "{lagoon.title}. {words.briefing(lagoon, session.game.dance)} {practicing} "
     + "Press Space to wade in. {settings_key}{choosing}"
+}
+
+// Which of a drill's examples is being explained. After the last come the goal and the keys.
+pub var example_number = 0
+
+fn drill_briefing(drill: Drill) -> Text {
+  example = examples_for(drill).get(@example_number)
+    else return "{words.goal_of(drill)} {words.drill_keys(drill)} {settings_key}"
+  if @example_number > 0 {
+    example.words
+  } else {
+    "{drill.title}, in the practice pool. {example.words}"
+  }
 }
 
 fn summary() -> Text {
@@ -76,7 +91,54 @@ var reported: List<Text> = []
 // Failures go in the same breath as the rest, because each thing that's said cuts off the last.
 fn say(sentences: Str) {
   @reported = failures.all
-  Speaker.say(([Text(sentences)] + @reported).join(" "))
+  Speaker.say(([Text(sentences)] + @reported).filter(it => it != "").join(" "))
+}
+
+// The drill whose briefing is open, with no dialog over it.
+live explained: Drill? = match (session.screen, session.place, @dialog_script) {
+  (:briefing, :pool(drill), none) => drill
+  else => none
+}
+
+// An example's words get at least this long, and so does its sound. So with no voice to wait for,
+// the sounds come three seconds apart.
+const turn = 1.5s
+
+// Says any news, with the failures that stand, and then goes through a drill's sounds from the
+// first.
+action explain(drill: Drill, news: Text? = none) {
+  restart if running
+
+  @example_number = 0
+  Speaker.hush()
+  Speaker.say("")
+  if news is some(sentences) {
+    say(sentences)
+    await hear_out(([sentences] + @reported).join(" "))
+  }
+
+  for number, example in examples_for(drill) {
+    @example_number = number
+    sentences = @script
+    if preferences.is_spoken { Speaker.say(sentences) }
+    _ = await all(() => hear_out(sentences), () => sleep(turn))
+    now = window.performance.now()
+    for cue in example.cues { Speaker.play(cue.sound, now + F64(cue.time)) }
+    await sleep(turn)
+  }
+
+  // The last sound may be a long one, such as the gong.
+  await sleep(turn)
+  Speaker.hush()
+  @example_number += 1
+  if preferences.is_spoken { say(@script) }
+}
+
+// Waits for the voice to end. One that takes about twice as long as it should is cut off.
+fn hear_out(sentences: Str) {
+  deadline = Clock.monotonic() + 3s + 120ms * sentences.size
+  while Speaker.is_speaking() and Clock.monotonic() < deadline { await sleep(100ms) }
+  Speaker.say("")
 }
 
 // A browser allows no speech before the first press, so the title isn't read as the page opens.
@@ -86,7 +148,10 @@ var has_opened = false
 task speak {
   restart on session.screen, session.place, session.is_timing_matched, @dialog_script
 
-  if @has_opened and preferences.is_spoken and @script != "" {
+  explain.stop()
+  if @explained is some(drill) {
+    explain(drill)
+  } else if @has_opened and preferences.is_spoken and @script != "" {
     say(@script)
   } else {
     Speaker.say("")
@@ -98,20 +163,30 @@ task speak {
 task report_failures {
   restart on failures.all
 
-  if preferences.is_spoken and failures.all.any(it => not @reported.has(it)) { say(@script) }
+  if not preferences.is_spoken or failures.all.all(it => @reported.has(it)) { return }
+  if explain.running and @explained is some(drill) {
+    explain(drill, news: "")
+  } else {
+    say(@script)
+  }
 }
 
 // V is next to a foot, so someone who isn't looking may not have meant this.
 pub fn toggle() {
   preferences.toggle_speech()
-  if preferences.is_spoken {
-    say("The voice is on. {@script}")
+  news = if preferences.is_spoken {
+    "The voice is on."
   } else {
-    say("The voice is off. Press V to bring it back.")
+    "The voice is off. Press V to bring it back."
   }
+
+  if @explained is some(drill) { return explain(drill, news: news) }
+  say(if preferences.is_spoken { "{news} {@script}" } else { news })
 }
 
-pub fn repeat() { say(@script) }
+pub fn repeat() {
+  if @explained is some(drill) { explain(drill) } else { say(@script) }
+}
 
 pub view Transcript() {
   <p class="sr-only" role="status">

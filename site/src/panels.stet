@@ -1,8 +1,10 @@
 // The words and buttons that show whenever you aren't dancing.
 import ./drill { Drill }
+import ./examples { examples_for }
 import ./failures
 import ./goal
 import ./lagoon { Lagoon }
+import ./narrator
 import ./score
 import ./session
 import ./words
@@ -72,6 +74,11 @@ view Briefing(here: Lagoon) {
 
 view DrillBriefing(here: Drill) {
   <Heading/>
+  <ul class="examples">
+    for number, example in examples_for(here) key number {
+      <li aria-current={number == narrator.example_number}>{example.words}</li>
+    }
+  </ul>
   <p>{words.goal_of(here)}</p>
   <div class="row">
     <Choice label="Wade in" cap="Space" is_main={true} on.choose={session.wade_in()}/>

@@ -173,6 +173,7 @@ fn play(move: Move, time: Int) {
 
 pub fn visit(wanted: Place) {
   destination = if is_open(wanted) { wanted } else { @furthest }
+  hush_examples()
   @game = Game(destination, @season)
   @began_in = @season
   @chimes = Chimes()
@@ -228,7 +229,15 @@ pub fn pause() {
   catch_breath()
 }
 
-pub fn open_settings() { @shows_settings = @screen != :playing }
+// A drill's briefing may have a sound still ringing.
+fn hush_examples() {
+  if @screen == :briefing and @place is :pool(_) { Speaker.hush() }
+}
+
+pub fn open_settings() {
+  hush_examples()
+  @shows_settings = @screen != :playing
+}
 
 pub fn close_settings() {
   @shows_settings = false

@@ -14,6 +14,9 @@ pub port Speaker {
 
   // Cuts off whatever was being said.
   say(words: Str)
+
+  // Whether the latest words have yet to end. It's false if there's no voice to say them.
+  is_speaking() -> Bool
 }
 
 pub data BrowserSpeaker {}
@@ -26,6 +29,7 @@ pub BrowserSpeaker is Speaker {
   fn hush(self) { silence() }
   fn latency(self) -> Int { latency_ms() }
   fn say(self, words: Str) { speak(words) }
+  fn is_speaking(self) -> Bool { follow_speech.running }
 }
 
 // The audio clock stands still while the sound is asleep, so nothing can be timed until it wakes.
@@ -48,9 +52,18 @@ fn latency_ms() -> Int {
 
 fn speak(words: Str) {
   if not window.supports("speechSynthesis") { return }
+  follow_speech.stop()
   window.speech_synthesis.cancel()
   if words.is_empty() { return }
   utterance = SpeechSynthesisUtterance(words)
   utterance.lang = "en"
+  follow_speech(utterance)
   window.speech_synthesis.speak(utterance)
+}
+
+// A browser with no voice installed reports an error.
+action follow_speech(utterance: SpeechSynthesisUtterance) {
+  restart if running
+
+  _ = await race(() => { _ = utterance.next_end() }, () => { _ = utterance.next_error() })
 }

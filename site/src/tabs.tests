@@ -10,13 +10,23 @@ import ./speaker { Speaker }
 pub const one_beat = 560ms
 
 // A speaker that makes no sound. A test finds what it was sent in `Speaker.play.calls`.
-pub data Ears {}
+// Its voice takes `speaking_time` over any words, and at 0 it's a browser that has no voice.
+pub data Ears { speaking_time: Duration = 4s, time_left: Duration = 0s }
 
 pub Ears is Speaker {
   fn play(self, _sound: Sound, _page_time: F64) {}
   fn hush(self) {}
   fn latency(self) -> Int { 0 }
-  fn say(self, _words: Str) {}
+
+  fn say(edit self, words: Str) {
+    @time_left = if words == "" { 0s } else { @speaking_time }
+  }
+
+  // It can't see the page's clock, but the narrator asks every 100 ms.
+  fn is_speaking(edit self) -> Bool {
+    @time_left -= 100ms
+    @time_left >= 0s
+  }
 }
 
 // Opens the briefing of the first lagoon that's still to be finished.

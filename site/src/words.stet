@@ -68,7 +68,7 @@ pub fn drill_keys(drill: Drill) -> Text {
   }
 
   "Press Space to wade in. Then F and J stamp, and Space dips. "
-    + "From here, {back}{ahead} leaves the pool."
+    + "From here, {back}{ahead} leaves the pool. R starts over."
 }
 
 fn verdict(drill: Drill, game: Game) -> Text {
@@ -115,7 +115,12 @@ fn parting(lagoon: Lagoon, game: Game) -> Text {
 pub fn advice(game: Game) -> Text? {
   commonest = try advice_for(game)
   (slip, times) = (commonest.slip, commonest.times)
-  practicing = if game.dance.water.place is :lagoon(_) { " P opens the {slip.drill.title} drill." } else { "" }
+  practicing = if game.dance.water.place is :lagoon(_) {
+    " P opens the {slip.drill.title} drill."
+  } else {
+    ""
+  }
+
   "{slips_made(slip, times)}. {remedy(slip)}{practicing}"
 }
 
@@ -133,11 +138,11 @@ fn slips_made(slip: Slip, times: Int) -> Text {
 
 table remedy(slip: Slip) -> Str {
   :between_beats => "Listen for the knock, and stamp with it."
-  :early => "Listen for the clear note after the loud bubble, and dip with that."
-  :late => "Listen for the loud bubble, and be ready to dip on the next knock."
-  :uneaten => "Listen for the loud bubble, and dip on the note that follows."
-  :robbery => "Listen for two peeps, and leave the next note alone."
-  :empty_dip => "Listen for the loud bubble, and dip only after one."
+  :early         => "Listen for the clear note after the loud bubble, and dip with that."
+  :late          => "Listen for the loud bubble, and be ready to dip on the next knock."
+  :uneaten       => "Listen for the loud bubble, and dip on the note that follows."
+  :robbery       => "Listen for two peeps, and leave the next note alone."
+  :empty_dip     => "Listen for the loud bubble, and dip only after one."
 }
 
 pub const new_season = "A new season has begun, and this dance isn't part of it."

@@ -37,7 +37,11 @@
 
   const speech = []
   speechSynthesis.cancel = () => speech.push("cancel")
-  speechSynthesis.speak = ({ text, lang, volume }) => speech.push({ text, lang, volume })
+  let latestWords
+  speechSynthesis.speak = words => {
+    latestWords = words
+    speech.push({ text: words.text, lang: words.lang, volume: words.volume })
+  }
 
   async function renderToNow() {
     const ms = Math.floor((now - audioStart) / stepMs) * stepMs
@@ -68,6 +72,21 @@
         frames.clear()
         for (const callback of due) callback(now)
       }
+    },
+
+    // The page's timers run by the real clock, so this waits on both.
+    async waitForTimers(ms) {
+      for (let waited = 0; waited < ms; waited += 100) {
+        await Promise.all([booth.wait(100), new Promise(resolve => setTimeout(resolve, 100))])
+      }
+    },
+
+    // The voice goes on until it's told to send "end" or "error".
+    endSpeech(type) {
+      const event = type == "error"
+        ? new SpeechSynthesisErrorEvent(type, { utterance: latestWords, error: "synthesis-failed" })
+        : new SpeechSynthesisEvent(type, { utterance: latestWords })
+      latestWords.dispatchEvent(event)
     },
 
     // The key went down `age` milliseconds before the page hears of it, and types `key`.
