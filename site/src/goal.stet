@@ -50,7 +50,11 @@ pub fn shortfalls(drill: Drill, game: Game) -> List<Shortfall> {
   var found = List<Shortfall>()
   for (aim, needed) in aims_of(drill) {
     reached = progress(game, aim)
-    if reached < needed { found.push(:too_few(aim, reached, needed)) }
+    if reached >= needed { continue }
+    found.push(:too_few(aim, reached, needed))
+
+    // With no round, there were no notes of one to eat.
+    if aim == :rounds { break }
   }
 
   empty_dips = game.meal.mouthfuls.count(mouthful => mouthful.outcome == :empty)

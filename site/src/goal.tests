@@ -53,7 +53,7 @@ test "the wrong foot, an extra step or a late start isn't the flock's step" {
     round_from(0) + stamps_on([7]) + dips_on([2, 4, 6]),
     round_from(2) + dips_on([4, 6, 8]),
   ][each(0..3)]
-  expect short_of(:round, presses) == [:too_few(:rounds, 0, 1), :too_few(:notes_of_round, 0, 3)]
+  expect short_of(:round, presses) == [:too_few(:rounds, 0, 1)]
 }
 
 test "every drill allows four empty dips, and not five" (drill: Drill) {

@@ -116,12 +116,17 @@ test "a try in which you do nothing says all that fell short, and can be tried a
     (Drill.beak, "0 eaten of 4"),
     (Drill.slow_mud, "0 seeds eaten of 2, and 0 snails eaten of 2"),
     (Drill.chick, "0 eaten of 2, and 0 fed of 2"),
-    (Drill.round, "no phrase danced as the flock calls it, and 0 of that phrase's 3 notes eaten"),
+    (Drill.round, "no phrase danced as the flock calls it"),
   )
   tab = after_try(drill, [])
   expect is_shown_and_said(tab, "You fell short, with {short}.")
   tab.click("Try again")
   expect heading(tab) == drill.title and tab.is_visible("Listen for four beats…")
+}
+
+test "Round says how many of the phrase's notes you ate" {
+  tab = after_try(:round, stamps_on([0, 4]) + stamps_on([2], foot: :right) + dips_on([2, 6]))
+  expect is_shown_and_said(tab, "with 2 of the 3 notes eaten from the flock's phrase.")
 }
 
 test "Beak passes with two early dips and a late one, but not with a dip on every beat" {

@@ -84,7 +84,7 @@ fn shortfall(short: Shortfall) -> Text {
       "{count.with_noun(kind.name, kind.plural)} eaten of {needed}"
     :too_few(:fed, count, needed) => "{count} fed of {needed}"
     :too_few(:rounds, _, _) => "no phrase danced as the flock calls it"
-    :too_few(:notes_of_round, count, needed) => "{count} of that phrase's {needed} notes eaten"
+    :too_few(:notes_of_round, count, needed) => "{count} of the {needed} notes eaten from the flock's phrase"
     :empty_dips(count) => "{count} empty dips, when {goal.most_empty_dips} is the most"
   }
 }
