@@ -99,6 +99,11 @@ body { margin: 0; background: var(--night); }
 .examples li { margin: 0; padding-left: 0.6rem; border-left: 3px solid #ffffff26; }
 .examples [aria-current="true"] { border-color: var(--pink); color: var(--cream); }
 
+/* These have the most to say, so they're set closer. */
+.panel:has(.examples, .advice) { gap: 0.65rem; line-height: 1.35; }
+.panel:has(.examples, .advice) .choice { padding-inline: 0.9rem; }
+.panel:has(.advice) .wreath { width: min(13rem, 17vh); }
+
 .stage dialog { background: #211c3a; }
 
 .stage .unsaved { margin: 0; padding: 0.5rem 0.8rem; border-radius: 10px; background: var(--cream); color: var(--night); font-size: 0.85rem; line-height: 1.35; }
@@ -140,6 +145,7 @@ body { margin: 0; background: var(--night); }
 @media (max-height: 520px) {
   .ribbon, .stage:not(.is-playing) .caption { display: none; }
   .panel { gap: 0.7rem; width: 23rem; max-height: calc(100% - var(--pad-height) - 1.5rem); margin: 0.5rem; padding: 1.1rem; line-height: 1.35; }
+  .panel:has(.keys, .keepsake) { gap: 0.5rem; width: min(40rem, 100% - 11rem); }
   .panel h1 { font-size: 1.8rem; }
   .keepsake .counts { flex-direction: row; gap: 0.8rem; }
   .keepsake .counts div { flex-direction: column; align-items: center; gap: 0; }

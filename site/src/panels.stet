@@ -51,7 +51,7 @@ view Heading() {
 view Briefing(here: Lagoon) {
   <Heading/>
   <p>{words.briefing(here, session.game.dance)}</p>
-  if here == :first_light { <p class="hint">{words.first_keys}</p> }
+  if here == :first_light { <p class="hint keys">{words.first_keys}</p> }
   <div class="row">
     <Choice label="Wade in" cap="Space" is_main={true} on.choose={session.wade_in()}/>
     <Choice label="Practice" cap="P" on.choose={session.practice()}/>
@@ -96,7 +96,7 @@ view DrillBriefing(here: Drill) {
       </button>
     }
   </nav>
-  <p class="hint">{words.drill_keys(here)}</p>
+  <p class="hint keys">{words.drill_keys(here)}</p>
 }
 
 view Paused() {

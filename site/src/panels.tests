@@ -1,7 +1,8 @@
-import test_tabs { wait }
+import test_tabs { BrowserTab, css, wait }
+import ./drill { Drill }
 import ./players { season_of }
 import ./speaker { Speaker }
-import ./tabs { Ears, counts, heading, one_beat, open_briefing, perform, wade_in }
+import ./tabs { Ears, counts, heading, one_beat, open_briefing, perform, wade_in, wait_for_summary }
 
 with test_tabs, Speaker = Ears {}
 
@@ -40,4 +41,36 @@ test "from a summary, F or Again stays in the lagoon, and J flies on" {
   wait(65s)
   if choice == "Again" { tab.click(choice) } else { tab.press(choice) }
   expect heading(tab) == title and tab.is_visible("Wade in")
+}
+
+fn expect_choices_in_view(tab: BrowserTab) {
+  for (width, height) in [(1280, 640), (360, 700), (844, 390)] {
+    tab.resize(width, height)
+    panel = tab.bounding_box(css(".panel"))
+    lowest = tab.bounding_boxes(css(".choice")).max_by(box => box.y) else panic("no choices")
+    expect lowest.y + lowest.height <= panel.y + panel.height
+  }
+}
+
+test "the wordiest briefings and summaries show their buttons without scrolling" {
+  set_time_limit(120s)
+  tab = open_briefing()
+  tab.set_frame_rate(2)
+  expect_choices_in_view(tab)
+  wade_in(tab)
+  perform(tab, "F")
+  wait_for_summary(tab)
+  expect tab.count(css(".advice")) == 1
+  expect_choices_in_view(tab)
+
+  tab.press("p")
+  for drill in Drill.all {
+    tab.click("{drill.title} drill")
+    expect_choices_in_view(tab)
+  }
+
+  wade_in(tab)
+  perform(tab, "vvvvv")
+  wait_for_summary(tab)
+  expect_choices_in_view(tab)
 }
