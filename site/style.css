@@ -145,13 +145,16 @@ body { margin: 0; background: var(--night); }
 @media (max-height: 520px) {
   .ribbon, .stage:not(.is-playing) .caption { display: none; }
   .panel { gap: 0.7rem; width: 23rem; max-height: calc(100% - var(--pad-height) - 1.5rem); margin: 0.5rem; padding: 1.1rem; line-height: 1.35; }
-  .panel:has(.keys, .keepsake) { gap: 0.5rem; width: min(40rem, 100% - 11rem); }
   .panel h1 { font-size: 1.8rem; }
   .keepsake .counts { flex-direction: row; gap: 0.8rem; }
   .keepsake .counts div { flex-direction: column; align-items: center; gap: 0; }
   .wreath { width: 17vh; }
   .pads { width: 100%; }
   :root { --pad-height: 4rem; }
+}
+
+@media (max-height: 520px) and (orientation: landscape) {
+  .panel:has(.keys, .keepsake) { gap: 0.5rem; width: min(40rem, 100% - 11rem); }
 }
 
 @media (max-width: 700px) and (orientation: portrait) {

@@ -50,6 +50,10 @@ fn expect_choices_in_view(tab: BrowserTab) {
     lowest = tab.bounding_boxes(css(".choice")).max_by(box => box.y) else panic("no choices")
     expect lowest.y + lowest.height <= panel.y + panel.height
   }
+
+  // The smallest phone has to scroll, but has its whole width.
+  tab.resize(320, 520)
+  expect tab.bounding_box(css(".panel")).width == 320.0
 }
 
 test "the wordiest briefings and summaries show their buttons without scrolling" {

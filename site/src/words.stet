@@ -167,6 +167,8 @@ pub fn caption(game: Game, now: Int) -> Text {
     return "That stamp fell between two beats, and stirred nothing."
   }
 
+  // Round's whole goal is too long for a phone's one line.
+  if dance.water.place == :pool(:round) { return "Dance the flock's phrase, and eat its three notes." }
   if dance.water.place is :pool(drill) { return aim_of(drill) }
   if last is none {
     return "Stamp with the flock's calls, or make up a step of your own."
