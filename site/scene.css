@@ -66,6 +66,8 @@
 .leg { fill: none; stroke: var(--wing); stroke-width: var(--leg); }
 .bill { fill: #ffe9df; }
 .bill-tip, .eye, .flight-feathers { fill: #2a1e38; }
+/* Here the chick's head is level with dark hills. The outline is for when they dip below it. */
+:is(.in-ember_flats, .in-moon_water) .chick .bill-tip { fill: #ffc978; stroke: #2a1e38; stroke-width: 1.2; }
 .eyelid { fill: none; stroke: #2a1e38; stroke-width: 2; }
 .ripple { fill: none; stroke: white; stroke-width: 3; }
 .silt { fill: #e8d2b555; }
@@ -74,4 +76,8 @@
 
 @media (max-width: 700px) and (orientation: portrait) {
   .stage:not(.is-playing) .scene { height: 58%; }
+
+  /* The counts take a second row here, so the picture starts below them and its sky goes on up. */
+  .is-playing .scene { grid-area: middle; }
+  .is-playing:not(.eyes-shut) .top-bar { background: var(--zenith); }
 }

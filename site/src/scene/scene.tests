@@ -37,3 +37,12 @@ test "the chick is seen to peep for the beat before its note, and that morsel is
   wait(one_beat)
   expect not tab.is_visible("peep peep!")
 }
+
+test "on a phone, the counts are clear of the flamingo" {
+  size = each((390, 800), (360, 700), (320, 520))
+  tab = open_briefing()
+  tab.resize(size.0, size.1)
+  wade_in(tab)
+  (counts, flamingo) = (tab.bounding_box(css(".counts")), tab.bounding_box(css(".flamingo")))
+  expect counts.y + counts.height + 16.0 < flamingo.y
+}
