@@ -30,6 +30,7 @@ claim never uses Storage.set except [
 
 // The chick learns only as the session finishes a lagoon, and never from the title's demo.
 claim never uses season.Season.finish except [session.save_dance]
+claim never uses session.save_dance except [session.finish]
 
 // A stamp comes only from a move or from the chick, and a move only from `press` or the demo.
 claim never uses water.Water.land except [game.Game.play, game.Game.advance]

@@ -5,6 +5,7 @@ import ./flock
 import ./game { Game }
 import ./mud { Kind }
 import ./phrase { danced_in, written }
+import ./water { Stamp }
 
 pub const most_empty_dips = 4
 
@@ -22,72 +23,126 @@ table aims_of(drill: Drill) -> List<(Aim, Int)> {
 pub type Shortfall = too_few(aim: Aim, reached: Int, needed: Int) | empty_dips(Int)
 
 pub fn passes(drill: Drill, game: Game) -> Bool {
-  require game.dance.water.place == :pool(drill)
-  claim result
-    == (meets_goal(drill, game) and game.meal.mouthfuls.count(it => it.outcome == :empty) <= 4)
+  spec meal = game.meal
+  spec is_tidy = meal.mouthfuls.count(it => it.outcome == :empty) <= 4
+
+  claim if drill == :feet {
+    result == (is_tidy and stamped_before(game.dance.water.stamps, 32) >= 8)
+  }
+
+  claim if drill == :beak { result == (is_tidy and meal.tally().eaten >= 4) }
+  claim if drill == :slow_mud {
+    result == (is_tidy and eaten_of(game, :seed) >= 2 and eaten_of(game, :snail) >= 2)
+  }
+
+  claim if drill == :chick {
+    result == (is_tidy and meal.tally().eaten >= 2 and meal.tally().fed >= 2)
+  }
+
+  claim if drill == :round {
+    result == (is_tidy and any index in 0..4 { is_whole_round(game, index) })
+  }
 
   shortfalls(drill, game).is_empty()
 }
 
-spec fn meets_goal(drill: Drill, game: Game) -> Bool {
-  (water, meal) = (game.dance.water, game.meal)
-  eaten = water.morsels.filter(morsel => meal.outcome_at(morsel.arrives) == :eaten)
-  match drill {
-    :feet =>
-      range_list(0, 32).count(beat => any it in water.stamps { beat_at(it.time) == beat }) >= 8
-    :beak => meal.tally().eaten >= 4
-    :slow_mud =>
-      eaten.count(it => it.kind == :seed) >= 2 and eaten.count(it => it.kind == :snail) >= 2
-    :chick => meal.tally().eaten >= 2 and meal.tally().fed >= 2
-    :round => any index in 0..4 {
-      danced_in(water.stamps, :you, index) == written("L.R.L...")
-        and every beat in [2, 4, 6] { meal.outcome_at(index * 8 + beat) == :eaten }
-    }
-  }
+spec fn stamped_before(stamps: [Stamp], end: Int) -> Int {
+  range_list(0, end).count(beat => any stamp in stamps { beat_at(stamp.time) == beat })
+}
+
+spec fn eaten_of(game: Game, kind: Kind) -> Int {
+  game.dance.water.morsels.count(
+    it => it.kind == kind and game.meal.outcome_at(it.arrives) == :eaten
+  )
+}
+
+spec fn is_whole_round(game: Game, index: Int) -> Bool {
+  is_called(game, index) and are_notes_eaten(game, index)
+}
+
+spec fn is_called(game: Game, index: Int) -> Bool {
+  danced_in(game.dance.water.stamps, :you, index) == written("L.R.L...")
+}
+
+spec fn are_notes_eaten(game: Game, index: Int) -> Bool {
+  game.meal.outcome_at(index * 8 + 2) == :eaten
+    and game.meal.outcome_at(index * 8 + 4) == :eaten
+    and game.meal.outcome_at(index * 8 + 6) == :eaten
 }
 
 pub fn shortfalls(drill: Drill, game: Game) -> List<Shortfall> {
-  var found = List<Shortfall>()
-  for (aim, needed) in aims_of(drill) {
-    reached = progress(game, aim)
-    if reached >= needed { continue }
-    found.push(:too_few(aim, reached, needed))
+  claim result.is_empty()
+    == ((every target in aims_of(drill) { progress(game, target.0) >= target.1 })
+      and game.meal.mouthfuls.count(it => it.outcome == :empty) <= most_empty_dips)
 
-    // With no round, there were no notes of one to eat.
-    if aim == :rounds { break }
-  }
+  var found = aims_of(drill)
+    .filter(((aim, needed)) => progress(game, aim) < needed)
+    .map(((aim, needed)) => Shortfall.too_few(aim, progress(game, aim), needed))
 
+  // With no round, there were no notes of one to eat.
+  if found.first() is some(:too_few(:rounds, _, _)) { found.truncate(1) }
   empty_dips = game.meal.mouthfuls.count(mouthful => mouthful.outcome == :empty)
   if empty_dips > most_empty_dips { found.push(:empty_dips(empty_dips)) }
   found
 }
 
 fn progress(game: Game, aim: Aim) -> Int {
-  water = game.dance.water
   match aim {
-    :beats => List
-      .filled_by(phrases_in_try * phrase_beats, beat => beat)
-      .count(beat => water.stamps.any(stamp => beat_at(stamp.time) == beat))
+    :beats => beats_stamped(game.dance.water.stamps)
     :eaten => game.meal.tally().eaten
-    :eaten_of(kind) => water.morsels.count(it => it.kind == kind and was_eaten(game, it.arrives))
+    :eaten_of(kind) => count_eaten(game, kind)
     :fed => game.meal.tally().fed
     :rounds => rounds_in(game).size
-    :notes_of_round => rounds_in(game).map(index => notes_eaten(game, index)).max() else 0
+    :notes_of_round => best_round(game)
   }
+}
+
+fn beats_stamped(stamps: [Stamp]) -> Int {
+  claim result == stamped_before(stamps, 32)
+
+  var count = 0
+  for beat in 0..phrases_in_try * phrase_beats {
+    invariant count == stamped_before(stamps, beat)
+
+    if stamps.any(stamp => beat_at(stamp.time) == beat) { count += 1 }
+  }
+
+  count
+}
+
+fn count_eaten(game: Game, kind: Kind) -> Int {
+  claim result == eaten_of(game, kind)
+
+  game.dance.water.morsels.count(morsel => morsel.kind == kind and was_eaten(game, morsel.arrives))
 }
 
 fn was_eaten(game: Game, beat: Int) -> Bool { game.meal.outcome_at(beat) == :eaten }
 
 fn rounds_in(game: Game) -> List<Int> {
-  water = game.dance.water
-  List
-    .filled_by(phrases_in_try, index => index)
-    .filter(index => danced_in(water.stamps, :you, index) == flock.step_for(water.place))
+  claim every index: Int {
+    result.has(index) == (0 <= index < 4 and is_called(game, index))
+  }
+
+  var rounds = List<Int>()
+  for index in 0..phrases_in_try {
+    if danced_in(game.dance.water.stamps, :you, index) == flock.step_for(:pool(:round)) {
+      rounds.push(index)
+    }
+  }
+
+  rounds
 }
 
-// The round's steps stir up shrimp, which ring on these beats of the same phrase.
-const notes_of_round = [2, 4, 6]
+// The most notes that you ate from any one round.
+fn best_round(game: Game) -> Int {
+  claim (result >= 3) == any index in 0..4 { is_whole_round(game, index) }
 
+  rounds_in(game).map(index => notes_eaten(game, index)).max() else 0
+}
+
+// A round's steps stir up shrimp, which ring on these beats of the same phrase.
 fn notes_eaten(game: Game, index: Int) -> Int {
-  notes_of_round.count(beat => was_eaten(game, index * phrase_beats + beat))
+  claim (result >= 3) == are_notes_eaten(game, index)
+
+  [2, 4, 6].count(beat => was_eaten(game, index * phrase_beats + beat))
 }

@@ -84,7 +84,8 @@ fn shortfall(short: Shortfall) -> Text {
       "{count.with_noun(kind.name, kind.plural)} eaten of {needed}"
     :too_few(:fed, count, needed) => "{count} fed of {needed}"
     :too_few(:rounds, _, _) => "no phrase danced as the flock calls it"
-    :too_few(:notes_of_round, count, needed) => "{count} of the {needed} notes eaten from the flock's phrase"
+    :too_few(:notes_of_round, count, needed) =>
+      "{count} of the {needed} notes eaten from the flock's phrase"
     :empty_dips(count) => "{count} empty dips, when {goal.most_empty_dips} is the most"
   }
 }
@@ -168,7 +169,10 @@ pub fn caption(game: Game, now: Int) -> Text {
   }
 
   // Round's whole goal is too long for a phone's one line.
-  if dance.water.place == :pool(:round) { return "Dance the flock's phrase, and eat its three notes." }
+  if dance.water.place == :pool(:round) {
+    return "Dance the flock's phrase, and eat its three notes."
+  }
+
   if dance.water.place is :pool(drill) { return aim_of(drill) }
   if last is none {
     return "Stamp with the flock's calls, or make up a step of your own."
