@@ -78,7 +78,7 @@ keys. The feet choose a drill, and Space wades in. Q or the button leads to the 
 lagoon, and so does J from Round, so the pads alone can leave. Leaving the screen or opening Settings
 stops the sounds at once. R, V and closing Settings start them over. With the voice off, even after
 R, or with none in the browser, they come three seconds apart, and each one's words are marked and
-given to a screen reader. A voice that takes far too long over a sentence is cut off.
+given to a screen reader. A voice that takes about twice as long as it should is cut off.
 
 **A try** is a count-in, four phrases, the gong and a closing phrase, timed and paused as a lagoon
 is. The chick never stamps, and begs only in Chick, at least five beats apart. The flock calls only
@@ -115,13 +115,17 @@ kind. P and the button open the drill that the advice names, or else Feet.
 | It's playable with eyes shut | Each beat's cues have a pulse, a loud bubble half a beat later just when the next beat has a note of yours, and a peep just when it has the chick's. Nothing that you do afterward changes that note. A count-in has the loud bubble just when it leads to a note of yours that you haven't caught. Your stamp splashes just when it's on the beat, and your dip gulps just when it's on a note of yours. Every sound has at least one tone. | That the page plays those cues for every beat, that they're loud enough and no two are the same, that a player who only listens can catch and feed, and that the three keys and the pads work the menus, which are spoken. |
 | Every choice and every failure can be heard, and dealt with, without looking | Nothing. | That each kind of save is spoken of if it fails, as is a fault in the page, and that no notice covers a pad. That the right foot takes the timing offer. That Settings opens from each menu, names its controls and reads its question. |
 | A new season's chick knows only dances that began in that season | A new season has no lessons, and a dance that began in a season with another id changes nothing in it. Finishing a lagoon never makes it another season. | That each new season gets its own id, that the page knows which season you waded in, and what the summary then says and leads to. |
+| Practice never changes your season | A season that's given a try at a drill stays just as it was. In the pool the chick never stamps, and begs only in Chick. | That the page saves nothing after a try, and what each drill's mud, length, calls and gaps are. |
+| Advice is true | Outside Feet, the early, late, uneaten and taken notes add up to just the notes that you missed. Each beat's slip is of the kind that the table above gives, to the millisecond. The advice is the kind with the highest count, and the first in a tie. There's none if every count is 0, as it is after a faultless dance. | Counting each kind, including that Feet counts only the first. The words, and which drill they name. |
+| A try passes just when it should | It passes just when it meets its drill's goal with at most four empty dips. | The numbers that a summary gives for what fell short, and where each key then leads. |
+| The pool works with eyes shut | Nothing, beyond the cues above. | That each example is a sound that its drill really makes, and comes after its words, with a voice that ends, fails, sticks or is off. That leaving stops it, and that the pads alone go through all five drills. |
 | A season isn't lost by accident | The page calls `forget_season` only after you've said yes. Nothing else saves, apart from finishing a lagoon and changing a preference. | That Cancel keeps the season. |
 
 **Where the proofs stop.** They're about the rules and the cues, for calls that return. The proof
 that each morsel rings once, in chimes/once.stet, drives the real rules with its own loop and its own
 model of the speaker. Nothing is proved about the page's clock, the views or the synthesizer. The
 compiler does check that only `session.press` and the demo make moves, and that only `session.finish`
-teaches the chick.
+teaches the chick, by way of `save_dance`.
 
 **Checked at run time.** A saved season's shape is checked as it's read, and a damaged one starts
 afresh. Nothing can tell whether a well-formed one was really danced.
@@ -136,16 +140,17 @@ screen reader for the menus.
 
 ## The code
 
-It's in site/src, apart from the listening scripts in test/.
+It's in site/src, apart from the scripts in test/.
 
-- **The rules** have no vars or views: beats, mud, lagoon, water, meal, phrase, season, chick, dance,
-  game and lag.
-- **The sound.** cues, flock, band and tuning say what's heard, in the terms of sounds, and chimes
-  keeps track of which notes have been sent. instruments and voices turn each sound into tones, and
-  synth plays those, behind the port in speaker.
+- **The rules** have no vars or views: beats, mud, lagoon, drill, place, water, meal, phrase, season,
+  chick, dance, game, goal, advice and lag.
+- **The sound.** cues, flock, band, tuning and examples say what's heard, in the terms of sounds, and
+  chimes keeps track of which notes have been sent. instruments and voices turn each sound into
+  tones, and synth plays those, behind the port in speaker.
 - **The page.** session, preferences and demo have the state, scene/ and score draw the game, and app
   puts it together with the panels, controls, narrator, failures and settings.
 
 It uses Stet's look, icons, dialog and shortcuts. The feet and the beak don't go through shortcuts,
 because they're found by their place on the keyboard, whatever letter is printed there. A failed save
-doesn't use Stet's own notice, which has to be seen to be dismissed.
+doesn't use Stet's own notice, which has to be seen to be dismissed. The drills are chosen with the
+lagoons' row of buttons, and not with tabs, whose arrow keys are the feet here.

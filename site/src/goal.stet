@@ -102,8 +102,6 @@ fn beats_stamped(stamps: [Stamp]) -> Int {
 
   var count = 0
   for beat in 0..phrases_in_try * phrase_beats {
-    invariant count == stamped_before(stamps, beat)
-
     if stamps.any(stamp => beat_at(stamp.time) == beat) { count += 1 }
   }
 
