@@ -60,6 +60,26 @@ and says that until a later save works, and there's nothing to dismiss. You can 
 If another tab saves the same season first, that one is kept, and this tab can't save until it's
 reloaded.
 
+## Finishing early
+
+A pause offers **Finish early**, as a button and in its spoken words. Your left foot takes the offer
+once the pause is 1.5 seconds old, and the button takes it at any time. It isn't made once you've
+taken it, once your feet are resting, or in The Far Shore, and there the left foot does nothing.
+
+You're counted back in, and dance out the phrase of the beat that you come back to. The gong is on
+the first beat of the next phrase. From there all feet rest, the chick's too, and the flock stops
+calling. The closing is the gong's beat and three more, so in a dance's last phrase that's all that
+changes. Pausing again doesn't undo the choice, Q still leaves with nothing kept, and each new dance
+starts at its full length.
+
+The dance counts as finished, with the usual counts and advice. A lagoon teaches the chick just the
+phrases that you danced before the gong, is saved and opens the next. A try has its usual goal.
+
+**A late snail makes the closing longer than the owner asked for.** One that's stirred on the last
+two beats before the gong, by you or the chick, arrives after those four beats. Every morsel has to
+ring, and always takes the same time to rise, so the closing then lasts until that snail's beat, one
+or two beats more. Whether to give up either rule for a fixed closing is the owner's to say.
+
 ## The practice pool
 
 P or the Practice button opens the pool from a lagoon's briefing or summary, as does the left foot
