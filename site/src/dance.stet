@@ -8,6 +8,9 @@ import ./place { Place }
 import ./season { Lesson, Season }
 import ./water { Stamp, Water }
 
+// The gong's beat and three more.
+const short_closing_beats = 4
+
 pub type Dance {
   pub readonly water: Water,
   // What the chick has brought from earlier lagoons, in the order of its solo.
@@ -18,6 +21,8 @@ pub type Dance {
   pub readonly wishes: List<Int> = [],
   // The chick's stamps for this beat that have yet to land.
   pub readonly lifted: List<Stamp> = [],
+  // The gong's beat, if you've chosen to finish early.
+  pub readonly early_gong: Int? = none,
 }
   // The chick never asks for a note that isn't coming.
   claim every wish in @wishes {
@@ -69,16 +74,31 @@ pub fn Dance.new(place: Place, season: Season) -> Dance {
 
 // The beat on which all feet come to rest.
 pub fn Dance.resting_beat(self) -> Int {
+  if @early_gong is some(gong) { return gong }
   phrases = if @water.place.is_solo() { @repertoire.size } else { @water.place.phrases() }
   phrases * phrase_beats
 }
 
-// One more phrase leaves time for the slowest morsel to arrive.
-pub fn Dance.length(self) -> Int { @resting_beat() + phrase_beats }
+// One more phrase leaves time for the slowest morsel to arrive. An early finish closes sooner, but
+// still waits for a snail that was stirred just before its gong.
+pub fn Dance.length(self) -> Int {
+  gong = @early_gong else return @resting_beat() + phrase_beats
+  last_arrival = @water.morsels.map(morsel => morsel.arrives).max() else 0
+  max(gong + short_closing_beats, last_arrival + 1)
+}
 
 pub fn Dance.is_over(self) -> Bool { @beat >= @length() }
 
 pub fn Dance.can_stamp(self) -> Bool { @beat < @resting_beat() and not @water.place.is_solo() }
+
+pub fn Dance.can_finish_early(self) -> Bool { @can_stamp() and @early_gong is none }
+
+// Brings the gong forward to the end of the open beat's phrase.
+pub fn Dance.finish_early(edit self) {
+  require @can_finish_early()
+
+  @early_gong = (@beat / phrase_beats + 1) * phrase_beats
+}
 
 // The phrase of yours that the chick is dancing, if this is its solo.
 pub fn Dance.solo_lesson(self) -> Lesson? { lesson_at(@water.place, @repertoire, @beat) }
@@ -113,7 +133,9 @@ pub spec fn Dance.your_stamps(self) -> [Stamp] {
 pub fn Dance.advance(edit self, time: Int) {
   claim @repertoire == old @repertoire
   claim @follows_from(old self)
-  claim @beat == max(old @beat, min(open_beat(time), old @length())) and @length() == old @length()
+  claim @beat == max(old @beat, min(open_beat(time), @length()))
+  claim @early_gong == old @early_gong and @resting_beat() == old @resting_beat()
+  claim if @early_gong is none { @length() == old @length() }
 
   // Time alone makes no stamp of yours, and loses none.
   claim @your_stamps() == old @your_stamps()
@@ -124,7 +146,7 @@ pub fn Dance.advance(edit self, time: Int) {
 
     @land_chick(time_of(@beat + 1))
     @beat += 1
-    @lifted = chick_stamps(@water, @repertoire, @beat)
+    @lifted = if @beat < @resting_beat() { chick_stamps(@water, @repertoire, @beat) } else { [] }
     if @is_tempted(@beat + 1) { @wishes.push(@beat + 1) }
   }
 

@@ -10,9 +10,10 @@ import ./place { Place }
 import ./sounds { Cue, Sound }
 import ./tuning { pitch }
 
-// In a lagoon it soon leaves you to it, but in the pool it calls until your feet rest.
-fn calling_beats(place: Place) -> Int {
-  phrase_beats * if place is :pool(_) { place.phrases() } else { 2 }
+// It calls until your feet rest, though in a lagoon it soon leaves you to it.
+fn calling_beats(dance: Dance) -> Int {
+  gong = dance.resting_beat()
+  if dance.water.place is :pool(_) { gong } else { min(gong, 2 * phrase_beats) }
 }
 
 pub table step_for(place: Place) -> Phrase? {
@@ -44,7 +45,7 @@ pub fn chatter(dance: Dance) -> List<Cue> {
 
 fn called_feet(dance: Dance) -> List<Foot> {
   step = step_for(dance.water.place) else return []
-  if dance.beat >= calling_beats(dance.water.place) { return [] }
+  if dance.beat >= calling_beats(dance) { return [] }
   Foot.all.filter(foot => moves(step[dance.beat % phrase_beats], foot))
 }
 

@@ -59,6 +59,12 @@ pub fn Game.advance(edit self, time: Int) {
   }
 }
 
+pub fn Game.finish_early(edit self) {
+  require @dance.can_finish_early()
+
+  @dance.finish_early()
+}
+
 // Returns false if the move wasn't made, as during a count-in or while your feet are resting.
 pub fn Game.play(edit self, move: Move, time: Int) -> Bool {
   claim if move == :dip or not result { identical(@dance, left_alone(old @dance, time)) }

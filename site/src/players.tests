@@ -51,6 +51,18 @@ pub fn pressed(place: Place, presses: [(Move, Int)]) -> Game {
   game
 }
 
+// The same, but you finish early from a pause at `paused_at`.
+pub fn finished_early(place: Place, paused_at: Int, presses: [(Move, Int)] = []) -> Game {
+  var game = Game(place, Season())
+  in_order = presses.sorted_by(it => it.1)
+  for (move, time) in in_order.filter(it => it.1 <= paused_at) { _ = game.play(move, time) }
+  game.advance(paused_at)
+  game.finish_early()
+  for (move, time) in in_order.filter(it => it.1 > paused_at) { _ = game.play(move, time) }
+  game.advance(time_of(200))
+  game
+}
+
 pub fn stamps_on(beats: [Int], foot: Foot = :left) -> List<(Move, Int)> {
   beats.map(beat => (Move.stamp(foot), time_of(beat)))
 }
