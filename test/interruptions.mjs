@@ -110,6 +110,7 @@ test("losing the focus pauses and says so, as does being hidden", async () => {
 
     return { said }
   })
-  const paused = "Paused. Press Space to carry on, or Q to leave. S opens Settings."
+  const paused =
+    "Paused. Press Space to carry on, F to finish early, or Q to leave. S opens Settings."
   assert.deepEqual(said, [paused, paused])
 })

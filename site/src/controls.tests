@@ -189,6 +189,7 @@ test "the focus is in the game whenever you dance, however you got there" {
     "Begin,Wade in",
     "space,space,Pause,space",
     "space,space,escape,Carry on",
+    "space,space,escape,Finish early",
     "space,Voice,space",
     "space,Settings,Done,space",
   ).split(',') {

@@ -27,7 +27,7 @@ live screen_script = match session.screen {
     :lagoon(lagoon) => briefing(lagoon)
     :pool(drill) => drill_briefing(drill)
   }
-  :paused => with_timing("Paused. Press Space to carry on, or Q to leave. {settings_key}")
+  :paused => with_timing(pause())
   :summary => with_timing(summary())
 }
 
@@ -54,6 +54,11 @@ fn drill_briefing(drill: Drill) -> Text {
   } else {
     "{drill.title}, in the practice pool. {example.words}"
   }
+}
+
+fn pause() -> Text {
+  finishing = if session.offers_early_finish { "F to finish early, " } else { "" }
+  "Paused. Press Space to carry on, {finishing}or Q to leave. {settings_key}"
 }
 
 fn summary() -> Text {

@@ -12,7 +12,8 @@ test "every screen is spoken, and the voice stops when the dance starts" {
   expect last_said() == ""
   perform(tab, "FJvvF...")
   tab.press("escape")
-  expect last_said() == "Paused. Press Space to carry on, or Q to leave. S opens Settings."
+  expect last_said()
+    == "Paused. Press Space to carry on, F to finish early, or Q to leave. S opens Settings."
   wade_in(tab)
   wait(one_beat * 100)
   expect last_said().ends_with(

@@ -146,7 +146,8 @@ pub fn press(move: Move, page_time: F64) {
     (:briefing, :stamp(foot)) => choose(foot)
     (:paused | :summary, _) if catch_breath.running => {}
     (:paused | :summary, :stamp(:right)) if @lateness is not none => match_timing()
-    (:paused, :stamp(_)) => {}
+    (:paused, :stamp(:left)) => finish_early()
+    (:paused, :stamp(:right)) => {}
     (:summary, :stamp(:left)) => visit(@place)
     (:summary, :dip) if @place is :pool(drill) and not goal.passes(drill, @game) => try_again()
     (:summary, _) => fly_on()
@@ -229,6 +230,14 @@ pub fn pause() {
   catch_breath()
 }
 
+pub live offers_early_finish = @screen == :paused and @game.dance.can_finish_early()
+
+pub fn finish_early() {
+  if not @offers_early_finish { return }
+  @game.finish_early()
+  wade_in()
+}
+
 // A drill's briefing may have a sound still ringing.
 fn hush_examples() {
   if @screen == :briefing and @place is :pool(_) { Speaker.hush() }
@@ -265,7 +274,7 @@ fn save_dance() {
   @saved.change(it => it.finish(water, its_season))
 }
 
-// Fingers that are still dancing shouldn't skip a summary, or take the offer to match your timing.
+// Fingers that are still dancing shouldn't skip a summary, or take an offer.
 action catch_breath() {
   restart if running
 

@@ -145,9 +145,9 @@ test "T and the button take an offer at once, and only that pause says so" {
   expect last_said().starts_with("Paused.")
 }
 
-test "the left foot and the beak take no offer, and without one the right foot sets nothing" {
+test "the left foot and the beak take no timing offer, and without one the right foot sets nothing" {
   (late, is_paused, key, button) = each(
-    (200ms, true, "f", "Carry on"),
+    (200ms, true, "f", "Pause"),
     (200ms, true, "space", "Pause"),
     (200ms, false, "f", "Wade in"),
     (200ms, false, "space", "Wade in"),
