@@ -75,6 +75,9 @@ starts at its full length.
 The dance counts as finished, with the usual counts and advice. A lagoon teaches the chick just the
 phrases that you danced before the gong, is saved and opens the next. A try has its usual goal.
 
+A note on the closing's last beat is like any other: the chick trills if it's fed, and the summary
+waits half a beat, so that a late dip still counts as late.
+
 **A late snail makes the closing longer than the owner asked for.** One that's stirred on the last
 two beats before the gong, by you or the chick, arrives after those four beats. Every morsel has to
 ring, and always takes the same time to rise, so the closing then lasts until that snail's beat, one

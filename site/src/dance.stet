@@ -89,6 +89,12 @@ pub fn Dance.length(self) -> Int {
 
 pub fn Dance.is_over(self) -> Bool { @beat >= @length() }
 
+// A short closing can have a note on its last beat, and for half a beat a dip is still late for it.
+pub fn Dance.has_ended(self, time: Int) -> Bool {
+  last = @length() - 1
+  @is_over() and (time >= time_of(last) + beat_ms / 2 or @water.arriving(last).is_empty())
+}
+
 pub fn Dance.can_stamp(self) -> Bool { @beat < @resting_beat() and not @water.place.is_solo() }
 
 pub fn Dance.can_finish_early(self) -> Bool { @can_stamp() and @early_gong is none }

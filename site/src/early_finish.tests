@@ -270,3 +270,36 @@ test "the ribbon, the caption and the wreath all go by the early gong" {
   // The shrimp that you missed came on beat 10 of 20, at the bottom of a circle of radius 66.
   expect tab.attribute(css(".fate-missed .berry"), "cy")?.to_float()?.round() == 66.0
 }
+
+test "the chick trills for a note that it's fed on the very last beat" {
+  var player = Player(open_briefing(season_of([(:first_light, "L.......")])))
+  player.finish_early_from(19320)
+  player.perform(stamps_on([39]))
+  player.expect_ending(40, 43)
+  expect counts(player.tab) == "Eaten 0, Fed 1, Missed 0"
+  expect player.beats_of(sound => sound is :trill) == [43.5]
+}
+
+test "a late dip for the very last beat's note is heard, and is called late" {
+  (late, advice, sips) = each(
+    (141, "You dipped late for 1 note.", 1),
+    (279, "You dipped late for 1 note.", 1),
+    (280, "You left 1 note of yours uneaten.", 0),
+  )
+  var player = seeds_in_the_nursery()
+  player.perform([(Move.dip, time_of(43) + late)])
+  player.wait_until(time_of(43) + 400)
+  expect counts(player.tab) == "Eaten 0, Fed 1, Missed 1" and last_said().contains(advice)
+  expect player.beats_of(sound => sound is :sip).size == sips
+}
+
+test "a pause just after the very last note leads to the summary, and rings nothing twice" {
+  var player = seeds_in_the_nursery()
+  player.pause_at(time_of(43) + 260)
+  expect_no_offer(player.tab)
+  before = Speaker.play.calls.size
+  player.tab.press("space")
+  wait(3s)
+  expect last_said().contains("You ate 0, fed 1 and missed 1.")
+  expect Speaker.play.calls[before..].all(call => call.args.sound is :pulse(_))
+}

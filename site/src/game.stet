@@ -1,5 +1,5 @@
 // One visit to a lagoon or one try at a drill, played with three keys.
-import ./beats { beat_at, open_beat }
+import ./beats { beat_at, beat_ms, open_beat }
 import ./dance { Dance }
 import ./meal { Meal, Outcome }
 import ./mud { Foot }
@@ -65,6 +65,14 @@ pub fn Game.finish_early(edit self) {
   @dance.finish_early()
 }
 
+// It isn't too late for the last beat, or else it's just late for a note on that beat.
+spec fn is_in_time(dance: Dance, time: Int) -> Bool {
+  last = dance.length() - 1
+  open_beat(time) <= last
+    or (time - last * beat_ms <= 279
+      and any morsel in dance.water.morsels { morsel.arrives == last })
+}
+
 // Returns false if the move wasn't made, as during a count-in or while your feet are resting.
 pub fn Game.play(edit self, move: Move, time: Int) -> Bool {
   claim if move == :dip or not result { identical(@dance, left_alone(old @dance, time)) }
@@ -79,7 +87,9 @@ pub fn Game.play(edit self, move: Move, time: Int) -> Bool {
   spec may_stamp =
     open_beat(time) < old @dance.resting_beat() and not old @dance.water.place.is_solo()
   claim result
-    == (old @dance.beat <= open_beat(time) < @dance.length() and (move == :dip or may_stamp))
+    == (old @dance.beat <= open_beat(time)
+      and is_in_time(@dance, time)
+      and (move == :dip or may_stamp))
 
   // Your beak is in the water for the beats that you dipped on, and no others.
   claim every beat: Int {
@@ -96,7 +106,7 @@ pub fn Game.play(edit self, move: Move, time: Int) -> Bool {
     }
 
   @advance(time)
-  if open_beat(time) != @dance.beat or @dance.is_over() { return false }
+  if open_beat(time) != @dance.beat or @dance.has_ended(time) { return false }
   match move {
     :stamp(foot) if @dance.can_stamp() => @dance.stamp(foot, time)
     :stamp(_) => return false

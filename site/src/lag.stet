@@ -10,7 +10,7 @@ pub const shortest_delay = -100
 
 pub type Delay = Int where shortest_delay <= it <= longest_delay
 
-const slowest_press_ms = 60
+pub const slowest_press_ms = 60
 
 // How far a frame at `time` may take the game. It holds a beat open for a press that's still on its
 // way, unless that would hold up sounds that need to be sent `head_start` before their moment.

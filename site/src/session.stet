@@ -10,7 +10,7 @@ import ./cues
 import ./flock
 import ./game { Game, Move }
 import ./goal
-import ./lag { correctable_lag, patient_time }
+import ./lag { correctable_lag, patient_time, slowest_press_ms }
 import ./mud { Foot }
 import ./place { Place }
 import ./preferences
@@ -94,7 +94,7 @@ fn set_clock(time: Int) {
 task keep_time {
   run while @screen == :playing
 
-  while not @game.dance.is_over() {
+  while not @game.dance.has_ended(@now - slowest_press_ms) {
     time = game_time(await Window.next_frame())
     @now = max(@now, time)
     reach(patient_time(time, head_start()))
@@ -121,9 +121,9 @@ fn reach(time: Int) {
 }
 
 fn sound_beat() {
-  schedule(cues.notes(@place.setting(), @chimes.send(@game.dance)))
+  schedule(cues.notes(@place.setting(), @chimes.send(@game.dance)) + cues.thanks(@game))
   if @game.dance.is_over() { return }
-  schedule(cues.signals(@game.dance) + cues.thanks(@game))
+  schedule(cues.signals(@game.dance))
   schedule(flock.chatter(@game.dance))
   schedule(band.backing(@place.setting(), @game.dance.beat, @game.meal.fullness))
 }
