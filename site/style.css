@@ -155,6 +155,13 @@ body { margin: 0; background: var(--night); }
 
 @media (max-height: 520px) and (orientation: landscape) {
   .panel:has(.keys, .keepsake) { gap: 0.5rem; width: min(40rem, 100% - 11rem); }
+
+  /* A drill's headings share a line, as do its two rows of buttons, where there's room. */
+  .panel:has(.examples) { display: flex; flex-wrap: wrap; align-items: center; justify-content: space-between; padding-block: 0.8rem; }
+  .panel:has(.examples) > :not(.eyebrow, h1, .row, .season) { width: 100%; }
+  .panel:has(.examples) .eyebrow { margin-bottom: 0; }
+  .panel:has(.examples) :is(.unsaved, h1) { order: -1; }
+  .panel .examples { gap: 0.15rem; }
 }
 
 @media (max-width: 700px) and (orientation: portrait) {

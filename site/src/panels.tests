@@ -78,3 +78,36 @@ test "the wordiest briefings and summaries show their buttons without scrolling"
   wait_for_summary(tab)
   expect_choices_in_view(tab)
 }
+
+fn expect_whole_panel_in_view(tab: BrowserTab) {
+  panel = tab.bounding_box(css(".panel"))
+  for box in tab.bounding_boxes(css(".panel > *, .panel button")) {
+    expect box.y + box.height <= panel.y + panel.height - 8.0
+    expect box.x + box.width <= panel.x + panel.width - 8.0
+  }
+}
+
+test "on a phone held sideways, each drill's briefing fits without scrolling" {
+  set_time_limit(120s)
+  tab = open_briefing()
+  tab.resize(each(800, 844), 390)
+  tab.press("p")
+  for _ in Drill.all {
+    expect_whole_panel_in_view(tab)
+    tab.press("j")
+  }
+}
+
+test "a pause's three buttons fit without scrolling, even with the timing offer" {
+  set_time_limit(120s)
+  tab = open_briefing()
+  wade_in(tab)
+  wait(200ms)
+  perform(tab, "FJFJFJFJ")
+  tab.press("escape")
+  for (width, height) in [(1280, 640), (360, 700), (320, 520), (800, 390)] {
+    tab.resize(width, height)
+    expect tab.count(css(".choice")) == 3 and tab.is_visible("Match my timing")
+    expect_whole_panel_in_view(tab)
+  }
+}
