@@ -105,10 +105,10 @@ view Paused() {
   <p>"Whatever is rising will wait for you. You'll be counted back in."</p>
   <div class="row">
     <Choice label="Carry on" cap="Space" is_main={true} on.choose={session.wade_in()}/>
+    <Choice label="Leave" cap="Q" on.choose={session.leave()}/>
     if session.offers_early_finish {
       <Choice label="Finish early" cap="F" on.choose={session.finish_early()}/>
     }
-    <Choice label="Leave" cap="Q" on.choose={session.leave()}/>
   </div>
 }
 
