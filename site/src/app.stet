@@ -1,6 +1,7 @@
 // Stamp Now, Eat Later: a rhythm game played by ear.
 import widgets/dialog
 import ./controls
+import ./dance
 import ./demo
 import ./game
 import ./narrator
@@ -35,6 +36,9 @@ claim never uses session.save_dance except [session.finish]
 // A stamp comes only from a move or from the chick, and a move only from `press` or the demo.
 claim never uses water.Water.land except [game.Game.play, game.Game.advance]
 claim never uses game.Game.play except [session.press, demo.play]
+
+// A dance is cut short only by taking a pause's offer.
+claim never uses dance.Dance.finish_early except [session.finish_early]
 
 // It takes the focus, because a key keeps its own time only if the focus is somewhere inside.
 view Page() {

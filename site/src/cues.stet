@@ -37,6 +37,10 @@ pub fn signals(dance: Dance) -> List<Cue> {
     == dance.wishes.has(dance.beat + 1)
   claim every cue in result { cue.sound is not :note(_, _, _) }
 
+  // The gong is heard just when the feet come to rest.
+  claim (any cue in result { cue.time == now and cue.sound is :gong(_) })
+    == (dance.beat == dance.resting_beat())
+
   // You're told to dip just when the next note is yours, so your ears never make you rob the chick.
   claim says_to_dip(result) == is_yours(dance, dance.beat + 1)
   claim every cue in result {

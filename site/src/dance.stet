@@ -1,9 +1,10 @@
 // A lagoon or a drill as time passes: both dancers' feet, and the chick's wishes. Nothing here
 // knows about your beak, so no miss can change what happens next.
-import ./beats { beat_ms, open_beat, phrase_beats, time_of }
+import ./beats { beat_ms, leeway_ms, open_beat, phrase_beats, time_of }
 import ./chick
+import ./lagoon { Lagoon }
 import ./mud { Foot }
-import ./phrase { moves, your_phrases }
+import ./phrase { danced_in, is_still, moves, was_danced, your_phrases }
 import ./place { Place }
 import ./season { Lesson, Season }
 import ./water { Stamp, Water }
@@ -22,7 +23,7 @@ pub type Dance {
   // The chick's stamps for this beat that have yet to land.
   pub readonly lifted: List<Stamp> = [],
   // The gong's beat, if you've chosen to finish early.
-  pub readonly early_gong: Int? = none,
+  pub readonly early_gong: Size? = none,
 }
   // The chick never asks for a note that isn't coming.
   claim every wish in @wishes {
@@ -32,6 +33,16 @@ pub type Dance {
   // Feet rest early enough for every morsel to arrive before the lagoon ends.
   claim @lifted.is_empty() or @beat < @resting_beat()
   claim every morsel in @water.morsels { 0 <= morsel.arrives < @length() }
+  // Nobody has stamped ahead of the open beat, or from the gong on.
+  claim every stamp in @water.stamps {
+    -beat_ms < stamp.time <= min(@beat, @resting_beat() - 1) * beat_ms + leeway_ms
+  }
+  // An early gong begins a phrase, no later than the usual one, and never cuts the solo short.
+  claim if @early_gong is some(gong) {
+    gong % phrase_beats == 0
+      and 0 < gong <= @water.place.phrases() * phrase_beats
+      and not @water.place.is_solo()
+  }
   // In its solo, the chick makes no stamp that isn't in a phrase that it learned from you.
   claim if @water.place.is_solo() {
     (every stamp in @water.stamps { is_learned(stamp, @repertoire) })
@@ -67,6 +78,7 @@ pub fn Dance.new(place: Place, season: Season) -> Dance {
   claim every lesson in result.repertoire { season.lessons.has(lesson) }
   claim result.repertoire.is_empty() == season.lessons.is_empty()
   claim result.water.place == place and result.water.stamps.is_empty()
+  claim result.early_gong is none
 
   (water, repertoire) = (Water(place), season.solo())
   Dance { lifted: chick_stamps(water, repertoire, 0), water, repertoire }
@@ -83,8 +95,7 @@ pub fn Dance.resting_beat(self) -> Int {
 // still waits for a snail that was stirred just before its gong.
 pub fn Dance.length(self) -> Int {
   gong = @early_gong else return @resting_beat() + phrase_beats
-  last_arrival = @water.morsels.map(morsel => morsel.arrives).max() else 0
-  max(gong + short_closing_beats, last_arrival + 1)
+  max(gong + short_closing_beats, @water.clear_from)
 }
 
 pub fn Dance.is_over(self) -> Bool { @beat >= @length() }
@@ -102,6 +113,9 @@ pub fn Dance.can_finish_early(self) -> Bool { @can_stamp() and @early_gong is no
 // Brings the gong forward to the end of the open beat's phrase.
 pub fn Dance.finish_early(edit self) {
   require @can_finish_early()
+  claim @early_gong is some(gong) and gong % 8 == 0 and gong - 8 <= @beat < gong
+  claim @water == old @water and @wishes == old @wishes and @lifted == old @lifted
+  claim @beat == old @beat and @repertoire == old @repertoire
 
   @early_gong = (@beat / phrase_beats + 1) * phrase_beats
 }
@@ -126,7 +140,7 @@ pub spec fn Dance.follows_from(self, earlier: Dance) -> Bool {
 
 pub fn Dance.stamp(edit self, foot: Foot, time: Int) {
   require @can_stamp() and open_beat(time) == @beat
-  claim @repertoire == old @repertoire
+  claim @repertoire == old @repertoire and @early_gong == old @early_gong
   claim @follows_from(old self)
 
   @water.land(Stamp { dancer: :you, foot, time })
@@ -151,12 +165,22 @@ pub fn Dance.advance(edit self, time: Int) {
     invariant @follows_from(old self) and @your_stamps() == old @your_stamps()
 
     @land_chick(time_of(@beat + 1))
-    @beat += 1
-    @lifted = if @beat < @resting_beat() { chick_stamps(@water, @repertoire, @beat) } else { [] }
-    if @is_tempted(@beat + 1) { @wishes.push(@beat + 1) }
+    @open_next_beat()
   }
 
   @land_chick(time)
+}
+
+fn Dance.open_next_beat(edit self) {
+  proved require @lifted.is_empty()
+  claim @beat == old @beat + 1 and identical(@water, old @water)
+  claim @repertoire == old @repertoire and @early_gong == old @early_gong
+  claim @follows_from(old self)
+
+  is_resting = @beat + 1 >= @resting_beat()
+  @beat += 1
+  @lifted = if is_resting { [] } else { chick_stamps(@water, @repertoire, @beat) }
+  if @is_tempted(@beat + 1) { @wishes.push(@beat + 1) }
 }
 
 fn Dance.land_chick(edit self, time: Int) {
@@ -183,4 +207,58 @@ fn chick_stamps(water: Water, repertoire: [Lesson], beat: Size) -> List<Stamp> {
   known = repertoire.map(lesson => lesson.phrase) + your_phrases(water.stamps, index)
   latest = known.last() else return []
   chick.clumsy_stamps(latest[within], beat, lagoon)
+}
+
+// An early finish closes with the gong's beat and three more, or else on a late snail's note.
+pub proof fn early_closing_is_short(dance: Dance, gong: Int) {
+  require dance.early_gong == gong
+  claim dance.resting_beat() == gong and gong + 4 <= dance.length() <= gong + 6
+  claim dance.length() == gong + 4 or any morsel in dance.water.morsels {
+    morsel.kind == :snail and morsel.arrives == dance.length() - 1
+  }
+}
+
+// Any other dance has all its phrases and a whole closing one, and ends with its last beat.
+pub proof fn full_dance_keeps_its_length(dance: Dance, time: Int) {
+  require dance.early_gong is none
+  claim dance.water.place.is_solo() or dance.resting_beat() == dance.water.place.phrases() * 8
+  claim dance.length() == dance.resting_beat() + 8 and dance.has_ended(time) == dance.is_over()
+}
+
+fn taught(season: Season, dance: Dance) -> Season? {
+  var later = season
+  later.finish(dance.water, season)
+  later
+}
+
+// An early finish teaches the chick just the phrases that you danced before its gong.
+pub proof fn early_finish_teaches(
+  season: Season,
+  later: Season,
+  dance: Dance,
+  lagoon: Lagoon,
+  phrases: Size,
+) {
+  require taught(season, dance) == some(later)
+  require dance.water.place == :lagoon(lagoon) and dance.early_gong == phrases * 8
+  claim every lesson in later.lessons {
+    season.lessons.has(lesson)
+      or any index in 0..phrases { was_danced(lesson.phrase, dance.water.stamps, :you, index) }
+  }
+
+  claim every index in 0..phrases {
+    phrase = danced_in(dance.water.stamps, :you, index)
+    is_still(phrase) or later.lessons.has(Lesson { lagoon, phrase })
+  }
+
+  prove every index in phrases..lagoon.phrases {
+    is_still(danced_in(dance.water.stamps, :you, index))
+  }
+
+  prove every lesson in later.lessons {
+    season.lessons.has(lesson)
+      or (not is_still(lesson.phrase) and any index in 0..lagoon.phrases {
+        was_danced(lesson.phrase, dance.water.stamps, :you, index)
+      })
+  }
 }

@@ -2,7 +2,6 @@
 import ./cues
 import ./flock
 import ./game { Game, Move }
-import ./lagoon { Lagoon }
 import ./meal { Tally }
 import ./phrase { written }
 import ./players { dips_on, finished_early, play_beat, played, season_of, stamps_on }

@@ -33,6 +33,9 @@ pub fn bearing_at(beats: F64) -> F64 { -tau * beats / F64(turn_beats) }
 pub fn call_for(lagoon: Lagoon, foot: Foot) -> Sound { :call(foot, pitch(lagoon, 3 * Int(foot))) }
 
 pub fn chatter(dance: Dance) -> List<Cue> {
+  // It never calls for a foot that's resting.
+  claim dance.beat < dance.resting_beat() or every cue in result { cue.sound is not :call(_, _) }
+
   (lagoon, beat) = (dance.water.place.setting(), dance.beat)
   bearing = bearing_at(F64(beat))
   var heard = called_feet(dance).map(foot => on_beat(beat, call_for(lagoon, foot)))

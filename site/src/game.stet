@@ -61,6 +61,7 @@ pub fn Game.advance(edit self, time: Int) {
 
 pub fn Game.finish_early(edit self) {
   require @dance.can_finish_early()
+  claim identical(@meal, old @meal) and @dance.follows_from(old @dance)
 
   @dance.finish_early()
 }
@@ -81,7 +82,7 @@ pub fn Game.play(edit self, move: Move, time: Int) -> Bool {
       == left_alone(old @dance, time).water.stamps + [Stamp { dancer: :you, foot, time }]
   }
 
-  claim @dance.follows_from(old @dance)
+  claim @dance.follows_from(old @dance) and @dance.early_gong == old @dance.early_gong
 
   // A move is refused only if its beat has passed, the lagoon is over, or your feet are resting.
   spec may_stamp =

@@ -55,9 +55,11 @@ pub fn Season.finish(edit self, water: Water, began_in: Season) {
 
   claim every lesson in @lessons {
     old @lessons.has(lesson)
-      or (water.place == :lagoon(lesson.lagoon) and any index in 0..water.place.phrases() {
-        was_danced(lesson.phrase, water.stamps, :you, index)
-      })
+      or (water.place == :lagoon(lesson.lagoon)
+        and not is_still(lesson.phrase)
+        and any index in 0..water.place.phrases() {
+          was_danced(lesson.phrase, water.stamps, :you, index)
+        })
   }
 
   claim if counts and water.place is :lagoon(lagoon) { @finished.has(lagoon) }

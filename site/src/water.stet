@@ -14,6 +14,8 @@ pub type Water {
   pub readonly place: Place,
   pub readonly stamps: List<Stamp> = [],
   pub readonly morsels: List<Morsel> = [],
+  // The first beat on which nothing is left to arrive.
+  pub readonly clear_from: Int = 0,
 }
   // Every morsel comes from a real stamp, and every stamp on the beat has just one morsel.
   claim @morsels.map(morsel => morsel.stamp)
@@ -27,6 +29,8 @@ pub type Water {
   claim every morsel in @morsels {
     morsel.kind == @place.mud_at(morsel.stirred).under(morsel.stamp.foot)
   }
+  claim every morsel in @morsels { morsel.arrives < @clear_from }
+  claim @clear_from == 0 or any morsel in @morsels { morsel.arrives == @clear_from - 1 }
 
 pub fn Water.new(place: Place) -> Water { Water { place } }
 
@@ -41,7 +45,9 @@ pub fn Water.land(edit self, stamp: Stamp) {
   @stamps.push(stamp)
   stirred = beat_at(stamp.time) else return
   kind = @place.mud_at(stirred).under(stamp.foot)
-  @morsels.push(Morsel { stamp, kind, stirred, arrives: stirred + kind.rise_beats })
+  arrives = stirred + kind.rise_beats
+  @morsels.push(Morsel { stamp, kind, stirred, arrives })
+  @clear_from = max(@clear_from, arrives + 1)
 }
 
 pub fn Water.arriving(self, beat: Int) -> List<Morsel> {

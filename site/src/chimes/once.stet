@@ -7,7 +7,7 @@ import ../place { Place }
 import ../season { Season }
 
 // The times can be in any order, and any distance apart. A pause includes carrying on after it.
-pub type Event = frame(time: Int) | press(move: Move, time: Int) | pause(time: Int)
+pub type Event = frame(time: Int) | press(move: Move, time: Int) | pause(time: Int) | finish_early
 
 pub data Hearing { dance: Dance, heard: List<Morsel> }
 
@@ -33,6 +33,7 @@ pub fn listen_for(beat: Int, place: Place, season: Season, events: [Event]) -> H
     match event {
       :frame(time) => game.advance(time)
       :press(move, time) => _ = game.play(move, time)
+      :finish_early => if game.dance.can_finish_early() { game.finish_early() }
       :pause(time) => {
         // The speaker drops the notes whose moment hasn't come.
         if beat * beat_ms <= time { rung += queued }
