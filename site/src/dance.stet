@@ -251,10 +251,6 @@ pub proof fn early_finish_teaches(
     is_still(phrase) or later.lessons.has(Lesson { lagoon, phrase })
   }
 
-  prove every index in phrases..lagoon.phrases {
-    is_still(danced_in(dance.water.stamps, :you, index))
-  }
-
   prove every lesson in later.lessons {
     season.lessons.has(lesson)
       or (not is_still(lesson.phrase) and any index in 0..lagoon.phrases {
