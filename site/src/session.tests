@@ -33,9 +33,9 @@ fn Player.new(lagoon: Lagoon, delay: Int = 0) -> Player {
   player
 }
 
-fn Player.wade_in(edit self) {
+fn Player.wade_in(edit self, key: Str = "space") {
   @sounds_before = Speaker.play.calls.size
-  @tab.press("space")
+  @tab.press(key)
   (beat, _) = @counted_in_to()
   @time = time_of(beat - 5)
 
@@ -93,11 +93,22 @@ fn Player.count_sent(self, is_wanted: fn(Sound) -> Bool) -> Int {
 }
 
 // A pause hushes the speaker, which drops every note whose moment hasn't come.
-fn Player.take_a_break(edit self) {
+fn Player.pause(edit self) {
   @tab.press("escape")
   @rung += @sent().filter(note => note.time - @delay <= @time)
+}
+
+fn Player.take_a_break(edit self) {
+  @pause()
   wait(777ms)
   @wade_in()
+}
+
+fn Player.finish_early(edit self) {
+  @pause()
+  wait(2s)
+  @wade_in(key: "f")
+  @model.finish_early()
 }
 
 fn in_order(notes: [Note]) -> List<Note> {
@@ -257,6 +268,27 @@ fn silent_beats(length: Int) -> List<Int> {
   silent
 }
 
+fn Player.act_at_random(edit self, edit luck: random.Rng) {
+  @wait_until(@time + luck.between(1, 700))
+  match luck.below(30) {
+    0 => @take_a_break()
+    1..=4 => @tab.set_frame_rate([1, 1, 2, 3, 11][luck.below(5)])
+    5..=16 => @press(:stamp(Foot.all[luck.below(2)]))
+    17..=24 => @press(:dip)
+    else => {}
+  }
+}
+
+fn Player.expect_whole_dance(edit self) {
+  end = time_of(@model.dance.length())
+  @wait_until(end + 2000)
+  @model.advance(end)
+  expect @heard() == @stirred()
+  expect silent_beats(@model.dance.length()) == []
+  tally = @model.meal.tally()
+  expect counts(@tab) == "Eaten {tally.eaten}, Fed {tally.fed}, Missed {tally.missed}"
+}
+
 // A lagoon takes seconds to play, so each has one fixed seed, and not a generated one.
 test "through pauses and uneven frames, each beat sounds and each morsel has one note" {
   set_time_limit(120s)
@@ -264,22 +296,25 @@ test "through pauses and uneven frames, each beat sounds and each morsel has one
   var luck = random.new(number)
   var player = Player(Lagoon.all[number], delay: [0, 350, -100][number % 3])
   end = time_of(player.model.dance.length())
-  while player.time < end - 2000 {
-    player.wait_until(player.time + luck.between(1, 700))
-    match luck.below(30) {
-      0 => player.take_a_break()
-      1..=4 => player.tab.set_frame_rate([1, 1, 2, 3, 11][luck.below(5)])
-      5..=16 => player.press(:stamp(Foot.all[luck.below(2)]))
-      17..=24 => player.press(:dip)
-      else => {}
-    }
-  }
-
-  player.wait_until(end + 2000)
-  player.model.advance(end)
+  while player.time < end - 2000 { player.act_at_random(edit luck) }
+  player.expect_whole_dance()
   expect player.rung.size >= 10
-  expect player.heard() == player.stirred()
-  expect silent_beats(player.model.dance.length()) == []
-  tally = player.model.meal.tally()
-  expect counts(player.tab) == "Eaten {tally.eaten}, Fed {tally.fed}, Missed {tally.missed}"
+}
+
+// Both lagoons have snails in the phrase that's chosen, and the chick practices there.
+test "the same holds for an early finish, with snails still rising at its gong" {
+  set_time_limit(120s)
+  (lagoon, gong) = each((Lagoon.ember_flats, 24), (Lagoon.moon_water, 40))
+  delay = each(0, 350, -100)
+  var luck = random.new(gong + delay.abs())
+  var player = Player(lagoon, delay: delay)
+  while player.time < time_of(gong - 7) { player.act_at_random(edit luck) }
+  player.tab.set_frame_rate(5)
+  player.wait_until(time_of(gong - 5))
+  player.finish_early()
+  player.wait_until(time_of(gong - 1))
+  player.press(:stamp(:left))
+  while player.time < time_of(gong + 3) { player.act_at_random(edit luck) }
+  player.expect_whole_dance()
+  expect player.model.dance.length() == gong + 6
 }
