@@ -103,12 +103,12 @@ stops the sounds at once. R, V and closing Settings start them over. With the vo
 R, or with none in the browser, they come three seconds apart, and each one's words are marked and
 given to a screen reader. A voice that takes about twice as long as it should is cut off.
 
-**A try** is a count-in, four phrases, the gong and a closing phrase, timed and paused as a lagoon
-is. The chick never stamps, and begs only in Chick, at least five beats apart. The flock calls only
-in Round: left, right and left, on each phrase's first, third and fifth beats. A try passes if it
-meets its goal with at most four empty dips, in Feet too. Goals count morsels, as Eaten and Fed do.
-After a pass Space goes on, and otherwise it counts you straight in again. F returns to the briefing,
-and J goes on either way, unless it's taking the timing offer.
+**A try** is a count-in, four phrases, the gong and a closing phrase, timed, paused and finished
+early as a lagoon is. The chick never stamps, and begs only in Chick, at least five beats apart. The
+flock calls only in Round: left, right and left, on each phrase's first, third and fifth beats. A try
+passes if it meets its goal with at most four empty dips, in Feet too. Goals count morsels, as Eaten
+and Fed do. After a pass Space goes on, and otherwise it counts you straight in again. F returns to
+the briefing, and J goes on either way, unless it's taking the timing offer.
 
 **Advice.** Every summary, in a lagoon too, gives your commonest slip, how many times you made it
 and what to listen for. A tie goes to the first here, and with no slips there's no advice.
@@ -131,10 +131,10 @@ kind. P and the button open the drill that the advice names, or else Feet.
 |-|-|-|
 | Every morsel comes from a real stamp | The morsels match the stamps that were on the beat, yours and the chick's, one for one. Time passing makes no stamp of yours, and nor does a dip. A move is refused only if its beat has been settled or is outside the lagoon, or it's a stamp while your feet rest. The rule for frames holds each beat open 60 ms longer for a press that's on its way, if your headphones lag by 290 ms or less. | That each key and pad moves its own foot or the beak, once, at the moment of the press, and that the page's frames follow that rule. |
 | Each kind always takes the same time to rise | A morsel is of the kind under that foot, and arrives that kind's number of beats after its stamp's beat, before the lagoon ends. Its note has its foot and kind, and is timed for that beat at the season's one tempo. | That those numbers are 2, 4 and 6, that a note is sent in time, and that it's drawn to match. |
-| Each morsel rings once | For any frames, presses and pauses, the morsels that are sent to ring, less those that a pause cuts off, are just those that arrive. | That the page takes the same steps as the proof does, and knows which notes a pause came too late to stop. Its notes are held against the morsels through all six lagoons, with pauses, uneven frames and headphone delays. |
+| Each morsel rings once | For any frames, presses and pauses, and with or without an early finish, the morsels that are sent to ring, less those that a pause cuts off, are just those that arrive. | That the page takes the same steps as the proof does, and knows which notes a pause came too late to stop. Its notes are held against the morsels through all six lagoons, with pauses, uneven frames and headphone delays. |
 | You eat by dipping, and feed by leaving alone | Each beat that has passed was settled once, by what arrived, whose it was and whether you dipped on it. A dip eats your note, and no dip feeds the chick its own. The counts add those up. The chick never asks for a note that isn't coming. | How often the chick asks, and that the page shows and says the counts. |
 | Misses only thin the music | Dips and misses change nothing about the morsels, the chick's wishes and steps, or a lagoon's length. Finishing a lagoon in its own season opens the next. A miss lowers the music's fullness unless it's empty, and a catch never does. | That the band follows the fullness, and that the page finishes a lagoon however you did. |
-| The solo uses phrases you played | From a dance of its own season, the chick learns just the phrases that you stamped, step for step, apart from the still ones. A visit with no steps makes it forget none. The solo is chosen from those that it knows, and is empty only if there are none. In it, the chick makes each step once, and no other. | Which phrases count as still, which it picks, and that its steps are heard in time. That lessons last through a reload and a second tab, and that leaving early teaches none. That its practice before the solo follows your steps. |
+| The solo uses phrases you played | From a dance of its own season, the chick learns just the phrases that you stamped, step for step, apart from the still ones. A visit with no steps makes it forget none. The solo is chosen from those that it knows, and is empty only if there are none. In it, the chick makes each step once, and no other. | Which phrases count as still, which it picks, and that its steps are heard in time. That lessons last through a reload and a second tab, and that leaving by Q teaches none. That its practice before the solo follows your steps. |
 | It's playable with eyes shut | Each beat's cues have a pulse, a loud bubble half a beat later just when the next beat has a note of yours, and a peep just when it has the chick's. Nothing that you do afterward changes that note. A count-in has the loud bubble just when it leads to a note of yours that you haven't caught. Your stamp splashes just when it's on the beat, and your dip gulps just when it's on a note of yours. Every sound has at least one tone. | That the page plays those cues for every beat, that they're loud enough and no two are the same, that a player who only listens can catch and feed, and that the three keys and the pads work the menus, which are spoken. |
 | Every choice and every failure can be heard, and dealt with, without looking | Nothing. | That each kind of save is spoken of if it fails, as is a fault in the page, and that no notice covers a pad. That the right foot takes the timing offer. That Settings opens from each menu, names its controls and reads its question. |
 | A new season's chick knows only dances that began in that season | A new season has no lessons, and a dance that began in a season with another id changes nothing in it. Finishing a lagoon never makes it another season. | That each new season gets its own id, that the page knows which season you waded in, and what the summary then says and leads to. |
@@ -142,13 +142,17 @@ kind. P and the button open the drill that the advice names, or else Feet.
 | Advice is true | Outside Feet, the early, late, uneaten and taken notes add up to just the notes that you missed. Each beat's slip is of the kind that the table above gives, to the millisecond. The advice is the kind with the highest count, and the first in a tie. There's none if every count is 0, as it is after a faultless dance. | Counting each kind, including that Feet counts only the first. The words, and which drill they name. |
 | A try passes just when it should | It passes just when it meets its drill's goal with at most four empty dips. | The numbers that a summary gives for what fell short, and where each key then leads. |
 | The pool works with eyes shut | Nothing, beyond the cues above. | That each example is a sound that its drill really makes, and comes after its words, with a voice that ends, fails, sticks or is off. That leaving stops it, and that the pads alone go through all five drills. |
+| An early finish ends with its phrase | Its gong is on the first beat of the phrase after the open beat's, and time and moves leave it there. That beat's cues have the gong, and no other's do. From there nobody stamps, and the flock doesn't call. The closing is four beats, or else five or six that end on a snail's note. The solo is never cut short. | When the offer is made, that it's spoken, and that the left foot and the button take it. That the picture follows the gong, and that a note on the last beat gets its trill and its advice. |
+| An early finish teaches just the phrases before its gong | Each new lesson is a phrase that you danced before the gong, step for step, and the chick learns every such phrase that isn't still. | That the page saves them, and that Q still keeps nothing. |
+| A dance that isn't finished early is as it was | Each dance starts with no early gong, and time and moves never give it one. Without one, a drill or any lagoon but the last has all its phrases, and every dance has a closing of eight beats and ends with the last of them. | That the page sets up a new dance each time, and that it sounds and looks as it did. |
 | A season isn't lost by accident | The page calls `forget_season` only after you've said yes. Nothing else saves, apart from finishing a lagoon and changing a preference. | That Cancel keeps the season. |
 
 **Where the proofs stop.** They're about the rules and the cues, for calls that return. The proof
 that each morsel rings once, in chimes/once.stet, drives the real rules with its own loop and its own
 model of the speaker. Nothing is proved about the page's clock, the views or the synthesizer. The
-compiler does check that only `session.press` and the demo make moves, and that only `session.finish`
-teaches the chick, by way of `save_dance`.
+compiler does check that only `session.press` and the demo make moves, that only
+`session.finish_early` moves the gong, and that only `session.finish` teaches the chick, by way of
+`save_dance`.
 
 **Checked at run time.** A saved season's shape is checked as it's read, and a damaged one starts
 afresh. Nothing can tell whether a well-formed one was really danced.
