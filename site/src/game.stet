@@ -107,6 +107,7 @@ pub fn Game.play(edit self, move: Move, time: Int) -> Bool {
     }
 
   @advance(time)
+  prove open_beat(time) != @dance.beat or @dance.has_ended(time) != is_in_time(@dance, time)
   if open_beat(time) != @dance.beat or @dance.has_ended(time) { return false }
   match move {
     :stamp(foot) if @dance.can_stamp() => @dance.stamp(foot, time)
