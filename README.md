@@ -129,33 +129,38 @@ kind. P and the button open the drill that the advice names, or else Feet.
 
 | Rule | Proved | Only tested |
 |-|-|-|
-| Every morsel comes from a real stamp | The morsels match the stamps that were on the beat, yours and the chick's, one for one. Time passing makes no stamp of yours, and nor does a dip. A move is refused only if its beat has been settled or is outside the lagoon, or it's a stamp while your feet rest. The rule for frames holds each beat open 60 ms longer for a press that's on its way, if your headphones lag by 290 ms or less. | That each key and pad moves its own foot or the beak, once, at the moment of the press, and that the page's frames follow that rule. |
+| Every morsel comes from a real stamp | Each stamp on the beat, yours or the chick's, has one morsel, and there are no others. Neither time nor a dip makes a stamp of yours. A press is refused only if its beat has already been judged or is outside the dance, or it's a stamp while your feet rest. Judging waits 60 ms for a press that's slow to arrive, if your headphones lag by 290 ms or less. | That each key and pad moves its own foot or the beak, once, at the moment of the press, and that the page really waits those 60 ms. |
 | Each kind always takes the same time to rise | A morsel is of the kind under that foot, and arrives that kind's number of beats after its stamp's beat, before the lagoon ends. Its note has its foot and kind, and is timed for that beat at the season's one tempo. | That those numbers are 2, 4 and 6, that a note is sent in time, and that it's drawn to match. |
-| Each morsel rings once | For any frames, presses and pauses, and with or without an early finish, the morsels that are sent to ring, less those that a pause cuts off, are just those that arrive. | That the page takes the same steps as the proof does, and knows which notes a pause came too late to stop. Its notes are held against the morsels through all six lagoons, with pauses, uneven frames and headphone delays. |
-| You eat by dipping, and feed by leaving alone | Each beat that has passed was settled once, by what arrived, whose it was and whether you dipped on it. A dip eats your note, and no dip feeds the chick its own. The counts add those up. The chick never asks for a note that isn't coming. | How often the chick asks, and that the page shows and says the counts. |
-| Misses only thin the music | Dips and misses change nothing about the morsels, the chick's wishes and steps, or a lagoon's length. Finishing a lagoon in its own season opens the next. A miss lowers the music's fullness unless it's empty, and a catch never does. | That the band follows the fullness, and that the page finishes a lagoon however you did. |
-| The solo uses phrases you played | From a dance of its own season, the chick learns just the phrases that you stamped, step for step, apart from the still ones. A visit with no steps makes it forget none. The solo is chosen from those that it knows, and is empty only if there are none. In it, the chick makes each step once, and no other. | Which phrases count as still, which it picks, and that its steps are heard in time. That lessons last through a reload and a second tab, and that leaving by Q teaches none. That its practice before the solo follows your steps. |
-| It's playable with eyes shut | Each beat's cues have a pulse, a loud bubble half a beat later just when the next beat has a note of yours, and a peep just when it has the chick's. Nothing that you do afterward changes that note. A count-in has the loud bubble just when it leads to a note of yours that you haven't caught. Your stamp splashes just when it's on the beat, and your dip gulps just when it's on a note of yours. Every sound has at least one tone. | That the page plays those cues for every beat, that they're loud enough and no two are the same, that a player who only listens can catch and feed, and that the three keys and the pads work the menus, which are spoken. |
+| Each morsel rings once | Each morsel's note is sent to ring once, and again only if a pause cut it off. That holds for any frames, presses and pauses, and with or without an early finish. | That the page takes the same steps as the proof does, and knows which notes a pause came too late to stop. Its notes are held against the morsels through all six lagoons, with pauses, uneven frames and headphone delays. |
+| You eat by dipping, and feed by leaving alone | Each beat is judged once, by what arrived, whose it was and whether you dipped. Dipping eats your note, and not dipping feeds the chick its own. The counts add those up. The chick never asks for a note that isn't coming. | How often the chick asks, and that the page shows and says the counts. |
+| Misses only thin the music | Dips and misses change nothing about the morsels, the chick's begging and steps, or a lagoon's length. Finishing a lagoon in its own season opens the next. A miss lowers the music's fullness until there's none left, and a catch never lowers it. | That the band follows the fullness, and that the page finishes a lagoon however you did. |
+| The solo uses phrases you played | The chick learns just the phrases that you stamped, step for step, if the dance is of its own season. A visit with no steps makes it forget none. The solo is chosen from those that it knew when The Far Shore's briefing opened, and is empty only if it knew none. In it, the chick makes each step once, and no other. | Which phrases it picks, that a second visit replaces the first's, and that its steps are heard in time. That lessons last through a reload and a second tab, and that leaving by Q teaches none. That its practice before the solo follows your steps. |
+| It's playable with eyes shut | Every beat has a knock. There's a loud bubble just when the next beat has a note of yours, and a peep just when it has the chick's. Nothing that you do afterward changes that note. A count-in has the loud bubble just when it leads to a note of yours that you haven't caught. Your stamp splashes just when it's on the beat, and your dip gulps just when it's on a note of yours. Every sound has at least one tone. | That the page plays those sounds for every beat, that they're loud enough and no two are the same, that a player who only listens can catch and feed, and that the three keys and the pads work the menus, which are spoken. |
 | Every choice and every failure can be heard, and dealt with, without looking | Nothing. | That each kind of save is spoken of if it fails, as is a fault in the page, and that no notice covers a pad. That the right foot takes the timing offer. That Settings opens from each menu, names its controls and reads its question. |
-| A new season's chick knows only dances that began in that season | A new season has no lessons, and a dance that began in a season with another id changes nothing in it. Finishing a lagoon never makes it another season. | That each new season gets its own id, that the page knows which season you waded in, and what the summary then says and leads to. |
-| Practice never changes your season | A season that's given a try at a drill stays just as it was. In the pool the chick never stamps, and begs only in Chick. | That the page saves nothing after a try, and what each drill's mud, length, calls and gaps are. |
+| A new season's chick knows only dances that began in that season | A new season has no lessons. Seasons are told apart by an id, and a dance that began under another id changes nothing. Finishing a lagoon never makes it another season. | That Start a new season gives a new id, that an erased season is noticed, that the page knows which season you waded in, and what the summary then says and leads to. |
+| Practice never changes your season | Finishing a try leaves a season just as it was. In the pool the chick never stamps, and begs only in Chick. | That the page saves nothing after a try, and what each drill's mud, length, calls and gaps are. |
 | Advice is true | Outside Feet, the early, late, uneaten and taken notes add up to just the notes that you missed. Each beat's slip is of the kind that the table above gives, to the millisecond. The advice is the kind with the highest count, and the first in a tie. There's none if every count is 0, as it is after a faultless dance. | Counting each kind, including that Feet counts only the first. The words, and which drill they name. |
 | A try passes just when it should | It passes just when it meets its drill's goal with at most four empty dips. | The numbers that a summary gives for what fell short, and where each key then leads. |
-| The pool works with eyes shut | Nothing, beyond the cues above. | That each example is a sound that its drill really makes, and comes after its words, with a voice that ends, fails, sticks or is off. That leaving stops it, and that the pads alone go through all five drills. |
-| An early finish ends with its phrase | Its gong is on the first beat of the phrase after the open beat's, and time and moves leave it there. That beat's cues have the gong, and no other's do. From there nobody stamps, and the flock doesn't call. The closing is four beats, or else five or six that end on a snail's note. The solo is never cut short. | When the offer is made, that it's spoken, and that the left foot and the button take it. That the picture follows the gong, and that a note on the last beat gets its trill and its advice. |
-| An early finish teaches just the phrases before its gong | Each new lesson is a phrase that you danced before the gong, step for step, and the chick learns every such phrase that isn't still. | That the page saves them, and that Q still keeps nothing. |
-| A dance that isn't finished early is as it was | Each dance starts with no early gong, and time and moves never give it one. Without one, a drill or any lagoon but the last has all its phrases, and every dance has a closing of eight beats and ends with the last of them. | That the page sets up a new dance each time, and that it sounds and looks as it did. |
-| A season isn't lost by accident | The page calls `forget_season` only after you've said yes. Nothing else saves, apart from finishing a lagoon and changing a preference. | That Cancel keeps the season. |
+| The pool works with eyes shut | Nothing, beyond the sounds above. | That each example is a sound that its drill really makes, and comes after its words, with a voice that ends, fails, sticks or is off. That leaving stops it, and that the pads alone go through all five drills. |
+| An early finish ends with its phrase | Its gong starts the phrase after the one that you come back to, and nothing moves it afterward. No other beat has a gong. From there nobody stamps, and the flock doesn't call. The closing is four beats, or else five or six that end on a snail's note. The solo is never cut short. | When the offer is made, that it's spoken, and that the left foot and the button take it. Which beat a pause comes back to. That the picture follows the gong, and that a note on the last beat gets its trill and its advice. |
+| An early finish teaches just the phrases before its gong | If the dance is of its own season, the chick learns each phrase that you danced before the gong, step for step, and no other. | That the page saves them, and that Q still keeps nothing. |
+| A dance that isn't finished early is as it was | Each dance starts at its full length, and neither time nor your feet or beak can shorten it. A drill, or any lagoon but the last, then has all its phrases. Every such dance ends with a closing of eight beats. | That the page sets up a new dance each time, and that it sounds and looks as it did. |
+| A season isn't lost by accident | Start a new season does nothing until you've said yes. Nothing else saves, apart from finishing a lagoon and changing a preference. Finishing a lagoon closes none, and keeps what the chick learned in the others. | That Cancel keeps the season, and that what's saved comes back after a reload. |
 
-**Where the proofs stop.** They're about the rules and the cues, for calls that return. The proof
-that each morsel rings once, in chimes/once.stet, drives the real rules with its own loop and its own
-model of the speaker. Nothing is proved about the page's clock, the views or the synthesizer. The
-compiler does check that only `session.press` and the demo make moves, that only
-`session.finish_early` moves the gong, and that only `session.finish` teaches the chick, by way of
-`save_dance`.
+**Two rules are known to fail with a second tab,** as REVIEWS.md shows. The solo ignores what another
+tab teaches the chick after The Far Shore's briefing has opened. And erasing a browser's first season
+doesn't change its id, so a dance from before still counts once another tab has caught up.
+
+**Where the proofs stop.** They're about the rules, and which sounds those ask for, as long as the
+code doesn't panic or hang. Nothing is proved about the page's clock, the picture, the synthesizer
+or the browser's storage. The chick skips phrases in which you stood still, and telling which those
+are is only tested. The proof that each morsel rings once, in chimes/once.stet, drives the real rules
+with its own loop and its own model of the speaker. The compiler does check that only `session.press`
+and the demo make moves, that only `session.finish_early` moves the gong, and that only
+`session.finish` teaches the chick, by way of `save_dance`.
 
 **Checked at run time.** A saved season's shape is checked as it's read, and a damaged one starts
-afresh. Nothing can tell whether a well-formed one was really danced.
+afresh without a warning. Nothing can tell whether a well-formed one was really danced.
 
 **The sound itself** is tested by the scripts in test/. They play the built page in Chromium on a
 stepped clock, and render its audio offline. They measure the beat's level and timing, which ear a
