@@ -60,3 +60,53 @@ Each was seen, and may be what you want.
 7. **Small screens still scroll.** At 568 by 320, Wade in is out of sight on First Light's briefing
    and on four drills', and so is Fly on after a dance with advice. At 667 by 375, such a summary
    hides Match my timing. The pads stay clear, and at 800 by 390 each of those briefings fits.
+
+## 2027-01-08, a second look, at 01a0ce7
+
+Two more bugs, both to do with wireless headphones. The two above are still open.
+
+**What was tried,** all on the built page in Chromium. Headphones were simulated, and nobody listened.
+
+- Taking the timing offer and then playing on by ear, as the lag changes, on the stepped clock and on
+  the real one. The Chick drill's peeps, rendered with 20 to 400 ms of reported lag.
+- About 1,750 random real keys, clicks, double clicks and taps through the menus, Settings and dances,
+  with no fault or stuck dialog. Caps Lock, and whether a double click can erase a season, at 13 sizes.
+- Leaving mid-dance and coming Back to the cached page, after another tab had begun a new season.
+- Moon Water with three fingers on every beat. With the processor slowed four times it still ended and
+  was saved, with 354 morsels for 356. The two that were lost weren't traced.
+- Every lagoon's briefing and the solo at 11 sizes, and high-contrast colors.
+
+### Bugs
+
+**1. Match my timing can move the delay the wrong way, say that it's matched, and never offer again.**
+
+- Input: in First Light, with headphones that lag 250 ms more than the browser reports, stamp on eight
+  knocks, pause and take the offer. That works, and sets 248. Now take the headphones off, so that there's
+  no lag. Stamp on eight knocks again, pause and take the offer.
+- Right answer: the stamps are about 250 ms early, and the delay goes back to about 0. The game set that
+  delay itself, and Settings says that it will offer to set it "if you were steadily off".
+- What it did: said "Your stamps are running 312 milliseconds late", raised the delay to 350, and said
+  "Your timing is matched." Eight more stamps on the knock stirred nothing, and brought no offer, even
+  after a reload. The way out is the slider, whose hint says to raise it. A delay of 200 goes the same
+  way, and one of 160 is rightly put back to 0.
+- It goes wrong in the other direction too, inside README.md's limit of 400 ms. With no delay and 380 ms
+  of unreported lag, it said "180 milliseconds early", set -100 and said that it was matched. Stamps then
+  splash, but count for the next beat. With 390 ms and that delay, dipping on each of eight notes as it
+  was heard ate none, and no offer followed. With the slider at 350, all eight were eaten.
+
+**2. The Chick drill plays its "two peeps" as one, if the browser reports a lag.**
+
+- Input: with an audio output whose reported latency is 250 ms, and no delay set, open the Chick drill's
+  briefing. Listen after "After two peeps, the next note is the chick's."
+- Right answer: two peeps, 280 ms apart, as they are in a try with the same lag. README.md says that the
+  briefing plays each sound that the drill really makes, and allows 400 ms of lag.
+- What it did: started them 38 ms apart, and the recording has a single chirp. They were 268 ms apart with
+  20 ms of lag, 128 with 160, 88 with 200, 8 with 280 and together with 400. From 160 on there's no
+  silence between them.
+
+### For the owner to decide
+
+1. **The chick's trill slides toward the next beat as headphones lag.** It's 280 ms after the note with
+   20 ms of reported lag, 416 with 200, and 556 with 400, which is on top of the next knock and note.
+2. **With a light high-contrast theme, some things vanish.** In Moon Water the Eyes shut and Settings
+   buttons are black on the night sky, at 1000 by 640. The ribbon loses its beats and its mark for now.
