@@ -46,7 +46,7 @@ fn paused_after_stamping(late: Int, delay: Int) -> BrowserTab {
 }
 
 test "there's no offer to lengthen the longest delay" {
-  expect not paused_after_stamping(100, longest_delay).is_visible("Match my timing")
+  expect not paused_after_stamping(each(50, 100), longest_delay).is_visible("Match my timing")
 }
 
 test "an offer is made whenever the delay has room to move, and taking it ends it" {
@@ -68,6 +68,23 @@ test "an offer is made whenever the delay has room to move, and taking it ends i
 
 fn saved_delay_is(tab: BrowserTab, ms: Int) -> Bool {
   (tab.stored(:local, "preferences") else "").ends_with("\"delay\":{ms}\}")
+}
+
+test "stamps are read as early or late, whichever calls for a delay from -140 to 419" {
+  (delay, late, reading, matched) = each(
+    (250, -250, "250 milliseconds early", 0),
+    (350, -350, "350 milliseconds early", 0),
+    (0, 250, "250 milliseconds late", 250),
+    (0, 380, "380 milliseconds late", 350),
+    (-100, 490, "490 milliseconds late", 350),
+    (0, -140, "140 milliseconds early", -100),
+    (0, -141, "419 milliseconds late", 350),
+  )
+  tab = paused_after_stamping(late, delay)
+  expect last_said().ends_with("Your stamps are running {reading}. Press J to match your timing.")
+  expect tab.has_text(css(".panel"), "Your stamps are running {reading}.")
+  tab.press("t")
+  expect saved_delay_is(tab, matched) and last_said().starts_with("Your timing is matched.")
 }
 
 test "the right foot's pad takes the offer in a pause, but not while you may still be dancing" {
