@@ -51,3 +51,25 @@ fn steady_lag(stamps: [Stamp]) -> Int? {
 }
 
 fn lag_of(stamp: Stamp) -> Int { (stamp.time + earliest_ms).floor_mod(beat_ms) - earliest_ms }
+
+// Each of your last eight stamps was within `wobble` of a knock that was heard `late` after its
+// beat.
+spec fn are_on_knocks(stamps: [Stamp], late: Int, wobble: Int) -> Bool {
+  yours = stamps.filter(stamp => stamp.dancer == :you)
+  yours.size >= 8 and every stamp in yours[yours.size - 8..] {
+    (stamp.time - late + wobble).floor_mod(560) <= 2 * wobble
+  }
+}
+
+// Stamp on the knocks that you hear, through headphones that are `lag` later than the browser
+// knows. Whatever the delay was, an offer leaves you less than 70 ms off, and there's one unless
+// you're about that close already.
+pub proof fn offer_suits_your_headphones(stamps: [Stamp], delay: Delay, lag: Int, wobble: Int) {
+  require 0 <= wobble <= 35 and -140 <= lag - wobble and lag + wobble <= 419
+  require are_on_knocks(stamps, lag - delay, wobble)
+  claim if correctable_lag(stamps, delay) is some(ms) {
+    -70 < (delay + ms).clamp(-100, 350) - lag < 70
+  } else {
+    -70 - wobble < delay - lag < 70 + wobble
+  }
+}

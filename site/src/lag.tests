@@ -14,3 +14,24 @@ expect lag_for([-150, 300, 100, 20, 220, -60, 180, 350]) is none
 
 // The chick's lateness isn't yours.
 expect lag_for([200, 200, 200, 200, 200, 200, 200, 200], dancer: :chick) is none
+
+type Lag = Int where 0 <= it <= 400
+type Wobble = Int where -19 <= it <= 19
+
+test "stamping on the knocks that you hear and taking the offer leaves you less than 70 ms off" (
+  lag: Lag,
+  delay: Delay,
+  wobbles: [Wobble; 8],
+) {
+  stamps = List.filled_by(8, i => Stamp {
+    dancer: :you,
+    foot: :left,
+    time: (i + 1) * 560 - delay + lag + wobbles[i],
+  })
+
+  if correctable_lag(stamps, delay) is some(ms) {
+    expect ((delay + ms).clamp(-100, 350) - lag).abs() < 70
+  } else {
+    expect (delay - lag).abs() < 70 + 19
+  }
+}
