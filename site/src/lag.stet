@@ -30,27 +30,49 @@ pub fn patient_time(time: Int, head_start: Int) -> Int {
 const stamps_judged = 8
 const noticeable_ms = 70
 
-// People are seldom this early, so an earlier stamp is taken to be late for the beat before.
-const earliest_ms = 180
-
-// Your lag, unless the delay has already gone as far as it can that way.
-pub fn correctable_lag(stamps: [Stamp], delay: Int) -> Int? {
-  lag = try steady_lag(stamps)
-  limit = if lag > 0 { longest_delay } else { shortest_delay }
-  if delay == limit { none } else { lag }
-}
+// Stamps can't show which beat you meant, so they're read as calling for a delay that's no shorter
+// than this, and less than a beat longer.
+const shortest_wanted = -140
 
 // How late your latest stamps have been, if they've been noticeably and steadily off.
-fn steady_lag(stamps: [Stamp]) -> Int? {
-  yours = stamps.filter(stamp => stamp.dancer == :you)
-  if yours.size < stamps_judged { return none }
-  lags = yours[yours.size - stamps_judged..].map(lag_of).sorted()
-  typical = lags[stamps_judged / 2]
-  strays = lags.count(lag => (lag - typical).abs() > noticeable_ms)
-  if typical.abs() >= noticeable_ms and strays <= 1 { typical } else { none }
+pub fn correctable_lag(stamps: [Stamp], delay: Int) -> Int? {
+  claim if result is some(ms) { -140 <= delay + ms <= 419 }
+
+  // The delay always has room to move that way.
+  claim if result is some(ms) { (ms >= 70 and delay < 350) or (ms <= -70 and delay > -100) }
+
+  lag = try steady_lag(stamps, shortest_wanted - delay)
+  if lag.abs() >= noticeable_ms { lag } else { none }
 }
 
-fn lag_of(stamp: Stamp) -> Int { (stamp.time + earliest_ms).floor_mod(beat_ms) - earliest_ms }
+fn steady_lag(stamps: [Stamp], earliest: Int) -> Int? {
+  yours = stamps.filter(stamp => stamp.dancer == :you)
+  if yours.size < stamps_judged { return none }
+  latest = yours[yours.size - stamps_judged..]
+  if typical_lag(latest, earliest) is some(lag) { return lag }
+
+  // Steady stamps on either side of `earliest` seem a beat apart, until they're read from
+  // elsewhere.
+  lag_of(try typical_lag(latest, earliest + beat_ms / 2), earliest)
+}
+
+// It's none if more than one stamp strays from the rest.
+fn typical_lag(stamps: [Stamp], earliest: Int) -> Int? {
+  require not stamps.is_empty()
+  claim every low: Int, high: Int {
+    if high - low <= 70 and every stamp in stamps { low <= lag_of(stamp.time, earliest) <= high } {
+      result is some(lag) and low <= lag <= high
+    }
+  }
+
+  lags = stamps.map(stamp => lag_of(stamp.time, earliest)).sorted()
+  typical = lags[lags.size / 2]
+  strays = lags.count(lag => (lag - typical).abs() > noticeable_ms)
+  if strays <= 1 { typical } else { none }
+}
+
+// How late a time is for the last beat that makes it no earlier than `earliest`.
+fn lag_of(time: Int, earliest: Int) -> Int { (time - earliest).floor_mod(beat_ms) + earliest }
 
 // Each of your last eight stamps was within `wobble` of a knock that was heard `late` after its
 // beat.
@@ -72,4 +94,9 @@ pub proof fn offer_suits_your_headphones(stamps: [Stamp], delay: Delay, lag: Int
   } else {
     -70 - wobble < delay - lag < 70 + wobble
   }
+
+  yours = stamps.filter(stamp => stamp.dancer == :you)
+  (low, high) = (lag - delay - wobble, lag - delay + wobble)
+  prove every stamp in yours[yours.size - 8..] { low <= lag_of(stamp.time, -140 - delay) <= high }
+  prove typical_lag(yours[yours.size - 8..], -140 - delay) is some(ms) and low <= ms <= high
 }

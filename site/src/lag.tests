@@ -1,11 +1,16 @@
 import ./water { Dancer }
 
 fn lag_for(lags: [Int], dancer: Dancer = :you) -> Int? {
-  steady_lag(List.filled_by(lags.size, i => Stamp { dancer, foot: :left, time: i * 560 + lags[i] }))
+  stamps = List.filled_by(lags.size, i => Stamp { dancer, foot: :left, time: i * 560 + lags[i] })
+  correctable_lag(stamps, 0)
 }
 
 expect lag_for([290, 310, 300, 0, 305, 280, 320, 295]) == 300
 expect lag_for([0, 0, 0, -90, -90, -90, -90, -90, -90, -90, -90]) == -90
+
+// These are steady, though some would read as early by themselves, and some as late.
+expect lag_for([380, 425, 395, 400, 430, 390, 370, 410]) == 400
+expect lag_for([-110, -150, -120, -125, -160, -100, -130, -115]) == -120
 
 // Too few, close enough, and all over the place.
 expect lag_for([200, 200, 200, 200, 200, 200, 200]) is none

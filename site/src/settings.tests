@@ -46,17 +46,22 @@ fn paused_after_stamping(late: Int, delay: Int) -> BrowserTab {
 }
 
 test "there's no offer to lengthen the longest delay" {
-  expect not paused_after_stamping(each(50, 100), longest_delay).is_visible("Match my timing")
+  expect not paused_after_stamping(each(50, 69), longest_delay).is_visible("Match my timing")
 }
 
 test "an offer is made whenever the delay has room to move, and taking it ends it" {
   (late, delay, matched) = each(
     (100, -100, 0),
-    (100, 349, 350),
-    (100, 350, 350),
+    (70, 349, 350),
+    (69, 350, 350),
     (-100, 350, 250),
-    (-100, -99, -100),
-    (-100, -100, -100),
+    (-70, -70, -100),
+    (-40, -100, -100),
+    // These would call for more than 419 or less than -140, so they're read the other way.
+    (100, 349, -100),
+    (100, 350, -100),
+    (-100, -99, 350),
+    (-100, -100, 350),
   )
   tab = paused_after_stamping(late, delay)
   expect tab.is_visible("Match my timing") == (matched != delay)
