@@ -113,6 +113,11 @@
       return booth.wadeIn()
     },
 
+    // The headphones lag by `ms`, and the browser knows. This goes before the first sound.
+    reportLag(ms) {
+      Object.assign(audio, Object.assign(latency, { baseLatency: 0, outputLatency: ms / 1000 }))
+    },
+
     // Once it's asked to wake, it takes `ms` to do so.
     putSoundToSleep(ms = 0) {
       wakingMs = ms
