@@ -83,20 +83,31 @@ spec fn are_on_knocks(stamps: [Stamp], late: Int, wobble: Int) -> Bool {
   }
 }
 
-// Stamp on the knocks that you hear, through headphones that are `lag` later than the browser
-// knows. Whatever the delay was, an offer leaves you less than 70 ms off, and there's one unless
-// you're about that close already.
-pub proof fn offer_suits_your_headphones(stamps: [Stamp], delay: Delay, lag: Int, wobble: Int) {
+// Stamp on the knocks that you hear, through headphones that are `lag` later than the `latency`
+// that the browser reports. Whatever the delay was, an offer leaves you less than 70 ms off, and
+// there's one unless you're about that close already.
+pub proof fn offer_suits_your_headphones(
+  stamps: [Stamp],
+  delay: Delay,
+  latency: Int,
+  lag: Int,
+  wobble: Int,
+) {
+  // A knock can't leave the page more than 420 ms before its beat.
+  spec late = max(-delay, latency - 420) + lag
+
+  require 0 <= latency and latency + lag <= 419
   require 0 <= wobble <= 35 and -140 <= lag - wobble and lag + wobble <= 419
-  require are_on_knocks(stamps, lag - delay, wobble)
+  require are_on_knocks(stamps, late, wobble)
+
   claim if correctable_lag(stamps, delay) is some(ms) {
     -70 < (delay + ms).clamp(-100, 350) - lag < 70
   } else {
-    -70 - wobble < delay - lag < 70 + wobble
+    -70 - wobble < late < 70 + wobble
   }
 
   yours = stamps.filter(stamp => stamp.dancer == :you)
-  (low, high) = (lag - delay - wobble, lag - delay + wobble)
+  (low, high) = (late - wobble, late + wobble)
   prove every stamp in yours[yours.size - 8..] { low <= lag_of(stamp.time, -140 - delay) <= high }
   prove typical_lag(yours[yours.size - 8..], -140 - delay) is some(ms) and low <= ms <= high
 }
