@@ -55,7 +55,8 @@ counting what the browser reports and the delay that you set. Past that, the bea
 Stamps can't show which beat you meant, so they're read as early or late, whichever calls for a delay
 from -140 to 419 ms. The offer says that reading, and sets the nearest delay that the slider allows,
 from -100 to 350. It needs eight steady stamps that read at least 70 ms off, and a delay that can move
-that way. Stamps that call for a delay outside that range are read a whole beat wrong.
+that way. Stamps that call for a delay outside that range are read a whole beat wrong. If your
+old delay left no time to send the knock, the offer goes by when it was really sent.
 
 S opens Settings whenever you aren't dancing. The voice reads it out, and names each control as Tab
 goes round them. The title is read when you press R, or come back to it from Settings.

@@ -34,15 +34,32 @@ const noticeable_ms = 70
 // than this, and less than a beat longer.
 const shortest_wanted = -140
 
-// How late your latest stamps have been, if they've been noticeably and steadily off.
-pub fn correctable_lag(stamps: [Stamp], delay: Int) -> Int? {
-  claim if result is some(ms) { -140 <= delay + ms <= 419 }
+// How late your stamps have been, and the delay that would match them.
+pub data Offer { lateness: Int, delay: Delay }
 
-  // The delay always has room to move that way.
-  claim if result is some(ms) { (ms >= 70 and delay < 350) or (ms <= -70 and delay > -100) }
+// There's an offer if your latest stamps have been noticeably and steadily off, and the delay can
+// move that way. `latency` is the lag that the browser reported as you made them.
+pub fn offer_for(stamps: [Stamp], delay: Delay, latency: Int) -> Offer? {
+  claim if result is some(offer) {
+    (offer.lateness >= 70 and offer.delay > delay)
+      or (offer.lateness <= -70 and offer.delay < delay)
+  }
 
-  lag = try steady_lag(stamps, shortest_wanted - delay)
-  if lag.abs() >= noticeable_ms { lag } else { none }
+  claim if result is some(offer) and latency + delay <= 420 {
+    -140 <= delay + offer.lateness <= 419
+      and offer.delay == (delay + offer.lateness).clamp(-100, 350)
+  }
+
+  // A knock can't be sent until the beat before it has closed, so some of a delay may go unused.
+  used = min(delay, beat_ms - leeway_ms - latency)
+  lateness = try steady_lag(stamps, shortest_wanted - used)
+  matched = (used + lateness).clamp(shortest_delay, longest_delay)
+  can_move = if lateness > 0 { matched > delay } else { matched < delay }
+  if lateness.abs() >= noticeable_ms and can_move {
+    Offer { lateness, delay: matched }
+  } else {
+    none
+  }
 }
 
 fn steady_lag(stamps: [Stamp], earliest: Int) -> Int? {
@@ -100,14 +117,14 @@ pub proof fn offer_suits_your_headphones(
   require 0 <= wobble <= 35 and -140 <= lag - wobble and lag + wobble <= 419
   require are_on_knocks(stamps, late, wobble)
 
-  claim if correctable_lag(stamps, delay) is some(ms) {
-    -70 < (delay + ms).clamp(-100, 350) - lag < 70
+  claim if offer_for(stamps, delay, latency) is some(offer) {
+    -70 < offer.delay - lag < 70
   } else {
     -70 - wobble < late < 70 + wobble
   }
 
   yours = stamps.filter(stamp => stamp.dancer == :you)
-  (low, high) = (late - wobble, late + wobble)
-  prove every stamp in yours[yours.size - 8..] { low <= lag_of(stamp.time, -140 - delay) <= high }
-  prove typical_lag(yours[yours.size - 8..], -140 - delay) is some(ms) and low <= ms <= high
+  (low, high, earliest) = (late - wobble, late + wobble, late - lag - 140)
+  prove every stamp in yours[yours.size - 8..] { low <= lag_of(stamp.time, earliest) <= high }
+  prove typical_lag(yours[yours.size - 8..], earliest) is some(ms) and low <= ms <= high
 }

@@ -2,7 +2,7 @@ import ./water { Dancer }
 
 fn lag_for(lags: [Int], dancer: Dancer = :you) -> Int? {
   stamps = List.filled_by(lags.size, i => Stamp { dancer, foot: :left, time: i * 560 + lags[i] })
-  correctable_lag(stamps, 0)
+  offer_for(stamps, 0, 0)?.lateness
 }
 
 expect lag_for([290, 310, 300, 0, 305, 280, 320, 295]) == 300
@@ -34,8 +34,8 @@ test "stamping on the knocks that you hear and taking the offer leaves you less 
     time: (i + 1) * 560 - delay + lag + wobbles[i],
   })
 
-  if correctable_lag(stamps, delay) is some(ms) {
-    expect ((delay + ms).clamp(-100, 350) - lag).abs() < 70
+  if offer_for(stamps, delay, 0) is some(offer) {
+    expect (offer.delay - lag).abs() < 70
   } else {
     expect (delay - lag).abs() < 70 + 19
   }

@@ -10,7 +10,7 @@ import ./cues
 import ./flock
 import ./game { Game, Move }
 import ./goal
-import ./lag { correctable_lag, patient_time, slowest_press_ms }
+import ./lag { offer_for, patient_time, slowest_press_ms }
 import ./mud { Foot }
 import ./place { Place }
 import ./preferences
@@ -64,7 +64,11 @@ var origin = 0.0
 
 // How many stamps had landed when the delay last changed. Those say nothing about the new one.
 var stale_stamps = 0
-pub live lateness = correctable_lag(@game.dance.water.stamps[@stale_stamps..], preferences.delay)
+
+// The lag that the browser reported as the latest beat was sent.
+var latency = 0
+live offer = offer_for(@game.dance.water.stamps[@stale_stamps..], preferences.delay, @latency)
+pub live lateness = @offer?.lateness
 
 task forget_lateness {
   restart on preferences.delay
@@ -77,8 +81,8 @@ pub var is_timing_matched = false
 
 pub fn match_timing() {
   if @screen == :playing { return }
-  ms = @lateness else return
-  preferences.set_delay(preferences.delay + ms)
+  taken = @offer else return
+  preferences.set_delay(taken.delay)
   @is_timing_matched = true
 }
 
@@ -121,6 +125,7 @@ fn reach(time: Int) {
 }
 
 fn sound_beat() {
+  @latency = Speaker.latency()
   schedule(cues.notes(@place.setting(), @chimes.send(@game.dance)) + cues.thanks(@game))
   if @game.dance.is_over() { return }
   schedule(cues.signals(@game.dance))
