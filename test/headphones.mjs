@@ -1,5 +1,6 @@
 #!/usr/bin/env node
 // Plays the built page through headphones that lag.
+import assert from "node:assert/strict"
 import { test } from "node:test"
 import { assertBetween, record } from "./studio/record.mjs"
 
@@ -30,5 +31,45 @@ test("one offer suits new headphones, though the old delay left no time to send 
       return { matched: JSON.parse(localStorage.preferences).delay }
     }, { delay, given: { reported, late } })
     assertBetween(-69, matched - unreported, 69)
+  }
+})
+
+// Listens to the first example in the Chick drill's briefing. Gives the time between its two peeps,
+// and how loud the second is beside the first, whose echo is about a third as loud.
+async function hearPeeps({ delay = 0, ...given }) {
+  const { sound, starts, early } = await record(async ({ reported, hasVoice, leaves }) => {
+    booth.reportLag(reported)
+    if (!hasVoice) await booth.press("KeyV")
+    for (const key of ["Space", "KeyF", "KeyJ", "KeyJ", "KeyJ"]) await booth.press(key)
+    booth.toneStarts.length = 0
+    await booth.waitForTimers(hasVoice ? 1700 : 0)
+    const early = booth.toneStarts.length
+    if (hasVoice) booth.endSpeech("end")
+    while (booth.toneStarts.length < 2) await booth.waitForTimers(100)
+    const starts = [...booth.toneStarts]
+    await booth.wait(starts[0] + 140 - performance.now())
+    if (leaves) await booth.press("KeyQ")
+    await booth.wait(1000)
+    return { starts, early }
+  }, { delay, given })
+  assert.equal(early, 0, "a peep came before its words had ended")
+  const [first, second] = starts.map(start => sound.peak(start + given.reported, 100))
+  assertBetween(0.06, first, 1)
+  return { gap: Math.round(starts[1] - starts[0]), loudness: second / first }
+}
+
+test("the Chick drill's peeps are 280 ms apart, after their words, at any allowed lag", async () => {
+  for (const [reported, delay] of [[0, 0], [160, 0], [250, 0], [400, 0], [150, 250]]) {
+    for (const hasVoice of [true, false]) {
+      const { gap, loudness } = await hearPeeps({ reported, delay, hasVoice })
+      assert.equal(gap, 280, `they're ${gap} ms apart with a reported lag of ${reported}`)
+      assertBetween(0.7, loudness, 1.5)
+    }
+  }
+})
+
+test("leaving between the peeps stops the second", async () => {
+  for (const reported of [0, 400]) {
+    assertBetween(0, (await hearPeeps({ reported, leaves: true })).loudness, 0.5)
   }
 })

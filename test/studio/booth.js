@@ -35,6 +35,14 @@
     state = "running"
   }
 
+  // When each pitched tone is to leave the page, by the page's clock.
+  const toneStarts = []
+  const { start } = OscillatorNode.prototype
+  OscillatorNode.prototype.start = function (time) {
+    toneStarts.push(audioStart + 1000 * time)
+    start.call(this, time)
+  }
+
   const speech = []
   speechSynthesis.cancel = () => speech.push("cancel")
   let latestWords
@@ -60,6 +68,7 @@
 
   window.booth = {
     speech,
+    toneStarts,
 
     // While the page is frozen it has no frames, but the sound that it has sent goes on.
     async wait(ms, { isFrozen = false } = {}) {
