@@ -37,11 +37,13 @@ test("one offer suits new headphones, though the old delay left no time to send 
 // Listens to the first example in the Chick drill's briefing. Gives the time between its two peeps,
 // and how loud the second is beside the first, whose echo is about a third as loud.
 async function hearPeeps({ delay = 0, ...given }) {
-  const { sound, starts, early } = await record(async ({ reported, hasVoice, leaves }) => {
+  const { sound, starts, early } = await record(async given => {
+    const { reported, hasVoice, wakingMs, leaves } = given
     booth.reportLag(reported)
     if (!hasVoice) await booth.press("KeyV")
     for (const key of ["Space", "KeyF", "KeyJ", "KeyJ", "KeyJ"]) await booth.press(key)
     booth.toneStarts.length = 0
+    if (wakingMs) booth.putSoundToSleep(wakingMs)
     await booth.waitForTimers(hasVoice ? 1700 : 0)
     const early = booth.toneStarts.length
     if (hasVoice) booth.endSpeech("end")
@@ -65,6 +67,12 @@ test("the Chick drill's peeps are 280 ms apart, after their words, at any allowe
       assert.equal(gap, 280, `they're ${gap} ms apart with a reported lag of ${reported}`)
       assertBetween(0.7, loudness, 1.5)
     }
+  }
+})
+
+test("they keep their rhythm if the sound is slow to wake, too", async () => {
+  for (const [reported, wakingMs] of [[0, 100], [250, 500]]) {
+    assert.equal((await hearPeeps({ reported, wakingMs })).gap, 280)
   }
 })
 

@@ -40,6 +40,10 @@ claim never uses game.Game.play except [session.press, demo.play]
 // A dance is cut short only by taking a pause's offer.
 claim never uses dance.Dance.finish_early except [session.finish_early]
 
+// A sound that's sent too late for its moment is played late, which bends a rhythm. So only the
+// session, which keeps a head start, may time sounds one by one, or answer a press.
+claim never uses Speaker.play except [session.schedule, session.play]
+
 // It takes the focus, because a key keeps its own time only if the focus is somewhere inside.
 view Page() {
   <main
