@@ -107,7 +107,8 @@ keys. The feet choose a drill, and Space wades in. Q or the button leads to the 
 lagoon, and so does J from Round, so the pads alone can leave. Leaving the screen or opening Settings
 stops the sounds at once. R, V and closing Settings start them over. With the voice off, even after
 R, or with none in the browser, they come three seconds apart, and each one's words are marked and
-given to a screen reader. A voice that takes about twice as long as it should is cut off.
+given to a screen reader. A voice that takes about twice as long as it should is cut off. Each
+example keeps its rhythm, however your headphones lag.
 
 **A try** is a count-in, four phrases, the gong and a closing phrase, timed, paused and finished
 early as a lagoon is. The chick never stamps, and begs only in Chick, at least five beats apart. The

@@ -35,7 +35,7 @@ test("one offer suits new headphones, though the old delay left no time to send 
 })
 
 // Listens to the first example in the Chick drill's briefing. Gives the time between its two peeps,
-// and how loud the second is beside the first, whose echo is about a third as loud.
+// and how loud the second is beside the first, whose echo is less than half as loud.
 async function hearPeeps({ delay = 0, ...given }) {
   const { sound, starts, early } = await record(async given => {
     const { reported, hasVoice, wakingMs, leaves } = given
@@ -55,8 +55,8 @@ async function hearPeeps({ delay = 0, ...given }) {
     return { starts, early }
   }, { delay, given })
   assert.equal(early, 0, "a peep came before its words had ended")
-  const [first, second] = starts.map(start => sound.peak(start + given.reported, 100))
-  assertBetween(0.06, first, 1)
+  const [first, second] = starts.map(it => sound.bandLevel([2400, 3200], it + given.reported + 20))
+  assertBetween(0.04, first, 1)
   return { gap: Math.round(starts[1] - starts[0]), loudness: second / first }
 }
 

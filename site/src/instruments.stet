@@ -1,6 +1,6 @@
 // A recipe for each sound.
 import ./mud { Foot, Kind }
-import ./sounds { Sound }
+import ./sounds { Cue, Sound }
 import ./tone { Tone }
 import ./voices
 import ./water { Dancer }
@@ -38,6 +38,13 @@ pub fn tones_of(sound: Sound) -> List<Tone> {
     :reed(hz) => voices.reed(hz)
     :choir(hz) => voices.choir(hz)
   }
+}
+
+// Several sounds as one, in which each tone waits for its cue's time.
+pub fn tones_in_rhythm(cues: [Cue]) -> List<Tone> {
+  cues.flat_map(cue => {
+    tones_of(cue.sound).map(tone => Tone { ..tone, delay: tone.delay + F64(cue.time) / 1000.0 })
+  })
 }
 
 table side_of(foot: Foot) -> F64 {

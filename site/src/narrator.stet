@@ -127,8 +127,7 @@ action explain(drill: Drill, news: Text? = none) {
     sentences = @script
     if preferences.is_spoken { Speaker.say(sentences) }
     _ = await all(() => hear_out(sentences), () => sleep(turn))
-    now = window.performance.now()
-    for cue in example.cues { Speaker.play(cue.sound, now + F64(cue.time)) }
+    Speaker.play_in_rhythm(example.cues, window.performance.now())
     await sleep(turn)
   }
 

@@ -1,12 +1,16 @@
 // All that the page sends to your ears goes through this port, so a test can listen in.
 import browser
-import ./instruments { tones_of }
-import ./sounds { Sound }
+import ./instruments { tones_in_rhythm, tones_of }
+import ./sounds { Cue, Sound }
 import ./synth { Synth }
+import ./tone { Tone }
 
 pub port Speaker {
   // `page_time` is on the clock that frames and events are stamped by.
   play(sound: Sound, page_time: F64)
+
+  // The cues are timed from `page_time`. If it's too late for that, they're all put off alike.
+  play_in_rhythm(cues: [Cue], page_time: F64)
   hush()
 
   // How many milliseconds a sound takes to reach your ears, as far as the browser knows.
@@ -25,7 +29,12 @@ pub data BrowserSpeaker {}
 var synth: Synth? = none
 
 pub BrowserSpeaker is Speaker {
-  fn play(self, sound: Sound, page_time: F64) { synthesize(sound, page_time) }
+  fn play(self, sound: Sound, page_time: F64) { synthesize(tones_of(sound), page_time) }
+
+  fn play_in_rhythm(self, cues: [Cue], page_time: F64) {
+    synthesize(tones_in_rhythm(cues), page_time)
+  }
+
   fn hush(self) { silence() }
   fn latency(self) -> Int { latency_ms() }
   fn say(self, words: Str) { speak(words) }
@@ -33,12 +42,12 @@ pub BrowserSpeaker is Speaker {
 }
 
 // The audio clock stands still while the sound is asleep, so nothing can be timed until it wakes.
-action synthesize(sound: Sound, page_time: F64) {
+action synthesize(tones: List<Tone>, page_time: F64) {
   overlap if running
 
   if @synth is none and window.supports("AudioContext") { @synth = Synth() }
   if @synth is some(synth) { await synth.wake() }
-  if edit @synth is some(synth) { synth.play(tones_of(sound), page_time) }
+  if edit @synth is some(synth) { synth.play(tones, page_time) }
 }
 
 fn silence() {

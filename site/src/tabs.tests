@@ -4,17 +4,18 @@ import test_tabs { BrowserTab, css, open_blank_tab, wait }
 import ./drill { Drill }
 import ./game { Move }
 import ./season { Season }
-import ./sounds { Sound }
+import ./sounds { Cue, Sound }
 import ./speaker { Speaker }
 
 pub const one_beat = 560ms
 
-// A speaker that makes no sound. A test finds what it was sent in `Speaker.play.calls`.
+// A speaker that makes no sound. A test finds what it was sent in the port's `calls`.
 // Its voice takes `speaking_time` over any words, and at 0 it's a browser that has no voice.
 pub data Ears { speaking_time: Duration = 4s, time_left: Duration = 0s }
 
 pub Ears is Speaker {
   fn play(self, _sound: Sound, _page_time: F64) {}
+  fn play_in_rhythm(self, _cues: [Cue], _page_time: F64) {}
   fn hush(self) {}
   fn latency(self) -> Int { 0 }
 
