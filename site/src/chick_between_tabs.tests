@@ -1,7 +1,8 @@
 // One tab teaches the chick, while another waits on a briefing or in a pause.
+import json
 import test_tabs { BrowserTab, css, open_tab, wait }
 import ./lagoon { Lagoon }
-import ./players { season_of }
+import ./players { played, season_of }
 import ./speaker { Speaker }
 import ./tabs { Ears, last_said, one_beat, open_briefing, perform, wade_in, wait_for_summary }
 
@@ -59,4 +60,27 @@ test "the solo has the latest lesson from before you waded in, and none from aft
 
   dance_moon_water_elsewhere("...J.J")
   expect chick_stamps(tab, 16) == beats.map(beat => beat * 560)
+}
+
+type Occasion = on_the_briefing | unheard_on_the_briefing | in_a_pause
+
+test "in every lagoon, the chick dances from what it knew when you waded in" {
+  set_time_limit(120s)
+  lagoon = Lagoon.all[each(2..6)]
+  (was, is_now) = each(("........", "R..L...."), ("L.L.B...", "R..L...."), ("L.L.B...", "........"))
+  occasion = Occasion.all[each(0..3)]
+  earlier = season_of(Lagoon.all[..Int(lagoon)].map(it => (it, was)))
+  later = season_of(Lagoon.all[..Int(lagoon)].map(it => (it, is_now)))
+  tab = open_briefing(earlier)
+  if occasion == :in_a_pause {
+    for key in ["space", "escape"] { tab.press(key) }
+  }
+
+  tab.store(:local, "season", json.encode(later), is_heard: occasion != :unheard_on_the_briefing)
+
+  // By the end of the fourth phrase, it has practiced in each of these lagoons.
+  known = if occasion == :in_a_pause { earlier } else { later }
+  model = played(:lagoon(lagoon), ["........"], :idle, season: known, until: 32)
+  expect model.dance.water.stamps.is_empty() == known.lessons.is_empty()
+  expect chick_stamps(tab, 32) == model.dance.water.stamps.map(stamp => stamp.time)
 }
