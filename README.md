@@ -34,6 +34,9 @@ eight beats that you danced most in each lagoon. Dancing a lagoon again replaces
 learned there, and if you never stamp at all, it has no solo. The season is saved in the browser
 after each lagoon.
 
+In every lagoon, the chick dances from what it knows as you wade in, whichever tab taught it. Later
+lessons don't change a dance that's under way, even a paused one.
+
 A dance belongs to the season in which you waded in. If another tab starts a new one, you can dance
 to the end, but it teaches nothing and opens nothing. Its summary says so, and leads to the new
 season's first unfinished lagoon. So does wading in from the briefing of a lagoon that has closed.
@@ -141,7 +144,7 @@ kind. P and the button open the drill that the advice names, or else Feet.
 | Each morsel rings once | Each morsel's note is sent to ring once, and again only if a pause cut it off. That holds for any frames, presses and pauses, and with or without an early finish. | That the page takes the same steps as the proof does, and knows which notes a pause came too late to stop. Its notes are held against the morsels through all six lagoons, with pauses, uneven frames and headphone delays. |
 | You eat by dipping, and feed by leaving alone | Each beat is judged once, by what arrived, whose it was and whether you dipped. Dipping eats your note, and not dipping feeds the chick its own. The counts add those up. The chick never asks for a note that isn't coming. | How often the chick asks, and that the page shows and says the counts. |
 | Misses only thin the music | Dips and misses change nothing about the morsels, the chick's begging and steps, or a lagoon's length. Finishing a lagoon in its own season opens the next. A miss lowers the music's fullness until there's none left, and a catch never lowers it. | That the band follows the fullness, and that the page finishes a lagoon however you did. |
-| The solo uses phrases you played | The chick learns just the phrases that you stamped, step for step, if the dance is of its own season. A visit with no steps makes it forget none. The solo is chosen from those that it knew when The Far Shore's briefing opened, and is empty only if it knew none. In it, the chick makes each step once, and no other. | Which phrases it picks, that a second visit replaces the first's, and that its steps are heard in time. That lessons last through a reload and a second tab, and that leaving by Q teaches none. That its practice before the solo follows your steps. |
+| The solo uses phrases you played | The chick learns just the phrases that you stamped, step for step, if the dance is of its own season. A visit with no steps makes it forget none. The solo is chosen from those that it knew when the dance was set up, and is empty only if it knew none. In it, the chick makes each step once, and no other. | That the dance is set up as you wade in, from every tab's lessons. Which phrases it picks, that a second visit replaces the first's, and that its steps are heard in time. That lessons last through a reload and a second tab, and that leaving by Q teaches none. That its practice before the solo follows your steps. |
 | It's playable with eyes shut | Every beat has a knock. There's a loud bubble just when the next beat has a note of yours, and a peep just when it has the chick's. Nothing that you do afterward changes that note. A count-in has the loud bubble just when it leads to a note of yours that you haven't caught. Your stamp splashes just when it's on the beat, and your dip gulps just when it's on a note of yours. Every sound has at least one tone. | That the page plays those sounds for every beat, that they're loud enough and no two are the same, that a player who only listens can catch and feed, and that the three keys and the pads work the menus, which are spoken. |
 | Every choice and every failure can be heard, and dealt with, without looking | Nothing. | That each kind of save is spoken of if it fails, as is a fault in the page, and that no notice covers a pad. That the right foot takes the timing offer. That Settings opens from each menu, names its controls and reads its question. |
 | A new season's chick knows only dances that began in that season | A new season has no lessons. Seasons are told apart by an id, and a dance that began under another id changes nothing. Finishing a lagoon never makes it another season. | That Start a new season gives a new id, that an erased season is noticed, that the page knows which season you waded in, and what the summary then says and leads to. |
@@ -154,8 +157,7 @@ kind. P and the button open the drill that the advice names, or else Feet.
 | A dance that isn't finished early is as it was | Each dance starts at its full length, and neither time nor your feet or beak can shorten it. A drill, or any lagoon but the last, then has all its phrases. Every such dance ends with a closing of eight beats. | That the page sets up a new dance each time, and that it sounds and looks as it did. |
 | A season isn't lost by accident | Start a new season does nothing until you've said yes. Nothing else saves, apart from finishing a lagoon and changing a preference. Finishing a lagoon closes none, and keeps what the chick learned in the others. | That Cancel keeps the season, and that what's saved comes back after a reload. |
 
-**Two rules are known to fail with a second tab,** as REVIEWS.md shows. The solo ignores what another
-tab teaches the chick after The Far Shore's briefing has opened. And erasing a browser's first season
+**One rule is known to fail with a second tab,** as REVIEWS.md shows. Erasing a browser's first season
 doesn't change its id, so a dance from before still counts once another tab has caught up.
 
 **Where the proofs stop.** They're about the rules, and which sounds those ask for, as long as the

@@ -180,14 +180,25 @@ fn play(move: Move, time: Int) {
 pub fn visit(wanted: Place) {
   destination = if is_open(wanted) { wanted } else { @furthest }
   hush_examples()
+  set_up(destination)
+  @screen = :briefing
+  set_clock(0)
+  if destination is :lagoon(lagoon) { schedule(cues.greeting(lagoon)) }
+}
+
+fn set_up(destination: Place) {
   @game = Game(destination, @season)
   @began_in = @season
   @chimes = Chimes()
   @dipped_at = none
   @stale_stamps = 0
-  @screen = :briefing
-  set_clock(0)
-  if destination is :lagoon(lagoon) { schedule(cues.greeting(lagoon)) }
+}
+
+// Until you wade in, the chick goes on learning from other tabs.
+task follow_season {
+  restart on @season
+
+  if @screen == :briefing { set_up(@place) }
 }
 
 // Opens the drill that a lagoon's advice names. A briefing has no dance yet, and so no advice.
@@ -212,11 +223,12 @@ pub fn leave() {
 
 // Starts a dance or comes back from a pause, either way with a count-in.
 pub fn wade_in() {
-  // A briefing that's left from an old season has the old chick, and its lagoon may have closed.
-  if @screen == :briefing and @is_out_of_season {
-    has_closed = not is_open(@place)
-    visit(@place)
-    if has_closed { return }
+  if @screen == :briefing {
+    // A tab that was frozen may have missed a save, even one that closed this lagoon.
+    @saved.read_again()
+    @stored.read_again()
+    if not is_open(@place) { return visit(@furthest) }
+    set_up(@place)
   }
 
   @screen = :playing
