@@ -83,3 +83,31 @@ test("a key goes by its letter, or else by its place, and the feet win", async (
     assert.equal(haveLeft[i], leaves, `${typed} on ${layout}`)
   }
 })
+
+test("every letter that the voice offers works as on a US keyboard, whatever it types", async () => {
+  const usual = await tour(inUsPlaces("qertpsv"))
+
+  // Settings reads out every shortcut, so a new one fails here until the tour has it.
+  const offered = usual.flatMap(({ said }) => [...said.matchAll(/: ([a-z])\./g)].map(it => it[1]))
+  assert.deepEqual(new Set(offered), new Set(usual.map(step => step.letter)))
+
+  const layouts = {
+    Greek: ";ερτπσω",
+    Hebrew: "/קראפדה",
+    Arabic: "ضثقفحسر",
+    Thai: "ๆำพะยหอ",
+    Korean: "ㅂㄷㄱㅅㅔㄴㅍ",
+    "accented letters, digits and signs": "éß1[İ`\u212a",
+    "several characters to a key": Array(7).fill("لا"),
+    "dead keys": Array(7).fill("Dead"),
+    "an input method": Array(7).fill("Process"),
+    "keys that the browser can't name": Array(7).fill("Unidentified"),
+  }
+  for (const [name, typed] of Object.entries(layouts)) {
+    assert.deepEqual(await tour(inUsPlaces(typed)), usual, `the tour went differently with ${name}`)
+  }
+
+  // Each of these letters is in another shortcut's place.
+  const { q, e, r, t, p, s, v } = inUsPlaces("ertpsvq")
+  assert.deepEqual(await tour({ e: q, r: e, t: r, p: t, s: p, v: s, q: v }), usual)
+})
