@@ -43,9 +43,12 @@ season's first unfinished lagoon. So does wading in from the briefing of a lagoo
 A season that's erased from the browser counts as a new one too.
 
 Escape pauses, and Q then leaves. E hides the picture, R repeats what was said, and V turns the
-voice off and gives its words to a screen reader. Where a shortcut's letter is in a foot's place, as
-T is on Colemak, the foot wins. The game pauses by itself if you leave its window, or if the browser
-freezes until it's too late for the next beat. A shorter stall makes that one beat's sounds late.
+voice off and gives its words to a screen reader. A key that types a letter from A to Z goes by that
+letter. One that types anything else works as the letter in its place on a US keyboard, so on a
+Russian one й is Q. Where a shortcut's letter is in a foot's place, as T is on Colemak, the foot wins.
+
+The game pauses by itself if you leave its window, or if the browser freezes until it's too late for
+the next beat. A shorter stall makes that one beat's sounds late.
 
 A note that rang just before a pause doesn't ring again. If it wasn't yet too late to catch, you're
 counted back in to it, with its bubble. One that you'd already caught has no bubble.

@@ -48,11 +48,21 @@ fn command_for(id: Shortcut) -> shortcuts.Command<Shortcut> {
   shortcuts.Command { id, keys, label: id.label }
 }
 
+// A key that types anything but a letter from A to Z stands for the one in its place on a US
+// keyboard.
+fn shortcut_key(key: Str, code: Str) -> Text {
+  // A key that types nothing has a name, such as Escape. These three names stand for typing.
+  is_letter_or_name = key.bytes.first() is some('a'..='z' | 'A'..='Z')
+    and key is not ("Dead" | "Process" | "Unidentified")
+  if is_letter_or_name { key } else { code.strip_prefix("Key")?.lower_ascii() else key }
+}
+
 var listener = shortcuts.Listener()
 
 fn press_shortcut(event: KeyEvent) {
   if event.repeat { return }
-  shortcut = @listener.press(event, commands()) else return
+  pressed = KeyEvent { ..event, key: shortcut_key(event.key, event.code) }
+  shortcut = @listener.press(pressed, commands()) else return
   match shortcut {
     :pause => session.pause()
     :leave => session.leave()
