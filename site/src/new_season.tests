@@ -6,7 +6,9 @@ import ./phrase { written }
 import ./players { season_of }
 import ./season { Lesson, Season }
 import ./speaker { Speaker }
-import ./tabs { Ears, counts, heading, last_said, open_briefing, perform, wade_in }
+import ./tabs {
+  Ears, counts, heading, last_said, open_briefing, perform, wade_in, wait_for_summary,
+}
 
 with test_tabs, Speaker = Ears {}
 
@@ -148,4 +150,79 @@ test "a season that was saved before there were ids still opens, and goes on lea
   dance_to_the_end(tab, letters: "J")
   expect saved_season(tab).lessons
     == [lesson, Lesson { lagoon: :nursery, phrase: written("R.......") }]
+}
+
+// Opens the briefing of the first unfinished lagoon, and leaves what's saved as it is.
+fn open_page() -> BrowserTab {
+  tab = open_tab("/")
+  tab.set_frame_rate(2)
+  tab.press("space")
+  tab
+}
+
+fn finish_early(tab: BrowserTab) {
+  tab.press_in("Finish early", "enter")
+  wait_for_summary(tab)
+}
+
+fn finish_first_light() -> BrowserTab {
+  tab = open_page()
+  dance_and_pause(tab, "")
+  finish_early(tab)
+  tab.press("space")
+  tab
+}
+
+test "a dance from an erased first season teaches nothing, once another tab has caught up with it" {
+  set_time_limit(120s)
+  (had_no_id, is_heard) = (each(false, true), each(true, false))
+  tab = if had_no_id { open_page() } else { finish_first_light() }
+  if had_no_id {
+    tab.store(:local, "season", `{"id":"","finished":["first_light"],"lessons":[]}`)
+    tab.press("j")
+  }
+
+  dance_and_pause(tab, "JJJ...")
+  tab.store(:local, "season", none, is_heard: is_heard)
+  _ = finish_first_light()
+  finish_early(tab)
+  expect heading(tab) == "The Nursery" and tab.has_text(css(".panel"), news)
+  expect last_said().contains(news) and last_said().contains("Fly on to The Nursery")
+  tab.press("space")
+  expect heading(tab) == "The Nursery" and tab.is_visible("Wade in")
+  expect saved_season(tab).lessons == [] and saved_season(tab).finished == [:first_light]
+  expect open_page().is_disabled("Salt Mirror")
+}
+
+test "a dance that began with nothing saved counts, though another tab finished first" {
+  tab = open_page()
+  dance_and_pause(tab, "F.....")
+  expect tab.stored(:local, "season") is none
+  _ = finish_first_light()
+  finish_early(tab)
+  expect last_said().contains("Fly on to The Nursery") and not last_said().contains(news)
+  expect saved_season(tab).lessons == [Lesson { lagoon: :first_light, phrase: written("L.......") }]
+}
+
+test "a first season that was saved with an empty id opens where it was, with all its lessons" {
+  lessons = Lagoon.all[..3].map(lagoon => Lesson { lagoon, phrase: written("L..R....") })
+  tab = open_tab("/")
+  tab.store(
+    :local,
+    "season",
+    `{"id":"","finished":["first_light","nursery","salt_mirror"],"lessons":`
+      + "{json.encode(lessons)}\}",
+  )
+  tab.set_frame_rate(2)
+  tab.press("space")
+  expect heading(tab) == "Ember Flats"
+
+  // Another tab's save doesn't make it a new season.
+  dance_and_pause(tab, "J")
+  other = open_page()
+  dance_and_pause(other, "")
+  finish_early(other)
+  finish_early(tab)
+  expect saved_season(tab).lessons
+    == lessons + [Lesson { lagoon: :ember_flats, phrase: written("R.......") }]
 }
