@@ -226,3 +226,34 @@ test "a first season that was saved with an empty id opens where it was, with al
   expect saved_season(tab).lessons
     == lessons + [Lesson { lagoon: :ember_flats, phrase: written("R.......") }]
 }
+
+test "a dance that began with nothing saved belongs to the first season that's saved, and no other" {
+  set_time_limit(120s)
+  ending = each("erased", "erased and replayed", "started again", "started again unheard")
+  tab = open_page()
+  dance_and_pause(tab, "F")
+  if ending != "started again unheard" { _ = finish_first_light() }
+  match ending {
+    "started again" => _ = start_new_season()
+    "started again unheard" => tab.store(:local, "season", `{"id":"another"}`, is_heard: false)
+    else => tab.store(:local, "season", none)
+  }
+
+  if ending == "erased and replayed" { _ = finish_first_light() }
+  finish_early(tab)
+  expect last_said().contains(news) and saved_season(tab).lessons == []
+}
+
+test "a first season that couldn't be saved doesn't come back once the saved one is erased" {
+  tab = open_page()
+  tab.set_storage_full(true)
+  dance_and_pause(tab, "F")
+  finish_early(tab)
+  tab.press("space")
+  dance_and_pause(tab, "J")
+  tab.set_storage_full(false)
+  _ = finish_first_light()
+  tab.store(:local, "season", none)
+  finish_early(tab)
+  expect last_said().contains(news) and saved_season(tab).lessons == []
+}

@@ -53,6 +53,13 @@ pub fn Season.finish(edit self, water: Water, began_in: Season) {
     if (old self).continues(earlier) { @continues(earlier) }
   }
 
+  // An erased season never comes back. One that starts from nothing isn't taken for a saved one.
+  claim every earlier: Season {
+    if old @id == "" and old @finished.is_empty() and not earlier.finished.is_empty() {
+      not @continues(earlier)
+    }
+  }
+
   claim every lesson in @lessons {
     old @lessons.has(lesson)
       or (water.place == :lagoon(lesson.lagoon)
