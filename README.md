@@ -40,7 +40,8 @@ lessons don't change a dance that's under way, even a paused one.
 A dance belongs to the season in which you waded in. If another tab starts a new one, you can dance
 to the end, but it teaches nothing and opens nothing. Its summary says so, and leads to the new
 season's first unfinished lagoon. So does wading in from the briefing of a lagoon that has closed.
-A season that's erased from the browser counts as a new one too.
+A season that's erased from the browser counts as a new one too. A dance that you begin with nothing
+saved belongs to the first season that any tab then saves.
 
 Escape pauses, and Q then leaves. E hides the picture, R repeats what was said, and V turns the
 voice off and gives its words to a screen reader. A key that types a letter from A to Z goes by that
@@ -150,7 +151,7 @@ kind. P and the button open the drill that the advice names, or else Feet.
 | The solo uses phrases you played | The chick learns just the phrases that you stamped, step for step, if the dance is of its own season. A visit with no steps makes it forget none. The solo is chosen from those that it knew when the dance was set up, and is empty only if it knew none. In it, the chick makes each step once, and no other. | That the dance is set up as you wade in, from every tab's lessons. Which phrases it picks, that a second visit replaces the first's, and that its steps are heard in time. That lessons last through a reload and a second tab, and that leaving by Q teaches none. That its practice before the solo follows your steps. |
 | It's playable with eyes shut | Every beat has a knock. There's a loud bubble just when the next beat has a note of yours, and a peep just when it has the chick's. Nothing that you do afterward changes that note. A count-in has the loud bubble just when it leads to a note of yours that you haven't caught. Your stamp splashes just when it's on the beat, and your dip gulps just when it's on a note of yours. Every sound has at least one tone. | That the page plays those sounds for every beat, that they're loud enough and no two are the same, that a player who only listens can catch and feed, and that the three keys and the pads work the menus, which are spoken. |
 | Every choice and every failure can be heard, and dealt with, without looking | Nothing. | That each kind of save is spoken of if it fails, as is a fault in the page, and that no notice covers a pad. That the right foot takes the timing offer. That Settings opens from each menu, names its controls and reads its question. |
-| A new season's chick knows only dances that began in that season | A new season has no lessons. Seasons are told apart by an id, and a dance that began under another id changes nothing. Finishing a lagoon never makes it another season. | That Start a new season gives a new id, that an erased season is noticed, that the page knows which season you waded in, and what the summary then says and leads to. |
+| A new season's chick knows only dances that began in that season | A new season has no lessons. Seasons are told apart by an id, and a dance that began in a saved season with another id changes nothing. A season that starts from nothing is never taken for an erased one, if it's given a new id. Finishing a lagoon never makes it another season. | That a first save and Start a new season each give a new id, that the page knows which season you waded in, even with nothing saved, and what the summary then says and leads to. |
 | Practice never changes your season | Finishing a try leaves a season just as it was. In the pool the chick never stamps, and begs only in Chick. | That the page saves nothing after a try, and what each drill's mud, length, calls and gaps are. |
 | Advice is true | Outside Feet, the early, late, uneaten and taken notes add up to just the notes that you missed. Each beat's slip is of the kind that the table above gives, to the millisecond. The advice is the kind with the highest count, and the first in a tie. There's none if every count is 0, as it is after a faultless dance. | Counting each kind, including that Feet counts only the first. The words, and which drill they name. |
 | A try passes just when it should | It passes just when it meets its drill's goal with at most four empty dips. | The numbers that a summary gives for what fell short, and where each key then leads. |
@@ -159,9 +160,6 @@ kind. P and the button open the drill that the advice names, or else Feet.
 | An early finish teaches just the phrases before its gong | If the dance is of its own season, the chick learns each phrase that you danced before the gong, step for step, and no other. | That the page saves them, and that Q still keeps nothing. |
 | A dance that isn't finished early is as it was | Each dance starts at its full length, and neither time nor your feet or beak can shorten it. A drill, or any lagoon but the last, then has all its phrases. Every such dance ends with a closing of eight beats. | That the page sets up a new dance each time, and that it sounds and looks as it did. |
 | A season isn't lost by accident | Start a new season does nothing until you've said yes. Nothing else saves, apart from finishing a lagoon and changing a preference. Finishing a lagoon closes none, and keeps what the chick learned in the others. | That Cancel keeps the season, and that what's saved comes back after a reload. |
-
-**One rule is known to fail with a second tab,** as REVIEWS.md shows. Erasing a browser's first season
-doesn't change its id, so a dance from before still counts once another tab has caught up.
 
 **Where the proofs stop.** They're about the rules, and which sounds those ask for, as long as the
 code doesn't panic or hang. Nothing is proved about the page's clock, the picture, the synthesizer

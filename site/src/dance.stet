@@ -225,9 +225,9 @@ pub proof fn full_dance_keeps_its_length(dance: Dance, time: Int) {
   claim dance.length() == dance.resting_beat() + 8 and dance.has_ended(time) == dance.is_over()
 }
 
-fn taught(season: Season, dance: Dance) -> Season? {
+fn taught(season: Season, dance: Dance, new_id: Str) -> Season? {
   var later = season
-  later.finish(dance.water, season)
+  later.finish(dance.water, season, new_id)
   later
 }
 
@@ -238,8 +238,9 @@ pub proof fn early_finish_teaches(
   dance: Dance,
   lagoon: Lagoon,
   phrases: Size,
+  new_id: Str,
 ) {
-  require taught(season, dance) == some(later)
+  require taught(season, dance, new_id) == some(later)
   require dance.water.place == :lagoon(lagoon) and dance.early_gong == phrases * 8
   claim every lesson in later.lessons {
     season.lessons.has(lesson)

@@ -106,6 +106,6 @@ test "an early finish replaces a lagoon's lessons with the phrases before its go
   before = season_of([(:first_light, "RRRR....")])
   var season = copy before
   game = finished_early(:lagoon(:first_light), 5320, stamps_on([0, 15, 16, 17]))
-  season.finish(game.dance.water, before)
+  season.finish(game.dance.water, before, "first")
   expect season.lessons.map(lesson => lesson.phrase) == [written("L......."), written(".......L")]
 }

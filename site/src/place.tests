@@ -59,6 +59,6 @@ test "the flock calls and cheers only in Round, and through all four phrases" (d
 test "a season takes nothing from a try" (drill: Drill) {
   before = season_of([(:first_light, "L.......")])
   var season = copy before
-  season.finish(played(:pool(drill), ["RRL....."], :careful).dance.water, before)
+  season.finish(played(:pool(drill), ["RRL....."], :careful).dance.water, before, "first")
   expect season == before
 }

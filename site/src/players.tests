@@ -37,7 +37,7 @@ pub fn play_beat(edit game: Game, phrases: [Str], beak: Beak) {
 pub fn season_of(visits: [(Lagoon, Str)]) -> Season {
   var season = Season()
   for (lagoon, letters) in visits {
-    season.finish(played(:lagoon(lagoon), [letters], :idle).dance.water, Season())
+    season.finish(played(:lagoon(lagoon), [letters], :idle).dance.water, Season(), "first")
   }
 
   season

@@ -9,8 +9,10 @@ pub data Lesson { lagoon: Lagoon, phrase: Phrase }
 pub Lesson is Json
 
 pub type Season {
-  // A browser's first season has an empty id, as does any that was saved before there were ids.
+  // It's empty while the season is blank, and in a first season that an earlier version saved.
   pub readonly id: Text = "",
+  // Whether it grew from a blank season, and not from Start a new season.
+  is_first: Bool = false,
   pub readonly finished: List<Lagoon> = [],
   pub readonly lessons: List<Lesson> = [],
 }
@@ -23,11 +25,15 @@ pub fn Season.new(id: Str = "") -> Season {
   Season { id }
 }
 
+// It's what a browser has while nothing is saved.
+fn Season.is_blank(self) -> Bool { @id == "" and @finished.is_empty() }
+
 // Whether this is still the same season. One that has lost a lagoon was erased, and began afresh.
 pub fn Season.continues(self, earlier: Season) -> Bool {
-  claim if @id != earlier.id { not result }
+  claim if @id != earlier.id { result == (earlier.is_blank() and @is_first) }
   claim if identical(self, earlier) { result }
 
+  if earlier.is_blank() and @is_first { return true }
   @id == earlier.id and earlier.finished.all(lagoon => @finished.has(lagoon))
 }
 
@@ -41,8 +47,8 @@ pub fn Season.furthest(self) -> Lagoon {
 }
 
 // This is the only way that the chick learns. A second visit to a lagoon replaces the lessons of
-// the first, unless you stood still all the way through.
-pub fn Season.finish(edit self, water: Water, began_in: Season) {
+// the first, unless you stood still all the way through. A blank season takes `new_id`.
+pub fn Season.finish(edit self, water: Water, began_in: Season, new_id: Str) {
   spec counts = water.place is :lagoon(_) and (old self).continues(began_in)
 
   // Practice teaches nothing and opens nothing, and nor does a dance from another season.
@@ -55,10 +61,12 @@ pub fn Season.finish(edit self, water: Water, began_in: Season) {
 
   // An erased season never comes back. One that starts from nothing isn't taken for a saved one.
   claim every earlier: Season {
-    if old @id == "" and old @finished.is_empty() and not earlier.finished.is_empty() {
+    if old @is_blank() and not earlier.is_blank() and earlier.id != new_id {
       not @continues(earlier)
     }
   }
+
+  claim if not old @is_blank() { @id == old @id and @is_first == old @is_first }
 
   claim every lesson in @lessons {
     old @lessons.has(lesson)
@@ -94,6 +102,11 @@ pub fn Season.finish(edit self, water: Water, began_in: Season) {
 
   if not @continues(began_in) { return }
   :lagoon(here) = water.place else return
+  if @is_blank() {
+    @id = new_id
+    @is_first = true
+  }
+
   if not @finished.has(here) { @finished.push(here) }
   danced = your_phrases(water.stamps, here.phrases)
   if danced.is_empty() { return }

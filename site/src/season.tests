@@ -23,19 +23,20 @@ fn repeated(count: Size, lagoon: Lagoon, letters: Str) -> List<Lesson> {
 test "finishing a lagoon opens the next, even if you never moved" {
   var season = Season()
   expect Lagoon.all.filter(lagoon => season.is_open(lagoon)) == [:first_light]
-  season.finish(Water(:lagoon(:first_light)), Season())
+  season.finish(Water(:lagoon(:first_light)), Season(), "first")
   expect Lagoon.all.filter(lagoon => season.is_open(lagoon)) == [:first_light, :nursery]
   expect season.furthest() == :nursery and season.solo().is_empty()
 }
 
 test "the solo has each lagoon's two commonest phrases, in the season's order" {
   var season = Season()
-  season.finish(danced(:moon_water, ["B...B...", "R.R.R..."]), Season())
+  season.finish(danced(:moon_water, ["B...B...", "R.R.R..."]), Season(), "first")
   season.finish(
     danced(:first_light, ["L.......", "LR......", "LL......", "LL......", "LR......", "LL......"]),
     Season(),
+    "first",
   )
-  season.finish(danced(:nursery, ["..R....."]), Season())
+  season.finish(danced(:nursery, ["..R....."]), Season(), "first")
   expect season.solo()
     == repeated(2, :first_light, "LL......")
       + repeated(2, :first_light, "LR......")
@@ -46,9 +47,9 @@ test "the solo has each lagoon's two commonest phrases, in the season's order" {
 
 test "a second visit replaces the first's lessons, unless you stood still" {
   var season = Season()
-  season.finish(danced(:nursery, ["L......."]), Season())
-  season.finish(danced(:nursery, ["R......."]), Season())
-  season.finish(danced(:nursery, []), Season())
+  season.finish(danced(:nursery, ["L......."]), Season(), "first")
+  season.finish(danced(:nursery, ["R......."]), Season(), "first")
+  season.finish(danced(:nursery, []), Season(), "first")
   expect season.solo() == repeated(10, :nursery, "R.......")
   expect season.finished == [:nursery]
 }

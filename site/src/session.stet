@@ -194,11 +194,15 @@ fn set_up(destination: Place) {
   @stale_stamps = 0
 }
 
-// Until you wade in, the chick goes on learning from other tabs.
 task follow_season {
-  restart on @season
+  restart on @season, @stored.value
 
+  // Until you wade in, the chick goes on learning from other tabs.
   if @screen == :briefing { set_up(@place) }
+
+  // Any first season continues a blank one, so these keep to the one that it really became.
+  if @season.continues(@began_in) { @began_in = @season }
+  if @stored.value.continues(@stored_at_save) { @stored_at_save = @stored.value }
 }
 
 // Opens the drill that a lagoon's advice names. A briefing has no dance yet, and so no advice.
@@ -287,8 +291,8 @@ fn finish() {
 fn save_dance() {
   if @is_superseded { @saved.set(@stored.value) }
   @stored_at_save = @stored.value
-  (water, its_season) = (@game.dance.water, @began_in)
-  @saved.change(it => it.finish(water, its_season))
+  (water, its_season, new_id) = (@game.dance.water, @began_in, page.uuid())
+  @saved.change(it => it.finish(water, its_season, new_id))
 }
 
 // Fingers that are still dancing shouldn't skip a summary, or take an offer.
