@@ -14,15 +14,19 @@ fn far_shore_with_no_lessons() -> BrowserTab {
   open_briefing(season_of(Lagoon.all[..5].map(lagoon => (lagoon, "........"))))
 }
 
-fn dance_moon_water_elsewhere(letters: Str) {
-  tab = open_tab("/")
-  tab.set_frame_rate(5)
-  for key in ["space", "f"] { tab.press(key) }
+fn dance_briefly(tab: BrowserTab, letters: Str) {
   wade_in(tab)
   perform(tab, letters)
   tab.press("escape")
   tab.press_in("Finish early", "enter")
   wait_for_summary(tab)
+}
+
+fn dance_moon_water_elsewhere(letters: Str) {
+  tab = open_tab("/")
+  tab.set_frame_rate(5)
+  for key in ["space", "f"] { tab.press(key) }
+  dance_briefly(tab, letters)
   tab.close()
 }
 
@@ -60,6 +64,18 @@ test "the solo has the latest lesson from before you waded in, and none from aft
 
   dance_moon_water_elsewhere("...J.J")
   expect chick_stamps(tab, 16) == beats.map(beat => beat * 560)
+}
+
+test "wading in doesn't lose a lesson that couldn't be saved, whatever another tab has saved since" {
+  tab = far_shore_with_no_lessons()
+  tab.set_storage_full(true)
+  tab.press("f")
+  dance_briefly(tab, "FF")
+  tab.press("space")
+  tab.set_storage_full(false)
+  if each(false, true) { dance_moon_water_elsewhere("...J.J") }
+  expect tab.has_text(css(".panel"), "couldn't be saved")
+  expect chick_stamps(tab, 16) == [0, 1, 8, 9].map(beat => beat * 560)
 }
 
 type Occasion = on_the_briefing | unheard_on_the_briefing | in_a_pause
