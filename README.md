@@ -62,8 +62,8 @@ counting what the browser reports and the delay that you set. Past that, the bea
 Stamps can't show which beat you meant, so they're read as early or late, whichever calls for a delay
 from -140 to 419 ms. The offer says that reading, and sets the nearest delay that the slider allows,
 from -100 to 350. It needs eight steady stamps that read at least 70 ms off, and a delay that can move
-that way. Stamps that call for a delay outside that range are read a whole beat wrong. If your
-old delay left no time to send the knock, the offer goes by when it was really sent.
+that way. Stamps that call for a delay outside that range are read a whole beat wrong. If your old
+delay was too long for the knock to be sent in time, only the part that was used counts.
 
 S opens Settings whenever you aren't dancing. The voice reads it out, and names each control as Tab
 goes round them. The title is read when you press R, or come back to it from Settings.
@@ -86,15 +86,16 @@ changes. Pausing again doesn't undo the choice, Q still leaves with nothing kept
 starts at its full length.
 
 The dance counts as finished, with the usual counts and advice. A lagoon teaches the chick just the
-phrases that you danced before the gong, is saved and opens the next. A try has its usual goal.
+phrases that you danced before the gong, is saved and opens the next. Those phrases replace all that
+it had learned in that lagoon, however short the dance was, with no warning and no way back. Only a
+dance with no stamp on the beat leaves them as they were. A try has its usual goal.
 
 A note on the closing's last beat is like any other: the chick trills if it's fed, and the summary
 waits half a beat, so that a late dip still counts as late.
 
-**A late snail makes the closing longer than the owner asked for.** One that's stirred on the last
-two beats before the gong, by you or the chick, arrives after those four beats. Every morsel has to
-ring, and always takes the same time to rise, so the closing then lasts until that snail's beat, one
-or two beats more. Whether to give up either rule for a fixed closing is the owner's to say.
+A late snail lengthens the closing. One that's stirred on the last two beats before the gong, by you
+or the chick, arrives after those four beats, so the closing lasts until that snail's beat, one or
+two beats more.
 
 ## The practice pool
 
@@ -139,6 +140,23 @@ and what to listen for. A tie goes to the first here, and with no slips there's 
 Morsels that arrive together are one slip, and an ignored press is none. Feet counts only the first
 kind. P and the button open the drill that the advice names, or else Feet.
 
+## Limits
+
+- **Very laggy headphones can lose a good press.** Past 290 ms in all, one that's near the end of its
+  window and slow to reach the page may be missed. The slider allows that, and more than 400 ms in
+  all, with no warning.
+- **The chick's trill slides toward the next beat** as headphones lag, and at 400 ms it's on top of it.
+- **A tab whose save failed keeps to its own lessons** if another tab then saves the same season. The
+  voice says that it couldn't be saved, but not that a reload would let the next dance be, and the
+  reload loses what wasn't saved.
+- **A damaged save starts a new season without a word,** shown or spoken.
+- **A frozen tab can miss a whole first season.** If its dance began with nothing saved, and it slept
+  while a season was both saved and erased, that dance counts in the next.
+- **Small screens scroll.** At 568 by 320, Wade in or Fly on can be out of sight, and at 667 by 375 so
+  can Match my timing. The pads stay clear.
+- **A light high-contrast theme hides some things:** the top bar's buttons against a night sky, and
+  the ribbon's beats and its mark for now.
+
 ## The rules that it keeps
 
 | Rule | Proved | Only tested |
@@ -150,12 +168,13 @@ kind. P and the button open the drill that the advice names, or else Feet.
 | Misses only thin the music | Dips and misses change nothing about the morsels, the chick's begging and steps, or a lagoon's length. Finishing a lagoon in its own season opens the next. A miss lowers the music's fullness until there's none left, and a catch never lowers it. | That the band follows the fullness, and that the page finishes a lagoon however you did. |
 | The solo uses phrases you played | The chick learns just the phrases that you stamped, step for step, if the dance is of its own season. A visit with no steps makes it forget none. The solo is chosen from those that it knew when the dance was set up, and is empty only if it knew none. In it, the chick makes each step once, and no other. | That the dance is set up as you wade in, from every tab's lessons. Which phrases it picks, that a second visit replaces the first's, and that its steps are heard in time. That lessons last through a reload and a second tab, and that leaving by Q teaches none. That its practice before the solo follows your steps. |
 | It's playable with eyes shut | Every beat has a knock. There's a loud bubble just when the next beat has a note of yours, and a peep just when it has the chick's. Nothing that you do afterward changes that note. A count-in has the loud bubble just when it leads to a note of yours that you haven't caught. Your stamp splashes just when it's on the beat, and your dip gulps just when it's on a note of yours. Every sound has at least one tone. | That the page plays those sounds for every beat, that they're loud enough and no two are the same, that a player who only listens can catch and feed, and that the three keys and the pads work the menus, which are spoken. |
-| Every choice and every failure can be heard, and dealt with, without looking | Nothing. | That each kind of save is spoken of if it fails, as is a fault in the page, and that no notice covers a pad. That the right foot takes the timing offer. That Settings opens from each menu, names its controls and reads its question. |
+| A timing offer suits your headphones | If your last eight stamps are within 35 ms of the knocks that you hear, and each calls for a delay from -140 to 419, an offer leaves you less than 70 ms off, whatever the delay was. That's for headphones that lag by up to 419 ms, reported or not. There's an offer unless those knocks are within 70 ms of the beat already, give or take your own unevenness. An offer always moves the delay the way that it says. | That the page gives it the right stamps, delay and reported lag, and says and sets its answer. That a knock is sent when the proof takes it to be. Stamps that are less steady, or lie across an end of that range. |
+| Every choice and every failure can be heard, and dealt with, without looking | Nothing. | That each kind of save is spoken of if it fails, as is a fault in the page, and that no notice covers a pad. That the right foot takes the timing offer. That Settings opens from each menu, names its controls and reads its question. That every letter the voice offers works on other keyboards. |
 | A new season's chick knows only dances that began in that season | A new season has no lessons. Seasons are told apart by an id, and a dance that began in a saved season with another id changes nothing. A season that starts from nothing is never taken for an erased one, if it's given a new id. Finishing a lagoon never makes it another season. | That a first save and Start a new season each give a new id, that the page knows which season you waded in, even with nothing saved, and what the summary then says and leads to. |
 | Practice never changes your season | Finishing a try leaves a season just as it was. In the pool the chick never stamps, and begs only in Chick. | That the page saves nothing after a try, and what each drill's mud, length, calls and gaps are. |
 | Advice is true | Outside Feet, the early, late, uneaten and taken notes add up to just the notes that you missed. Each beat's slip is of the kind that the table above gives, to the millisecond. The advice is the kind with the highest count, and the first in a tie. There's none if every count is 0, as it is after a faultless dance. | Counting each kind, including that Feet counts only the first. The words, and which drill they name. |
 | A try passes just when it should | It passes just when it meets its drill's goal with at most four empty dips. | The numbers that a summary gives for what fell short, and where each key then leads. |
-| The pool works with eyes shut | Nothing, beyond the sounds above. | That each example is a sound that its drill really makes, and comes after its words, with a voice that ends, fails, sticks or is off. That leaving stops it, and that the pads alone go through all five drills. |
+| The pool works with eyes shut | Nothing, beyond the sounds above. | That each example is a sound that its drill really makes, keeps its rhythm as headphones lag, and comes after its words, with a voice that ends, fails, sticks or is off. That leaving stops it, and that the pads alone go through all five drills. |
 | An early finish ends with its phrase | Its gong starts the phrase after the one that you come back to, and nothing moves it afterward. No other beat has a gong. From there nobody stamps, and the flock doesn't call. The closing is four beats, or else five or six that end on a snail's note. The solo is never cut short. | When the offer is made, that it's spoken, and that the left foot and the button take it. Which beat a pause comes back to. That the picture follows the gong, and that a note on the last beat gets its trill and its advice. |
 | An early finish teaches just the phrases before its gong | If the dance is of its own season, the chick learns each phrase that you danced before the gong, step for step, and no other. | That the page saves them, and that Q still keeps nothing. |
 | A dance that isn't finished early is as it was | Each dance starts at its full length, and neither time nor your feet or beak can shorten it. A drill, or any lagoon but the last, then has all its phrases. Every such dance ends with a closing of eight beats. | That the page sets up a new dance each time, and that it sounds and looks as it did. |
@@ -166,8 +185,8 @@ code doesn't panic or hang. Nothing is proved about the page's clock, the pictur
 or the browser's storage. The chick skips phrases in which you stood still, and telling which those
 are is only tested. The proof that each morsel rings once, in chimes/once.stet, drives the real rules
 with its own loop and its own model of the speaker. The compiler does check that only `session.press`
-and the demo make moves, that only `session.finish_early` moves the gong, and that only
-`session.finish` teaches the chick, by way of `save_dance`.
+and the demo make moves, that only `session.finish_early` moves the gong, that only the session times
+sounds one by one, and that only `session.finish` teaches the chick, by way of `save_dance`.
 
 **Checked at run time.** A saved season's shape is checked as it's read, and a damaged one starts
 afresh without a warning. Nothing can tell whether a well-formed one was really danced.
@@ -175,10 +194,10 @@ afresh without a warning. Nothing can tell whether a well-formed one was really 
 **The sound itself** is tested by the scripts in test/. They play the built page in Chromium on a
 stepped clock, and render its audio offline. They measure the beat's level and timing, which ear a
 splash and a note are in, the chick's peeps, the silence of a pause, and that a busy dance doesn't
-clip. They try late presses, a freeze and sound that's slow to wake, and they read the words that
-the browser is asked to say. No test uses a real sound card or hears a voice, and nobody has yet
-judged the mix by ear. The speaking voice is the browser's own, so a browser that has none needs a
-screen reader for the menus.
+clip. They try late presses, a freeze, headphones that lag, sound that's slow to wake and other
+keyboards, and they read the words that the browser is asked to say. No test uses a real sound card
+or keyboard, or hears a voice, and nobody has yet judged the mix by ear. The speaking voice is the
+browser's own, so a browser that has none needs a screen reader for the menus.
 
 ## The code
 

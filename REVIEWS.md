@@ -1,5 +1,8 @@
 # Reviews
 
+The four bugs below have since been fixed, and so have the Russian layout's shortcuts. The owner has
+settled the other questions, and README.md gives them as rules or limits.
+
 ## 2027-01-08, at 22bcb9d
 
 Two bugs, and both need a second tab. None was found in finishing early.
