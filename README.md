@@ -168,7 +168,7 @@ kind. P and the button open the drill that the advice names, or else Feet.
 | Misses only thin the music | Dips and misses change nothing about the morsels, the chick's begging and steps, or a lagoon's length. Finishing a lagoon in its own season opens the next. A miss lowers the music's fullness until there's none left, and a catch never lowers it. | That the band follows the fullness, and that the page finishes a lagoon however you did. |
 | The solo uses phrases you played | The chick learns just the phrases that you stamped, step for step, if the dance is of its own season. A visit with no steps makes it forget none. The solo is chosen from those that it knew when the dance was set up, and is empty only if it knew none. In it, the chick makes each step once, and no other. | That the dance is set up as you wade in, from every tab's lessons. Which phrases it picks, that a second visit replaces the first's, and that its steps are heard in time. That lessons last through a reload and a second tab, and that leaving by Q teaches none. That its practice before the solo follows your steps. |
 | It's playable with eyes shut | Every beat has a knock. There's a loud bubble just when the next beat has a note of yours, and a peep just when it has the chick's. Nothing that you do afterward changes that note. A count-in has the loud bubble just when it leads to a note of yours that you haven't caught. Your stamp splashes just when it's on the beat, and your dip gulps just when it's on a note of yours. Every sound has at least one tone. | That the page plays those sounds for every beat, that they're loud enough and no two are the same, that a player who only listens can catch and feed, and that the three keys and the pads work the menus, which are spoken. |
-| A timing offer suits your headphones | If your last eight stamps are within 35 ms of the knocks that you hear, and each calls for a delay from -140 to 419, an offer leaves you less than 70 ms off, whatever the delay was. That's for headphones that lag by up to 419 ms, reported or not. There's an offer unless those knocks are within 70 ms of the beat already, give or take your own unevenness. An offer always moves the delay the way that it says. | That the page gives it the right stamps, delay and reported lag, and says and sets its answer. That a knock is sent when the proof takes it to be. Stamps that are less steady, or lie across an end of that range. |
+| A timing offer suits your headphones | If your last eight stamps are on the knocks that you hear, an offer leaves you less than 70 ms off, whatever the delay was. That's for headphones that lag by up to 400 ms, reported or not, and stamps that are within 19 ms of their knocks, or 35 ms if the lag is 384 or less. There's an offer unless the knocks are within 70 ms of the beat already, give or take that much. An offer always moves the delay the way that it says. | That the page gives it the right stamps, delay and reported lag, and says and sets its answer. That a knock is sent when the proof takes it to be. Stamps that are less steady, or lie across an end of that range. |
 | Every choice and every failure can be heard, and dealt with, without looking | Nothing. | That each kind of save is spoken of if it fails, as is a fault in the page, and that no notice covers a pad. That the right foot takes the timing offer. That Settings opens from each menu, names its controls and reads its question. That every letter the voice offers works on other keyboards. |
 | A new season's chick knows only dances that began in that season | A new season has no lessons. Seasons are told apart by an id, and a dance that began in a saved season with another id changes nothing. A season that starts from nothing is never taken for an erased one, if it's given a new id. Finishing a lagoon never makes it another season. | That a first save and Start a new season each give a new id, that the page knows which season you waded in, even with nothing saved, and what the summary then says and leads to. |
 | Practice never changes your season | Finishing a try leaves a season just as it was. In the pool the chick never stamps, and begs only in Chick. | That the page saves nothing after a try, and what each drill's mud, length, calls and gaps are. |
