@@ -49,7 +49,7 @@ letter. One that types anything else works as the letter in its place on a US ke
 Russian one й is Q. Where a shortcut's letter is in a foot's place, as T is on Colemak, the foot wins.
 
 The game pauses by itself if you leave its window, or if the browser freezes until it's too late for
-the next beat. A shorter stall makes that one beat's sounds late.
+the next beat.
 
 A note that rang just before a pause doesn't ring again. If it wasn't yet too late to catch, you're
 counted back in to it, with its bubble. One that you'd already caught has no bubble.
@@ -145,6 +145,10 @@ kind. P and the button open the drill that the advice names, or else Feet.
 - **Very laggy headphones can lose a good press.** Past 290 ms in all, one that's near the end of its
   window and slow to reach the page may be missed. The slider allows that, and more than 400 ms in
   all, with no warning.
+- **A short stall can lose the chick's splash.** If the browser stalls, but not for long enough to
+  pause the game, that beat's sounds come late, and a step that the chick took meanwhile is silent.
+  In the solo, with no frame from 130 ms after beat 1 until 10 ms after beat 2, its splash on beat 2
+  is never played, though that stamp's note rings on time.
 - **The chick's trill slides toward the next beat** as headphones lag, and at 400 ms it's on top of it.
 - **A tab whose save failed keeps to its own lessons** if another tab then saves the same season. The
   voice says that it couldn't be saved, but not that a reload would let the next dance be, and the
