@@ -3,8 +3,10 @@ import test_tabs { css, open_tab, wait }
 import ./lagoon { Lagoon }
 import ./phrase { written }
 import ./players { season_of }
-import ./season { Lesson, Season }
-import ./tabs { Ears, counts, heading, one_beat, open_briefing, perform, wade_in }
+import ./season { Lesson }
+import ./page_helpers {
+  Ears, counts, heading, one_beat, open_briefing, perform, saved_season, wade_in,
+}
 
 with test_tabs, Speaker = Ears {}
 
@@ -132,7 +134,7 @@ test "two tabs that dance at the same time both teach the chick" {
   perform(first, "FF")
   wait(80s)
   expect (heading(first), heading(second)) == ("The Nursery", "First Light")
-  saved = json.decode<Season>(first.stored(:local, "season") else "")
+  saved = saved_season(first)
   expect saved.lessons == [
     Lesson { lagoon: :first_light, phrase: written("R.......") },
     Lesson { lagoon: :nursery, phrase: written("LL......") },

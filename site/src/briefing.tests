@@ -4,7 +4,7 @@ import ./drill { Drill }
 import ./examples { examples_for }
 import ./sounds { Sound }
 import ./speaker { Speaker }
-import ./tabs { Ears, last_said, open_drill, panel_text }
+import ./page_helpers { Ears, last_said, open_drill, panel_text }
 
 with test_tabs, Speaker = Ears {}
 

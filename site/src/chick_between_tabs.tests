@@ -4,7 +4,9 @@ import test_tabs { BrowserTab, css, open_tab, wait }
 import ./lagoon { Lagoon }
 import ./players { played, season_of }
 import ./speaker { Speaker }
-import ./tabs { Ears, last_said, one_beat, open_briefing, perform, wade_in, wait_for_summary }
+import ./page_helpers {
+  Ears, last_said, one_beat, open_briefing, perform, wade_in, wait_for_summary,
+}
 
 with test_tabs, Speaker = Ears {}
 

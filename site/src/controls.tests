@@ -4,7 +4,7 @@ import ./lagoon { Lagoon }
 import ./players { season_of }
 import ./sounds { Sound }
 import ./speaker { Speaker }
-import ./tabs { Ears, open_briefing, perform, wade_in }
+import ./page_helpers { Ears, open_briefing, perform, wade_in }
 
 with test_tabs, Speaker = Ears {}
 

@@ -1,11 +1,11 @@
 // The rules of finishing early. early_finish.tests plays them on the page.
-import ./cues
 import ./flock
-import ./game { Game, Move }
+import ./game { Game }
 import ./meal { Tally }
 import ./phrase { written }
-import ./players { dips_on, finished_early, play_beat, played, season_of, stamps_on }
-import ./sounds { Cue, Sound }
+import ./players {
+  danced_through, dips_on, finished_early, play_beat, played, season_of, stamps_on, times_of,
+}
 
 test "the gong ends the phrase that you come back to, and three more beats follow it" {
   (paused_at, gong) = each(
@@ -48,22 +48,6 @@ test "the closing waits for the chick's snails too" {
   expect last.stamp.dancer == :chick and last.arrives > 27 and game.dance.beat == last.arrives + 1
 }
 
-// Dances on every beat, finishes early on `chosen`, and gives the signals and the flock's chatter.
-fn danced_through(place: Place, chosen: Int) -> (Game, List<Cue>) {
-  var game = Game(place, Season()), heard = List<Cue>()
-  while not game.dance.is_over() {
-    if game.dance.beat == chosen { game.finish_early() }
-    heard += cues.signals(game.dance) + flock.chatter(game.dance)
-    play_beat(edit game, ["BLRLRLRB"], :careful)
-  }
-
-  (game, heard)
-}
-
-fn times_of(heard: [Cue], is_wanted: fn(Sound) -> Bool) -> List<Int> {
-  heard.filter(cue => is_wanted(cue.sound)).map(cue => cue.time)
-}
-
 test "wherever the gong comes, nobody stamps or calls from there on, and no morsel is lost" {
   set_time_limit(120s)
   place = each(
@@ -75,7 +59,7 @@ test "wherever the gong comes, nobody stamps or calls from there on, and no mors
     :pool(:round),
   )
   for phrase in 0..place.phrases() {
-    (game, heard) = danced_through(place, phrase * 8 + phrase % 8)
+    (game, heard) = danced_through(place, "BLRLRLRB", finishes_on: phrase * 8 + phrase % 8)
     (gong, water, tally) = (phrase * 8 + 8, game.dance.water, game.meal.tally())
     expect times_of(heard, sound => sound is :gong(_)) == [gong * 560]
     expect times_of(heard, sound => sound is :call(_, _) | :new_mud(_, _) | :splash(_, _, _))
@@ -86,14 +70,14 @@ test "wherever the gong comes, nobody stamps or calls from there on, and no mors
 }
 
 test "until its gong, an early finish is the same dance as a full one" {
-  (early, _) = danced_through(:lagoon(:moon_water), 33)
+  (early, _) = danced_through(:lagoon(:moon_water), "BLRLRLRB", finishes_on: 33)
   full = played(:lagoon(:moon_water), ["BLRLRLRB"], :careful, until: 40)
   expect early.dance.water == full.dance.water
   expect early.dance.water.stamps.any(stamp => stamp.dancer == :chick)
 }
 
 test "the flock calls, and cheers, up to an early gong" {
-  (_, heard) = danced_through(:lagoon(:first_light), 0)
+  (_, heard) = danced_through(:lagoon(:first_light), "BLRLRLRB", finishes_on: 0)
   expect times_of(heard, sound => sound is :call(_, _)) == [0, 2240]
 
   var game = Game(:pool(:round), Season())

@@ -1,6 +1,6 @@
 import test_tabs { css, open_tab, wait }
 import ./speaker { Speaker }
-import ./tabs { Ears }
+import ./page_helpers { Ears }
 
 with test_tabs, Speaker = Ears {}
 

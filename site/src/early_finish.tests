@@ -9,7 +9,9 @@ import ./players { dips_on, season_of, stamps_on }
 import ./season { Lesson, Season }
 import ./sounds { Sound }
 import ./speaker { Speaker }
-import ./tabs { Ears, counts, heading, last_said, open_briefing, open_drill, panel_text }
+import ./page_helpers {
+  Ears, counts, heading, last_said, open_briefing, open_drill, panel_text, saved_season,
+}
 
 with test_tabs, Speaker = Ears {}
 
@@ -95,10 +97,6 @@ fn Player.expect_ending(edit self, gong: Int, last_beat: Int) {
   expect @beats_of(sound => sound is :gong(_)) == [F64(gong)]
   expect @beats_of(sound => sound is :pulse(_)).last() == F64(last_beat)
   wait(2s)
-}
-
-fn saved_season(tab: BrowserTab) -> Season {
-  json.decode<Season>(tab.stored(:local, "season") else "")
 }
 
 fn paused_in_second_phrase() -> Player {

@@ -1,6 +1,6 @@
 import test_tabs { css, open_tab, role, wait }
 import ./players { season_of }
-import ./tabs { Ears, counts, last_said, one_beat, open_briefing, perform, wade_in }
+import ./page_helpers { Ears, counts, last_said, one_beat, open_briefing, perform, wade_in }
 
 with test_tabs, Speaker = Ears {}
 

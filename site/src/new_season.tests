@@ -4,10 +4,10 @@ import test_tabs { BrowserTab, css, open_tab, wait }
 import ./lagoon { Lagoon }
 import ./phrase { written }
 import ./players { season_of }
-import ./season { Lesson, Season }
+import ./season { Lesson }
 import ./speaker { Speaker }
-import ./tabs {
-  Ears, counts, heading, last_said, open_briefing, perform, wade_in, wait_for_summary,
+import ./page_helpers {
+  Ears, counts, heading, last_said, open_briefing, perform, saved_season, wade_in, wait_for_summary,
 }
 
 with test_tabs, Speaker = Ears {}
@@ -32,10 +32,6 @@ fn dance_to_the_end(tab: BrowserTab, letters: Str = "") {
   wade_in(tab)
   perform(tab, letters)
   wait(80s)
-}
-
-fn saved_season(tab: BrowserTab) -> Season {
-  json.decode<Season>(tab.stored(:local, "season") else "\{\}")
 }
 
 test "a dance that was paused as a new season began teaches nothing, and opens nothing" {

@@ -2,7 +2,9 @@ import test_tabs { BrowserTab, css, wait }
 import ./drill { Drill }
 import ./players { season_of }
 import ./speaker { Speaker }
-import ./tabs { Ears, counts, heading, one_beat, open_briefing, perform, wade_in, wait_for_summary }
+import ./page_helpers {
+  Ears, counts, heading, last_said, one_beat, open_briefing, perform, wade_in, wait_for_summary,
+}
 
 with test_tabs, Speaker = Ears {}
 
@@ -13,9 +15,8 @@ test "F and J choose among the open lagoons, as the voice says, and stop at the 
     ("j", "The Nursery", "F and J choose"),
   ] {
     tab.press(key)
-    said = Speaker.say.calls.last()?.args.words else ""
-    expect heading(tab) == title and said.starts_with(title)
-    expect said.ends_with("{keys} another lagoon.")
+    expect heading(tab) == title and last_said().starts_with(title)
+    expect last_said().ends_with("{keys} another lagoon.")
   }
 }
 

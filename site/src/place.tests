@@ -1,31 +1,16 @@
-import ./cues
-import ./flock
-import ./game { Game }
-import ./players { play_beat, played, pressed, season_of, stamps_on }
-import ./season { Season }
-import ./sounds { Cue, Sound }
-
-// The times of a try's signals and the flock's chatter, if you dance `letters` in every phrase.
-fn times_of(drill: Drill, letters: Str, is_wanted: fn(Sound) -> Bool) -> List<Int> {
-  var game = Game(:pool(drill), Season()), heard = List<Cue>()
-  while not game.dance.is_over() {
-    heard += cues.signals(game.dance) + flock.chatter(game.dance)
-    play_beat(edit game, [letters], :careful)
-  }
-
-  heard.filter(cue => is_wanted(cue.sound)).map(cue => cue.time)
-}
+import ./players { danced_through, played, pressed, season_of, stamps_on, times_of }
 
 test "a try is four phrases, the gong and a closing phrase" (drill: Drill) {
-  expect times_of(drill, "L.......", sound => sound is :pulse(_))
-    == List.filled_by(40, beat => beat * 560)
-  expect times_of(drill, "L.......", sound => sound is :gong(_)) == [32 * 560]
+  (_, heard) = danced_through(:pool(drill), "L.......")
+  expect times_of(heard, sound => sound is :pulse(_)) == List.filled_by(40, beat => beat * 560)
+  expect times_of(heard, sound => sound is :gong(_)) == [32 * 560]
 }
 
 test "Slow Mud has two phrases of seeds and then snails, and the other drills have shrimp" {
   drill = Drill.all[each(0..5)]
   morsels = pressed(:pool(drill), stamps_on([0, 15, 16, 31, 32])).dance.water.morsels
-  gurgles = times_of(drill, "........", sound => sound is :new_mud(_, _))
+  (_, heard) = danced_through(:pool(drill), "........")
+  gurgles = times_of(heard, sound => sound is :new_mud(_, _))
   if drill == :slow_mud {
     expect morsels.map(it => (it.kind, it.arrives))
       == [(:seed, 4), (:seed, 19), (:snail, 22), (:snail, 37)]
@@ -43,10 +28,11 @@ test "the chick begs only in Chick, at least five beats apart, and never stamps"
 }
 
 test "the flock calls and cheers only in Round, and through all four phrases" (drill: Drill) {
+  (_, heard) = danced_through(:pool(drill), "L.R.L...")
   beats = [
-    times_of(drill, "L.R.L...", sound => sound is :call(:left, _)),
-    times_of(drill, "L.R.L...", sound => sound is :call(:right, _)),
-    times_of(drill, "L.R.L...", sound => sound is :cheer(_, _)),
+    times_of(heard, sound => sound is :call(:left, _)),
+    times_of(heard, sound => sound is :call(:right, _)),
+    times_of(heard, sound => sound is :cheer(_, _)),
   ].map(times => times.map(time => time / 560))
   expect beats
     == if drill == :round {

@@ -1,11 +1,14 @@
-// Players for other tests to borrow.
+// Players of the rules alone, with no page, for other tests to borrow.
 import ./beats { phrase_beats, time_of }
+import ./cues
+import ./flock
 import ./game { Game, Move }
 import ./lagoon { Lagoon }
 import ./mud { Foot }
 import ./phrase { moves, written }
 import ./place { Place }
 import ./season { Season }
+import ./sounds { Cue, Sound }
 
 pub type Beak = careful | greedy | idle
 
@@ -32,6 +35,22 @@ pub fn play_beat(edit game: Game, phrases: [Str], beak: Beak) {
   is_yours = not game.dance.water.arriving(beat).is_empty() and not game.dance.wishes.has(beat)
   if beak == :greedy or (beak == :careful and is_yours) { _ = game.play(:dip, time_of(beat)) }
   game.advance(time_of(beat) + 141)
+}
+
+// Dances `letters` in every phrase, and gives the signals and the flock's chatter too.
+pub fn danced_through(place: Place, letters: Str, finishes_on: Int? = none) -> (Game, List<Cue>) {
+  var game = Game(place, Season()), heard = List<Cue>()
+  while not game.dance.is_over() {
+    if game.dance.beat == finishes_on { game.finish_early() }
+    heard += cues.signals(game.dance) + flock.chatter(game.dance)
+    play_beat(edit game, [letters], :careful)
+  }
+
+  (game, heard)
+}
+
+pub fn times_of(heard: [Cue], is_wanted: fn(Sound) -> Bool) -> List<Int> {
+  heard.filter(cue => is_wanted(cue.sound)).map(cue => cue.time)
 }
 
 pub fn season_of(visits: [(Lagoon, Str)]) -> Season {

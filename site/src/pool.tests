@@ -6,11 +6,11 @@ import ./game { Move }
 import ./lagoon { Lagoon }
 import ./phrase { written }
 import ./players { dips_on, season_of, stamps_on }
-import ./season { Lesson, Season }
+import ./season { Lesson }
 import ./speaker { Speaker }
-import ./tabs {
+import ./page_helpers {
   Ears, counts, heading, last_said, open_briefing, open_drill, panel_text, perform, perform_at,
-  wade_in, wait_for_summary,
+  saved_season, wade_in, wait_for_summary,
 }
 
 with test_tabs, Speaker = Ears {}
@@ -288,7 +288,7 @@ test "the pads alone go through all five drills, and the season is as it was" {
   expect Speaker.play.calls.count(call => call.args.sound is :cheer(_, _)) == 1
   expect is_briefing(tab, "The Nursery")
   tab.reload()
-  saved = json.decode<Season>(tab.stored(:local, "season") else "")
+  saved = saved_season(tab)
   expect saved.finished == [:first_light]
   expect saved.lessons == [Lesson { lagoon: :first_light, phrase: written("R.......") }]
 }

@@ -6,7 +6,7 @@ import ./lagoon { Lagoon }
 import ./mud { Foot, Kind }
 import ./players { season_of }
 import ./sounds { Sound }
-import ./tabs { Ears, counts, open_briefing }
+import ./page_helpers { Ears, counts, open_briefing }
 
 with test_tabs, Speaker = Ears {}
 

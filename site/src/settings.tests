@@ -1,7 +1,7 @@
 import test_tabs { BrowserTab, becomes_true, css, open_blank_tab, wait }
 import ./players { season_of }
 import ./speaker { Speaker }
-import ./tabs { Ears, heading, last_said, one_beat, open_briefing, perform, wade_in }
+import ./page_helpers { Ears, heading, last_said, one_beat, open_briefing, perform, wade_in }
 
 with test_tabs, Speaker = Ears {}
 
@@ -28,8 +28,7 @@ test "the offer is spoken, and taking it corrects the delay that you already had
   wait(460ms)
   perform(tab, "FJFJFJFJ")
   tab.press("escape")
-  said = Speaker.say.calls.last()?.args.words else ""
-  expect said.ends_with("running 100 milliseconds early. Press J to match your timing.")
+  expect last_said().ends_with("running 100 milliseconds early. Press J to match your timing.")
   tab.click("Match my timing")
   tab.click("Settings")
   expect tab.has_text(css("dialog"), "Headphone delay: 150 ms")

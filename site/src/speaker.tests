@@ -2,7 +2,7 @@
 import test_tabs { BrowserTab, wait }
 import ./lagoon { Lagoon }
 import ./players { season_of }
-import ./tabs { Ears, counts, one_beat, open_briefing, perform, wade_in }
+import ./page_helpers { Ears, counts, one_beat, open_briefing, perform, wade_in }
 
 with test_tabs, Speaker = Ears {}
 

@@ -1,4 +1,4 @@
-// Ways for page tests to get to a lagoon, and to play it.
+// Ways for page tests to get to a lagoon, to play it, and to read back what happened.
 import json
 import test_tabs { BrowserTab, css, open_blank_tab, wait }
 import ./drill { Drill }
@@ -92,6 +92,10 @@ pub fn open_drill(drill: Drill, season: Season = Season()) -> BrowserTab {
   tab.press("p")
   for _ in 0..Int(drill) { tab.press("j") }
   tab
+}
+
+pub fn saved_season(tab: BrowserTab) -> Season {
+  json.decode<Season>(tab.stored(:local, "season") else panic("no season is saved"))
 }
 
 pub fn counts(tab: BrowserTab) -> Text { tab.texts(css(".counts div")).join(", ") }
