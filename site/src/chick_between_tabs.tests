@@ -1,12 +1,12 @@
 // One tab teaches the chick, while another waits on a briefing or in a pause.
 import json
-import test_tabs { BrowserTab, css, open_tab, wait }
+import test_tabs { BrowserTab, css, open_tab }
+import ./beats { time_of }
 import ./lagoon { Lagoon }
-import ./players { played, season_of }
+import ./page_player { Player }
+import ./players { played, season_of, times_of }
 import ./speaker { Speaker }
-import ./page_helpers {
-  Ears, last_said, one_beat, open_briefing, perform, wade_in, wait_for_summary,
-}
+import ./page_helpers { Ears, last_said, open_briefing, perform, wade_in, wait_for_summary }
 
 with test_tabs, Speaker = Ears {}
 
@@ -34,14 +34,10 @@ fn dance_moon_water_elsewhere(letters: Str) {
 
 // Wades in, and gives the times of the chick's stamps on the first `beats` beats.
 fn chick_stamps(tab: BrowserTab, beats: Int) -> List<Int> {
-  before = Speaker.play.calls.size
-  wade_in(tab)
-  wait(one_beat * (beats - 1))
-  sent = Speaker.play.calls[before..].map(call => call.args)
-  first_beat = sent.first_where(it => it.sound is :murmur(_, 0)) else panic("beat 0 wasn't sounded")
-  sent
-    .filter(it => it.sound is :splash(:chick, _, _) | :slosh(:chick, _))
-    .map(it => (it.page_time - first_beat.page_time).round().to_int_clamped())
+  var player = Player(tab)
+  expect player.first_beat == 0
+  player.wait_until(time_of(beats - 1))
+  times_of(player.sent(), sound => sound is :splash(:chick, _, _) | :slosh(:chick, _))
 }
 
 test "a briefing that had no solo has one as soon as another tab has taught the chick" {

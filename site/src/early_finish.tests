@@ -4,8 +4,9 @@ import test_tabs { BrowserTab, css, role, wait }
 import ./beats { time_of }
 import ./game { Move }
 import ./lagoon { Lagoon }
+import ./page_player { Player }
 import ./phrase { written }
-import ./players { dips_on, season_of, stamps_on }
+import ./players { dips_on, season_of, stamps_on, times_of }
 import ./season { Lesson, Season }
 import ./sounds { Sound }
 import ./speaker { Speaker }
@@ -15,87 +16,19 @@ import ./page_helpers {
 
 with test_tabs, Speaker = Ears {}
 
-// Plays the page by the game's time, in which beats keep their numbers through a pause.
-type Player {
-  tab: BrowserTab,
-  time: Int = 0,
-  // The beat that the latest count-in led to, the page's time for it, and the sounds sent before.
-  first_beat: Int = 0,
-  first_beat_at: F64 = 0.0,
-  sounds_before: Size = 0,
-}
-
-fn Player.new(tab: BrowserTab) -> Player {
-  var player = Player { tab }
-  player.count_in("space")
-  player
-}
-
-// `control` is a key, or else the label of a button or a pad.
-fn Player.count_in(edit self, control: Str) {
-  @sounds_before = Speaker.play.calls.size
-  if control is "space" | "f" | "left" { @tab.press(control) } else { @tab.click(control) }
-
-  // A murmur names its beat.
-  for call in Speaker.play.calls[@sounds_before..] {
-    if call.args.sound is :murmur(_, beat) {
-      @first_beat = beat
-      @first_beat_at = call.args.page_time
-      @time = time_of(beat - 5)
-      return
-    }
-  }
-
-  panic("there was no count-in")
-}
-
-// Frames are slow to simulate, so they come often only as the moment nears.
-fn Player.wait_until(edit self, time: Int) {
-  for (until, frames_a_second) in [(time - 700, 2), (time, 25)] {
-    if until <= @time { continue }
-    @tab.set_frame_rate(frames_a_second)
-    wait(Duration.from_ms(until - @time))
-    @time = until
-  }
-}
-
-fn Player.perform(edit self, presses: [(Move, Int)]) {
-  for (move, time) in presses.sorted_by(it => it.1) {
-    @wait_until(time)
-    @tab.press(match move {
-      :stamp(:left) => "f"
-      :stamp(:right) => "j"
-      :dip => "space"
-    })
-  }
-}
-
-fn Player.pause_at(edit self, time: Int) {
-  @wait_until(time)
-  @tab.press("escape")
-}
-
-fn Player.finish_early_from(edit self, time: Int, control: Str = "f") {
-  @pause_at(time)
-  wait(2s)
-  @count_in(control)
-}
-
 // The beats of the sounds that have been sent since the latest count-in began.
-fn Player.beats_of(self, is_wanted: fn(Sound) -> Bool) -> List<F64> {
-  Speaker.play.calls[@sounds_before..]
-    .filter(call => is_wanted(call.args.sound))
-    .map(call => F64(@first_beat) + ((call.args.page_time - @first_beat_at) / 280.0).round() / 2.0)
+fn beats_of(player: Player, is_wanted: fn(Sound) -> Bool) -> List<F64> {
+  times_of(player.sent(), is_wanted).map(time => F64(time) / 560.0)
 }
 
 // Dances on to the summary, and waits until the three keys work there.
-fn Player.expect_ending(edit self, gong: Int, last_beat: Int) {
-  @wait_until(time_of(last_beat) + 140)
-  expect @tab.count(css(".is-playing")) == 1
-  @wait_until(time_of(last_beat) + 400)
-  expect @tab.count(css(".is-summary")) == 1
-  expect @beats_of(sound => sound is :gong(_)) == [F64(gong)]
-  expect @beats_of(sound => sound is :pulse(_)).last() == F64(last_beat)
+fn expect_ending(edit player: Player, gong: Int, last_beat: Int) {
+  player.hurry_to(time_of(last_beat) + 140)
+  expect player.tab.count(css(".is-playing")) == 1
+  player.hurry_to(time_of(last_beat) + 400)
+  expect player.tab.count(css(".is-summary")) == 1
+  expect beats_of(player, sound => sound is :gong(_)) == [F64(gong)]
+  expect beats_of(player, sound => sound is :pulse(_)).last() == F64(last_beat)
   wait(2s)
 }
 
@@ -122,10 +55,10 @@ test "with eyes shut you hear the offer, take it, and the chick keeps the phrase
   expect last_said().contains("F to finish early") and tab.is_visible("Finish early")
   wait(2s)
   player.count_in(each("f", "left"))
-  expect player.beats_of(sound => sound is :pulse(_)) == [6.0, 7.0, 8.0, 9.0, 10.0]
+  expect beats_of(player, sound => sound is :pulse(_)) == [6.0, 7.0, 8.0, 9.0, 10.0]
   player.perform(dips_on([10, 17]) + stamps_on([15, 16], foot: :right))
-  player.expect_ending(16, 19)
-  expect player.beats_of(sound => sound is :splash(_, _, _) | :slosh(_, _)) == [15.0]
+  expect_ending(edit player, 16, 19)
+  expect beats_of(player, sound => sound is :splash(_, _, _) | :slosh(_, _)) == [15.0]
   expect last_said().contains("You ate 4, fed 0 and missed 0. Fly on to The Nursery")
   expect counts(tab) == "Eaten 4, Fed 0, Missed 0" and tab.count(css(".advice")) == 0
 
@@ -149,14 +82,14 @@ test "half a second into a pause F does nothing, and the dance runs its full len
   wait(2s)
   expect heading(player.tab) == "Paused"
   player.count_in("space")
-  player.expect_ending(96, 103)
+  expect_ending(edit player, 96, 103)
 }
 
 test "the button finishes early at any time" {
   var player = paused_in_second_phrase()
   wait(500ms)
   player.count_in("Finish early")
-  player.expect_ending(16, 19)
+  expect_ending(edit player, 16, 19)
 }
 
 test "the left foot waits 1.5 seconds in each pause, and does nothing behind Settings" {
@@ -178,7 +111,7 @@ test "finishing early without a stamp opens the next lagoon, and teaches nothing
   (paused_at, gong) = each((-1500, 8), (3640, 8), (4200, 16), (50680, 96))
   var player = Player(open_briefing())
   player.finish_early_from(paused_at)
-  player.expect_ending(gong, gong + 3)
+  expect_ending(edit player, gong, gong + 3)
   player.tab.press("space")
   expect heading(player.tab) == "The Nursery" and saved_season(player.tab).lessons == []
 }
@@ -193,9 +126,9 @@ fn seeds_in_the_nursery() -> Player {
 test "the left pad finishes early, and seeds are fed and eaten in the short closing" {
   var player = seeds_in_the_nursery()
   player.perform(dips_on([43]))
-  player.expect_ending(40, 43)
-  expect player.beats_of(sound => sound is :peep) == [39.0, 39.5]
-  expect player.beats_of(sound => sound is :note(_, _, _)) == [40.0, 43.0]
+  expect_ending(edit player, 40, 43)
+  expect beats_of(player, sound => sound is :peep) == [39.0, 39.5]
+  expect beats_of(player, sound => sound is :note(_, _, _)) == [40.0, 43.0]
   expect counts(player.tab) == "Eaten 1, Fed 1, Missed 0"
   player.tab.press("space")
   expect heading(player.tab) == "Salt Mirror"
@@ -210,8 +143,8 @@ test "Slow Mud passes early and saves nothing, and waits for a snail from just b
   player.perform(presses.filter(it => it.1 < 9240))
   player.finish_early_from(9240)
   player.perform(presses.filter(it => it.1 > 9240))
-  player.expect_ending(24, last_beat)
-  expect player.beats_of(sound => sound is :note(_, :snail, _)) == List.filled(2, F64(stirred + 6))
+  expect_ending(edit player, 24, last_beat)
+  expect beats_of(player, sound => sound is :note(_, :snail, _)) == List.filled(2, F64(stirred + 6))
   expect panel_text(player.tab).ends_with("You passed.")
   expect counts(player.tab) == "Eaten 4, Fed 0, Missed 0"
   expect player.tab.stored(:local, "season") == before
@@ -221,10 +154,10 @@ test "an early try falls short of its usual goal, and the next is of full length
   var player = Player(open_drill(:feet))
   player.perform(stamps_on([0, 1, 2, 3, 4, 5, 6]))
   player.finish_early_from(3640)
-  player.expect_ending(8, 11)
+  expect_ending(edit player, 8, 11)
   expect last_said().starts_with("You fell short, with 7 beats of 8.")
   player.count_in("space")
-  player.expect_ending(32, 39)
+  expect_ending(edit player, 32, 39)
 }
 
 test "pausing again offers nothing and keeps the choice, and Q then keeps nothing" {
@@ -238,10 +171,10 @@ test "pausing again offers nothing and keeps the choice, and Q then keeps nothin
     tab.press("q")
     expect tab.is_disabled("The Nursery") and saved_season(tab) == Season()
     player.count_in("space")
-    player.expect_ending(96, 103)
+    expect_ending(edit player, 96, 103)
   } else {
     player.count_in("space")
-    player.expect_ending(16, 19)
+    expect_ending(edit player, 16, 19)
   }
 }
 
@@ -258,12 +191,12 @@ test "the ribbon, the caption and the wreath all go by the early gong" {
   tab = player.tab
   expect tab.count(css(".last-bar")) == 0 and tab.texts(css(".suggested text")) == ["J", "F", "J"]
   player.count_in("Finish early")
-  player.wait_until(time_of(10))
+  player.hurry_to(time_of(10))
   expect tab.count(css(`[transform="translate(832 0)"] > .last-bar`)) == 1
   expect tab.count(css(".last-bar")) == 1 and tab.texts(css(".suggested text")) == ["J"]
-  player.wait_until(time_of(16))
+  player.hurry_to(time_of(16))
   expect tab.is_visible("Rest your feet, and catch what's still rising.")
-  player.expect_ending(16, 19)
+  expect_ending(edit player, 16, 19)
 
   // The shrimp that you missed came on beat 10 of 20, at the bottom of a circle of radius 66.
   expect tab.attribute(css(".fate-missed .berry"), "cy")?.to_float()?.round() == 66.0
@@ -273,9 +206,9 @@ test "the chick trills for a note that it's fed on the very last beat" {
   var player = Player(open_briefing(season_of([(:first_light, "L.......")])))
   player.finish_early_from(19320)
   player.perform(stamps_on([39]))
-  player.expect_ending(40, 43)
+  expect_ending(edit player, 40, 43)
   expect counts(player.tab) == "Eaten 0, Fed 1, Missed 0"
-  expect player.beats_of(sound => sound is :trill) == [43.5]
+  expect beats_of(player, sound => sound is :trill) == [43.5]
 }
 
 test "a late dip for the very last beat's note is heard, and is called late" {
@@ -286,9 +219,9 @@ test "a late dip for the very last beat's note is heard, and is called late" {
   )
   var player = seeds_in_the_nursery()
   player.perform([(Move.dip, time_of(43) + late)])
-  player.wait_until(time_of(43) + 400)
+  player.hurry_to(time_of(43) + 400)
   expect counts(player.tab) == "Eaten 0, Fed 1, Missed 1" and last_said().contains(advice)
-  expect player.beats_of(sound => sound is :sip).size == sips
+  expect beats_of(player, sound => sound is :sip).size == sips
 }
 
 test "a pause just after the very last note leads to the summary, and rings nothing twice" {

@@ -73,7 +73,8 @@ pub fn perform_at(tab: BrowserTab, presses: [(Move, Int)], by_pads: Bool = false
   wait_for_summary(tab)
 }
 
-table controls_for(move: Move) -> (Str, Str) {
+// A move's key, and its pad.
+pub table controls_for(move: Move) -> (Str, Str) {
   :stamp(:left)  => ("f", "Left foot")
   :stamp(:right) => ("j", "Right foot")
   :dip           => ("space", "Beak")

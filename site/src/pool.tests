@@ -4,9 +4,11 @@ import test_tabs { BrowserTab, css, open_tab, wait }
 import ./drill { Drill }
 import ./game { Move }
 import ./lagoon { Lagoon }
+import ./page_player { sent_since }
 import ./phrase { written }
-import ./players { dips_on, season_of, stamps_on }
+import ./players { dips_on, season_of, stamps_on, times_of }
 import ./season { Lesson }
+import ./sounds { Cue }
 import ./speaker { Speaker }
 import ./page_helpers {
   Ears, counts, heading, last_said, open_briefing, open_drill, panel_text, perform, perform_at,
@@ -217,13 +219,15 @@ test "P opens Feet from a summary with no advice, and from the briefing after on
 
 test "in Slow Mud seeds and snails ring on time and pass, with or without a pause" {
   tab = open_drill(:slow_mud)
-  before = Speaker.play.calls.size
+  var sent = List<Cue>(), before = Speaker.play.calls.size
   wade_in(tab)
   perform(tab, "F...v..........F")
   tab.press("f")
   wait(540ms)
   if each(false, true) {
     tab.press("escape")
+    sent = sent_since(before)
+    before = Speaker.play.calls.size
     wait(5s)
     wade_in(tab)
   } else {
@@ -233,15 +237,8 @@ test "in Slow Mud seeds and snails ring on time and pass, with or without a paus
   perform(tab, "..v..v........F.....v")
   wait_for_summary(tab)
   expect panel_text(tab).ends_with("You passed.") and counts(tab) == "Eaten 4, Fed 0, Missed 0"
-
-  // A murmur names its beat, and is sent for that beat's moment.
-  sent = Speaker.play.calls[before..].map(call => call.args)
-  beats = sent.filter(it => it.sound is :note(_, _, _) | :gong(_)).map(rung => {
-    murmur = sent.first_where(it => it.page_time == rung.page_time and it.sound is :murmur(_, _))
-    if murmur?.sound is some(:murmur(_, beat)) { beat } else { -1 }
-  })
-
-  expect beats == [4, 19, 22, 32, 37]
+  expect times_of(sent + sent_since(before), sound => sound is :note(_, _, _) | :gong(_))
+    == [4, 19, 22, 32, 37].map(beat => beat * 560)
 }
 
 test "in a try, J takes the timing offer and stays, and J again goes on" {
