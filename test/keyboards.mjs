@@ -111,3 +111,29 @@ test("every letter that the voice offers works as on a US keyboard, whatever it 
   const { q, e, r, t, p, s, v } = inUsPlaces("ertpsvq")
   assert.deepEqual(await tour({ e: q, r: e, t: r, p: t, s: p, v: s, q: v }), usual)
 })
+
+// J's place has N on Colemak, and T on BÉPO.
+test("the key in J's place takes the timing offer, whatever letter it types", async () => {
+  for (const letter of ["n", "t"]) {
+    const { delays } = await record(async letter => {
+      await booth.begin()
+      await booth.wait(200)
+      for (let beat = 0; beat < 8; beat++) {
+        await booth.press("KeyJ", 0, letter)
+        await booth.wait(560)
+      }
+
+      await booth.press("Escape")
+      const delays = []
+      for (const ms of [0, 2000]) {
+        // The page's timers run by the real clock.
+        await Promise.all([booth.wait(ms), new Promise(resolve => setTimeout(resolve, ms))])
+        await booth.press("KeyJ", 0, letter)
+        delays.push(JSON.parse(localStorage.preferences).delay)
+      }
+
+      return { delays }
+    }, { given: letter })
+    assert.deepEqual(delays, [0, 200])
+  }
+})

@@ -117,29 +117,3 @@ test("a fault in the page itself is spoken, and its notice is clear of the pads"
   assert.match(said, /^First Light\..* Something went wrong/)
   assertBetween(1, noticeBottom, padsTop)
 })
-
-// A page test has only a US keyboard. J's place has N on Colemak, and T on BÉPO.
-test("the key in J's place takes the timing offer, whatever letter it types", async () => {
-  for (const letter of ["n", "t"]) {
-    const { delays } = await record(async letter => {
-      await booth.begin()
-      await booth.wait(200)
-      for (let beat = 0; beat < 8; beat++) {
-        await booth.press("KeyJ", 0, letter)
-        await booth.wait(560)
-      }
-
-      await booth.press("Escape")
-      const delays = []
-      for (const ms of [0, 2000]) {
-        // The page's timers run by the real clock.
-        await Promise.all([booth.wait(ms), new Promise(resolve => setTimeout(resolve, ms))])
-        await booth.press("KeyJ", 0, letter)
-        delays.push(JSON.parse(localStorage.preferences).delay)
-      }
-
-      return { delays }
-    }, { given: letter })
-    assert.deepEqual(delays, [0, 200])
-  }
-})

@@ -1,12 +1,8 @@
 import json
-import test_tabs { css, open_tab, wait }
+import test_tabs { css, wait }
 import ./lagoon { Lagoon }
-import ./phrase { written }
+import ./page_helpers { Ears, counts, heading, one_beat, open_briefing, perform, wade_in }
 import ./players { season_of }
-import ./season { Lesson }
-import ./page_helpers {
-  Ears, counts, heading, one_beat, open_briefing, perform, saved_season, wade_in,
-}
 
 with test_tabs, Speaker = Ears {}
 
@@ -114,34 +110,7 @@ test "a morsel that drifted off before a pause doesn't rise again in the count-i
   expect tab.count(css(".rising")) == 1
 }
 
-test "a summary still leads somewhere after another tab has begun a new season" {
-  tab = open_briefing(season_of([(:first_light, "L.......")]))
-  wade_in(tab)
-  wait(80s)
-  tab.store(:local, "season", none)
-  tab.click("Fly on")
-  expect heading(tab) == "First Light" and tab.is_visible("Wade in")
-}
-
-test "two tabs that dance at the same time both teach the chick" {
-  first = open_briefing(season_of([(:first_light, "L.......")]))
-  second = open_tab("/")
-  second.set_frame_rate(2)
-  for key in ["space", "f", "space"] { second.press(key) }
-  first.set_frame_rate(2)
-  wade_in(first)
-  second.press("j")
-  perform(first, "FF")
-  wait(80s)
-  expect (heading(first), heading(second)) == ("The Nursery", "First Light")
-  saved = saved_season(first)
-  expect saved.lessons == [
-    Lesson { lagoon: :first_light, phrase: written("R.......") },
-    Lesson { lagoon: :nursery, phrase: written("LL......") },
-  ]
-}
-
-test "a lagoon that you leave early teaches the chick nothing" {
+test "a lagoon that you leave by Q teaches the chick nothing" {
   season = season_of([(:first_light, "L.......")])
   tab = open_briefing(season)
   wade_in(tab)

@@ -2,9 +2,9 @@
 import test_tabs { BrowserTab, css, open_tab, role, wait }
 import ./drill { Drill }
 import ./examples { examples_for }
+import ./page_helpers { Ears, last_said, open_drill, panel_text }
 import ./sounds { Sound }
 import ./speaker { Speaker }
-import ./page_helpers { Ears, last_said, open_drill, panel_text }
 
 with test_tabs, Speaker = Ears {}
 

@@ -1,10 +1,10 @@
 import json
 import test_tabs { BoundingBox, BrowserTab, becomes_true, css, open_blank_tab, open_tab, wait }
 import ./lagoon { Lagoon }
+import ./page_helpers { Ears, open_briefing, perform, wade_in }
 import ./players { season_of }
 import ./sounds { Sound }
 import ./speaker { Speaker }
-import ./page_helpers { Ears, open_briefing, perform, wade_in }
 
 with test_tabs, Speaker = Ears {}
 

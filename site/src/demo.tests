@@ -1,6 +1,6 @@
 import test_tabs { css, open_tab, wait }
-import ./speaker { Speaker }
 import ./page_helpers { Ears }
+import ./speaker { Speaker }
 
 with test_tabs, Speaker = Ears {}
 

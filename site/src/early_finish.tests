@@ -1,18 +1,19 @@
-// Finishing early on the page: the offer, the short closing, and what's kept.
+// Finishing early on the page: the offer, the short closing, and what's kept. Its rules are
+// tested in early_finish_rules.tests.
 import json
 import test_tabs { BrowserTab, css, role, wait }
 import ./beats { time_of }
 import ./game { Move }
 import ./lagoon { Lagoon }
+import ./page_helpers {
+  Ears, counts, heading, last_said, open_briefing, open_drill, panel_text, saved_season,
+}
 import ./page_player { Player }
 import ./phrase { written }
 import ./players { dips_on, season_of, stamps_on, times_of }
 import ./season { Lesson, Season }
 import ./sounds { Sound }
 import ./speaker { Speaker }
-import ./page_helpers {
-  Ears, counts, heading, last_said, open_briefing, open_drill, panel_text, saved_season,
-}
 
 with test_tabs, Speaker = Ears {}
 

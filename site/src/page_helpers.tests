@@ -60,6 +60,14 @@ pub fn perform(tab: BrowserTab, letters: Str) {
   }
 }
 
+// It stays on the summary for long enough that the three keys work there.
+pub fn dance_to_the_end(tab: BrowserTab, letters: Str = "") {
+  tab.set_frame_rate(2)
+  wade_in(tab)
+  perform(tab, letters)
+  wait(80s)
+}
+
 // Makes each move at its time, starting from beat 0, and then waits for the summary.
 pub fn perform_at(tab: BrowserTab, presses: [(Move, Int)], by_pads: Bool = false) {
   var now = 0

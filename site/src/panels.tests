@@ -1,10 +1,10 @@
 import test_tabs { BrowserTab, css, wait }
 import ./drill { Drill }
-import ./players { season_of }
-import ./speaker { Speaker }
 import ./page_helpers {
   Ears, counts, heading, last_said, one_beat, open_briefing, perform, wade_in, wait_for_summary,
 }
+import ./players { season_of }
+import ./speaker { Speaker }
 
 with test_tabs, Speaker = Ears {}
 

@@ -4,16 +4,16 @@ import test_tabs { BrowserTab, css, open_tab, wait }
 import ./drill { Drill }
 import ./game { Move }
 import ./lagoon { Lagoon }
+import ./page_helpers {
+  Ears, counts, heading, last_said, open_briefing, open_drill, panel_text, perform, perform_at,
+  saved_season, wade_in, wait_for_summary,
+}
 import ./page_player { sent_since }
 import ./phrase { written }
 import ./players { dips_on, season_of, stamps_on, times_of }
 import ./season { Lesson }
 import ./sounds { Cue }
 import ./speaker { Speaker }
-import ./page_helpers {
-  Ears, counts, heading, last_said, open_briefing, open_drill, panel_text, perform, perform_at,
-  saved_season, wade_in, wait_for_summary,
-}
 
 with test_tabs, Speaker = Ears {}
 

@@ -1,7 +1,7 @@
 import test_tabs { css, wait }
+import ./page_helpers { Ears, counts, one_beat, open_briefing, perform, wade_in }
 import ./players { season_of }
 import ./speaker { Speaker }
-import ./page_helpers { Ears, counts, one_beat, open_briefing, perform, wade_in }
 
 with test_tabs, Speaker = Ears {}
 

@@ -4,10 +4,10 @@ import test_tabs { css, wait }
 import ./lag { longest_delay }
 import ./lagoon { Lagoon }
 import ./mud { Foot, Kind }
+import ./page_helpers { Ears, counts, open_briefing }
 import ./page_player { Player }
 import ./players { season_of }
 import ./sounds { Sound }
-import ./page_helpers { Ears, counts, open_briefing }
 
 with test_tabs, Speaker = Ears {}
 

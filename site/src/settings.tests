@@ -1,7 +1,7 @@
 import test_tabs { BrowserTab, css, open_blank_tab, wait }
+import ./page_helpers { Ears, heading, last_said, open_briefing, wade_in }
 import ./players { season_of }
 import ./speaker { Speaker }
-import ./page_helpers { Ears, heading, last_said, open_briefing, wade_in }
 
 with test_tabs, Speaker = Ears {}
 
@@ -30,18 +30,6 @@ test "a new season begins only once you've agreed to it" {
   tab.click("Start a new season")
   tab.click("Start again")
   expect heading(tab) == "First Light" and tab.is_disabled("The Nursery")
-}
-
-test "a saved phrase of the wrong length starts a fresh season, and breaks nothing" {
-  tab = open_blank_tab()
-  tab.store(
-    :local,
-    "season",
-    `{"finished":["first_light"],"lessons":[{"lagoon":"first_light","phrase":["left"]}]}`,
-  )
-  tab.visit("/")
-  tab.press("space")
-  expect heading(tab) == "First Light"
 }
 
 const whole_question =

@@ -1,8 +1,8 @@
 // These tests listen to the page, and play it by what they hear.
 import test_tabs { BrowserTab, wait }
 import ./lagoon { Lagoon }
-import ./players { season_of }
 import ./page_helpers { Ears, counts, one_beat, open_briefing, perform, wade_in }
+import ./players { season_of }
 
 with test_tabs, Speaker = Ears {}
 

@@ -1,6 +1,6 @@
 import test_tabs
-import ./players { season_of }
 import ./page_helpers { counts, open_briefing, perform, wade_in }
+import ./players { season_of }
 
 // The other page tests swap the synthesizer for a silent speaker.
 test "a real browser plays the whole band, and a pause, without complaint" with test_tabs {

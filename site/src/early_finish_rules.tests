@@ -1,11 +1,15 @@
 // The rules of finishing early. early_finish.tests plays them on the page.
+import ./beats { time_of }
+import ./dance { Dance }
 import ./flock
 import ./game { Game }
 import ./meal { Tally }
 import ./phrase { written }
+import ./place { Place }
 import ./players {
   danced_through, dips_on, finished_early, play_beat, played, season_of, stamps_on, times_of,
 }
+import ./season { Season }
 
 test "the gong ends the phrase that you come back to, and three more beats follow it" {
   (paused_at, gong) = each(
