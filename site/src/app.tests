@@ -1,8 +1,13 @@
 import json
-import test_tabs { css, wait }
+import test_tabs { BrowserTab, css, wait }
+import ./beats { time_of }
 import ./lagoon { Lagoon }
-import ./page_helpers { Ears, counts, heading, one_beat, open_briefing, perform, wade_in }
-import ./players { season_of }
+import ./page_helpers {
+  Ears, counts, dance_to_the_end, heading, last_said, one_beat, open_briefing, perform,
+  saved_season, wade_in, wait_for_summary,
+}
+import ./page_player { Player }
+import ./players { season_of, stamps_on, times_of }
 
 with test_tabs, Speaker = Ears {}
 
@@ -164,4 +169,49 @@ test "a chick that never saw a stamp makes up no solo, and the page says why" {
   wade_in(tab)
   wait(10s)
   expect chick_steps(0) == "" and tab.is_visible("Fly home")
+}
+
+// Dances three phrases in First Light and one in The Nursery, and goes on to The Far Shore.
+fn far_shore_after_four_phrases() -> BrowserTab {
+  tab = open_briefing()
+  var player = Player(tab)
+  player.perform(stamps_on([0, 16, 17]) + stamps_on([8], foot: :right))
+  player.finish_early_from(10360)
+  tab.set_frame_rate(2)
+  wait_for_summary(tab)
+  for letters in ["..J", "", "", ""] {
+    tab.press("space")
+    dance_to_the_end(tab, letters: letters)
+  }
+
+  tab.press("space")
+  tab
+}
+
+test "three phrases share the solo's ten, a tie goes to the earlier, and then you fly home" {
+  set_time_limit(120s)
+  tab = far_shore_after_four_phrases()
+  lessons = saved_season(tab).lessons
+  tab.set_frame_rate(5)
+  var player = Player(tab)
+  for phrase in 0..10 {
+    player.wait_until(time_of(phrase * 8 + 4))
+    lagoon = if phrase < 7 { "First Light" } else { "The Nursery" }
+    expect tab.is_visible("Your chick is dancing your steps from {lagoon}.")
+  }
+
+  wait_for_summary(tab)
+  expect times_of(player.sent(), sound => sound is :splash(:chick, :left, _))
+    == [0, 8, 16, 24].map(time_of)
+  expect times_of(player.sent(), sound => sound is :splash(:chick, :right, _))
+    == [32, 40, 48, 58, 66, 74].map(time_of)
+
+  expect last_said().ends_with("Fly home to First Light with Space, or press F to stay.")
+  tab.press("space")
+  expect heading(tab) == "First Light" and tab.is_visible("Wade in")
+  expect tab.count(css(".season button:not([disabled])")) == 6
+  expect lessons.size == 4 and saved_season(tab).lessons == lessons
+  tab.reload()
+  tab.press("space")
+  expect heading(tab) == "The Far Shore" and tab.is_visible("Wade in")
 }

@@ -17,6 +17,7 @@ test "F and J choose among the open lagoons, as the voice says, and stop at the 
     tab.press(key)
     expect heading(tab) == title and last_said().starts_with(title)
     expect last_said().ends_with("{keys} another lagoon.")
+    expect tab.is_visible("F and J to choose")
   }
 }
 

@@ -1,4 +1,4 @@
-import test_tabs { BrowserTab, css, open_blank_tab, wait }
+import test_tabs { BrowserTab, css, open_blank_tab, open_tab, wait }
 import ./page_helpers { Ears, heading, last_said, open_briefing, wade_in }
 import ./players { season_of }
 import ./speaker { Speaker }
@@ -138,4 +138,36 @@ test "with the voice off, Settings stays silent" {
   expect tab.is_focused("Start again")
   for key in ["escape", "escape"] { tab.press(key) }
   expect Speaker.say.calls[before..].all(call => call.args.words == "")
+}
+
+fn expect_no_voice_and_delay_of_120(tab: BrowserTab) {
+  expect tab.attribute("Voice", "aria-pressed") == "false" and last_said() == ""
+  tab.press("s")
+  expect tab.has_text(css("dialog"), "Headphone delay: 120 ms")
+}
+
+test "a new season leaves your eyes, the voice and the delay alone, and a reload opens your eyes" {
+  tab = open_briefing(season_of([(:first_light, "L......."), (:nursery, "L.......")]))
+  tab.store(:local, "preferences", `{"delay":120}`)
+  for key in ["v", "e", "s", "tab", "enter", "tab", "enter"] { tab.press(key) }
+  expect heading(tab) == "First Light" and tab.is_disabled("The Nursery")
+  expect tab.count(css(".eyes-shut")) == 1
+  expect_no_voice_and_delay_of_120(tab)
+  tab.reload()
+  expect tab.count(css(".eyes-shut")) == 0
+  expect_no_voice_and_delay_of_120(tab)
+}
+
+test "with nothing saved there's no other lagoon to choose, and no new season to start" {
+  tab = open_tab("/")
+  tab.press("space")
+  expect not tab.has_text(css(".panel"), "choose") and not last_said().contains("choose")
+  expect last_said().ends_with("S opens Settings.")
+  tab.press("s")
+  expect tab.is_disabled("Start a new season")
+  tab.press("tab")
+  expect tab.is_focused("Done") and last_said() == "Done."
+  tab.press("tab")
+  expect tab.is_focused(css("input"))
+    and last_said().starts_with("Headphone delay, 0 milliseconds.")
 }

@@ -1,8 +1,13 @@
 // The timing offer on the page: when it's made, what it says, and the ways to take it. lag.tests
 // has the rule itself.
 import test_tabs { BrowserTab, css, wait }
+import ./beats { time_of }
+import ./game { Move }
 import ./lag { longest_delay }
-import ./page_helpers { Ears, heading, last_said, one_beat, open_briefing, perform, wade_in }
+import ./page_helpers {
+  Ears, heading, last_said, one_beat, open_briefing, open_drill, perform, perform_at, wade_in,
+}
+import ./page_player { Player }
 import ./session { Screen }
 import ./speaker { Speaker }
 
@@ -169,4 +174,44 @@ test "the left foot and the beak take no timing offer, and without one the right
   wait(2s)
   tab.press(key)
   expect tab.is_visible(button) and tab.stored(:local, "preferences") is none
+}
+
+fn left_stamps(beats: [Int], late: Int) -> List<(Move, Int)> {
+  beats.map(beat => (Move.stamp(:left), time_of(beat) + late))
+}
+
+test "only the stamps that were made with the present delay count toward an offer" {
+  tab = open_briefing()
+  var player = Player(tab)
+  player.perform(left_stamps([1, 2, 3, 4, 5, 6, 7, 8], 200))
+  player.pause_at(5320)
+  tab.press("t")
+  expect saved_delay_is(tab, 200)
+
+  player.count_in("space")
+  player.perform(left_stamps([11, 12, 13, 14, 15, 16, 17], -100))
+  player.pause_at(9800)
+  expect not tab.is_visible("Match my timing") and last_said().ends_with("S opens Settings.")
+
+  player.count_in("space")
+  player.perform(left_stamps([19], -100))
+  player.pause_at(10920)
+  expect last_said().ends_with("running 100 milliseconds early. Press J to match your timing.")
+  tab.press("t")
+  expect saved_delay_is(tab, 100)
+}
+
+// Each button's label, and its key if it has one.
+fn buttons(tab: BrowserTab) -> List<Text> { tab.texts(css(".choice")) }
+
+test "after a try that fell short, Go on has no key until the offer has been taken" {
+  tab = open_drill(:feet)
+  wade_in(tab)
+  perform_at(tab, left_stamps([0, 1, 2, 3, 4, 5, 6, 7], 200))
+  expect buttons(tab) == ["Try again Space", "Sounds F", "Go on"]
+  tab.press("t")
+  expect buttons(tab) == ["Try again Space", "Sounds F", "Go on J"]
+  expect last_said().ends_with("Go on to Beak with J.")
+  tab.press("space")
+  expect heading(tab) == "Feet" and tab.is_visible("Listen for four beats…")
 }

@@ -232,6 +232,21 @@ test "an old dance is left out however its season ended, and the next dance coun
   expect saved_season(tab).finished == [:first_light]
 }
 
+test "a new season takes the place of one that couldn't be saved, and of its failure" {
+  tab = open_briefing(season_of([(:first_light, "L.......")]))
+  tab.set_storage_full(true)
+  dance_to_the_end(tab)
+  expect tab.has_text(css(".panel"), "couldn't be saved") and tab.is_visible("Again")
+  tab.set_storage_full(false)
+  _ = start_new_season()
+  expect tab.has_text(css(".panel"), news)
+  expect not tab.has_text(css(".panel"), "couldn't be saved") and not tab.is_visible("Again")
+  tab.press("r")
+  expect last_said().contains(news) and not last_said().contains("saved")
+  tab.press("space")
+  expect heading(tab) == "First Light" and tab.is_visible("Wade in")
+}
+
 test "the old chick's solo can't be begun from a briefing that was left open" {
   tab = open_briefing(season_of(Lagoon.all[..5].map(lagoon => (lagoon, "L......."))))
   _ = start_new_season()
