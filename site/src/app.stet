@@ -7,6 +7,7 @@ import ./game
 import ./narrator
 import ./panels
 import ./preferences
+import ./progress
 import ./scene/scene { Scene }
 import ./score
 import ./season
@@ -24,14 +25,14 @@ claim before session.forget_season() { dialog.confirm returned true }
 
 claim never uses Storage.set except [
   session.forget_season,
-  session.save_dance,
+  progress.save_dance,
   preferences.toggle_speech,
   preferences.set_delay,
 ]
 
 // The chick learns only as the session finishes a lagoon, and never from the title's demo.
-claim never uses season.Season.finish except [session.save_dance]
-claim never uses session.save_dance except [session.finish]
+claim never uses season.Season.finish except [progress.save_dance]
+claim never uses progress.save_dance except [session.finish]
 
 // A stamp comes only from a move or from the chick, and a move only from `press` or the demo.
 claim never uses water.Water.land except [game.Game.play, game.Game.advance]

@@ -1,10 +1,11 @@
 // What has gone wrong, to be shown and spoken. A failed save stands until a later one works.
 import notices
 import ./preferences
+import ./saves
 import ./session
 import ./words
 
-live unsaved = [("season", session.is_unsaved), ("settings", preferences.are_unsaved)]
+live unsaved = [("season", saves.is_unsaved), ("settings", preferences.are_unsaved)]
   .filter(((_, has_failed)) => has_failed)
   .map(((what, _)) => words.unsaved(what))
 

@@ -6,6 +6,8 @@ import ./failures
 import ./goal
 import ./lagoon { Lagoon }
 import ./preferences
+import ./progress
+import ./saves
 import ./session
 import ./speaker { Speaker }
 import ./words
@@ -38,7 +40,7 @@ fn briefing(lagoon: Lagoon) -> Text {
     ("P opens the practice pool.", "F and J choose")
   }
 
-  choosing = if session.season.is_open(:nursery) { " {choosers} another lagoon." } else { "" }
+  choosing = if saves.season.is_open(:nursery) { " {choosers} another lagoon." } else { "" }
   "{lagoon.title}. {words.briefing(lagoon, session.game.dance)} {practicing} "
     + "Press Space to wade in. {settings_key}{choosing}"
 }
@@ -70,8 +72,8 @@ fn summary() -> Text {
 }
 
 fn keys_after_lagoon() -> Text {
-  news = if session.is_out_of_season { "{words.new_season} " } else { "" }
-  staying = if session.is_open(session.place) { ", or press F to stay" } else { "" }
+  news = if progress.is_out_of_season { "{words.new_season} " } else { "" }
+  staying = if progress.is_open(session.place) { ", or press F to stay" } else { "" }
   "{news}{words.onward(session.onward)} with Space{staying}."
 }
 

@@ -5,6 +5,8 @@ import ./failures
 import ./goal
 import ./lagoon { Lagoon }
 import ./narrator
+import ./progress
+import ./saves
 import ./score
 import ./session
 import ./words
@@ -38,7 +40,7 @@ view Title() {
   <h1>"Stamp now, " <em>"eat later"</em></h1>
   <p>{words.premise}</p>
   <div class="row">
-    <Choice label="Begin" cap="Space" is_main={true} on.choose={session.visit(session.furthest)}/>
+    <Choice label="Begin" cap="Space" is_main={true} on.choose={session.visit(progress.furthest)}/>
   </div>
   <p class="hint">"Wear headphones if you can. You won't need your eyes."</p>
 }
@@ -62,13 +64,13 @@ view Briefing(here: Lagoon) {
         class="plain"
         aria-label={lagoon.title}
         aria-pressed={lagoon == here}
-        disabled={not session.season.is_open(lagoon)}
+        disabled={not saves.season.is_open(lagoon)}
         on.click={session.visit(:lagoon(lagoon))}
       >
         "{Int(lagoon) + 1}"
       </button>
     }
-    if session.season.is_open(:nursery) { <span class="hint">"F and J to choose"</span> }
+    if saves.season.is_open(:nursery) { <span class="hint">"F and J to choose"</span> }
   </nav>
 }
 
@@ -115,7 +117,7 @@ view Paused() {
 view Summary() {
   <Heading/>
   <p>{words.farewell(session.game)}</p>
-  if session.is_out_of_season { <p>{words.new_season}</p> }
+  if progress.is_out_of_season { <p>{words.new_season}</p> }
   <div class="keepsake"><score.Wreath game={session.game}/><Counts/></div>
   if words.advice(session.game) is some(advice) { <p class="advice">{advice}</p> }
   <div class="row">
@@ -134,7 +136,7 @@ view AfterLagoon() {
     is_main={true}
     on.choose={session.fly_on()}
   />
-  if session.is_open(session.place) {
+  if progress.is_open(session.place) {
     <Choice label="Again" cap="F" on.choose={session.visit(session.place)}/>
   }
   <Choice label="Practice" cap="P" on.choose={session.practice()}/>

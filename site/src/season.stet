@@ -28,13 +28,27 @@ pub fn Season.new(id: Str = "") -> Season {
 // It's what a browser has while nothing is saved.
 fn Season.is_blank(self) -> Bool { @id == "" and @finished.is_empty() }
 
-// Whether this is still the same season. One that has lost a lagoon was erased, and began afresh.
+// Whether it's blank or grew from a blank one. Earlier versions left such a season's id empty.
+fn Season.began_blank(self) -> Bool { @is_first or @id == "" }
+
+// Whether this is the season that `earlier` was, perhaps further on. A blank season has no id yet,
+// so any that began blank continues it. Other seasons are known by their ids, but one that has lost
+// a lagoon was erased, and began afresh.
 pub fn Season.continues(self, earlier: Season) -> Bool {
   claim if @id != earlier.id { result == (earlier.is_blank() and @is_first) }
   claim if identical(self, earlier) { result }
 
-  if earlier.is_blank() and @is_first { return true }
-  @id == earlier.id and earlier.finished.all(lagoon => @finished.has(lagoon))
+  if earlier.is_blank() {
+    @began_blank()
+  } else {
+    @id == earlier.id and earlier.finished.all(lagoon => @finished.has(lagoon))
+  }
+}
+
+// Brings a remembered season up to date, unless another has taken its place. So a blank one keeps
+// to the season that it really became, and isn't taken for the next that begins blank.
+pub fn Season.keep_up_with(edit self, latest: Season) {
+  if latest.continues(self) { self = latest }
 }
 
 pub fn Season.is_open(self, lagoon: Lagoon) -> Bool {

@@ -1,7 +1,5 @@
 // The page's state: which screen is showing, the game on it, and the clock that it runs by.
 import browser
-import page
-import storage
 import ./advice { advice_for }
 import ./band
 import ./beats { beat_ms, open_beat, time_of }
@@ -14,22 +12,13 @@ import ./lag { offer_for, patient_time, slowest_press_ms }
 import ./mud { Foot }
 import ./place { Place }
 import ./preferences
+import ./progress
+import ./saves
 import ./season { Season }
 import ./sounds { Cue }
 import ./speaker { Speaker }
 
 pub type Screen = title | briefing | playing | paused | summary
-
-live saved = storage.slot("season", Season(), shows_notice: false)
-
-// A slot that has failed to save ignores other tabs. This one never saves, so it still sees a new
-// season begin, which then takes the place of the unsaved one.
-live stored = storage.slot("season", Season())
-var stored_at_save = Season()
-live is_superseded = @saved.has_failed and not @stored.value.continues(@stored_at_save)
-
-pub live season = if @is_superseded { @stored.value } else { @saved.value }
-pub live is_unsaved = @saved.has_failed and not @is_superseded
 
 pub var screen = Screen.title
 pub var shows_settings = false
@@ -37,22 +26,11 @@ pub var game = Game(:lagoon(:first_light), Season())
 pub live place = @game.dance.water.place
 var chimes = Chimes()
 
-// The season that the game was set up in. Another tab may have started a new one since, which
-// makes no difference in the pool.
-var began_in = Season()
-pub live is_out_of_season = @place is :lagoon(_) and not @season.continues(@began_in)
-
 // Where a summary leads. After the solo there's only home.
 pub live onward: Place? = match @place {
-  :lagoon(_) if @is_out_of_season => @furthest
+  :lagoon(_) if progress.is_out_of_season => progress.furthest
   :lagoon(lagoon) => lagoon.next().map(next => Place.lagoon(next))
-  :pool(drill) => if drill.next() is some(next) { Place.pool(next) } else { @furthest }
-}
-
-pub live furthest = Place.lagoon(@season.furthest())
-
-pub fn is_open(wanted: Place) -> Bool {
-  if wanted is :lagoon(lagoon) { @season.is_open(lagoon) } else { true }
+  :pool(drill) => if drill.next() is some(next) { Place.pool(next) } else { progress.furthest }
 }
 
 // The game's time at the latest frame, and at the latest dip.
@@ -146,7 +124,7 @@ fn head_start() -> Int { Speaker.latency() + preferences.delay }
 pub fn press(move: Move, page_time: F64) {
   match (@screen, move) {
     (:playing, _) => play(move, game_time(page_time))
-    (:title, _) => visit(@furthest)
+    (:title, _) => visit(progress.furthest)
     (:briefing | :paused, :dip) => wade_in()
     (:briefing, :stamp(foot)) => choose(foot)
     (:paused | :summary, _) if catch_breath.running => {}
@@ -178,7 +156,7 @@ fn play(move: Move, time: Int) {
 }
 
 pub fn visit(wanted: Place) {
-  destination = if is_open(wanted) { wanted } else { @furthest }
+  destination = if progress.is_open(wanted) { wanted } else { progress.furthest }
   hush_examples()
   set_up(destination)
   @screen = :briefing
@@ -187,22 +165,18 @@ pub fn visit(wanted: Place) {
 }
 
 fn set_up(destination: Place) {
-  @game = Game(destination, @season)
-  @began_in = @season
+  @game = Game(destination, saves.season)
+  progress.begin_dance(destination)
   @chimes = Chimes()
   @dipped_at = none
   @stale_stamps = 0
 }
 
+// Until you wade in, the chick goes on learning from other tabs.
 task follow_season {
-  restart on @season, @stored.value
+  restart on saves.season
 
-  // Until you wade in, the chick goes on learning from other tabs.
   if @screen == :briefing { set_up(@place) }
-
-  // Any first season continues a blank one, so these keep to the one that it really became.
-  if @season.continues(@began_in) { @began_in = @season }
-  if @stored.value.continues(@stored_at_save) { @stored_at_save = @stored.value }
 }
 
 // Opens the drill that a lagoon's advice names. A briefing has no dance yet, and so no advice.
@@ -220,7 +194,7 @@ pub fn try_again() {
 pub fn leave() {
   match (@screen, @place) {
     (:paused, _) => visit(@place)
-    (:briefing, :pool(_)) => visit(@furthest)
+    (:briefing, :pool(_)) => visit(progress.furthest)
     else => {}
   }
 }
@@ -228,10 +202,9 @@ pub fn leave() {
 // Starts a dance or comes back from a pause, either way with a count-in.
 pub fn wade_in() {
   if @screen == :briefing {
-    // A tab that was frozen may have missed a save, even one that closed this lagoon.
-    @saved.read_again()
-    @stored.read_again()
-    if not is_open(@place) { return visit(@furthest) }
+    // A save that this tab missed may even have closed this lagoon.
+    saves.read_again()
+    if not progress.is_open(@place) { return visit(progress.furthest) }
     set_up(@place)
   }
 
@@ -277,22 +250,14 @@ pub fn close_settings() {
 pub fn fly_on() { visit(@onward else :lagoon(:first_light)) }
 
 pub fn forget_season() {
-  @stored_at_save = @stored.value
-  @saved.set(Season(id: page.uuid()))
+  saves.start_new_season()
   visit(:lagoon(:first_light))
 }
 
 fn finish() {
-  if @place is :lagoon(_) { save_dance() }
+  progress.save_dance(@game.dance.water)
   @screen = :summary
   catch_breath()
-}
-
-fn save_dance() {
-  if @is_superseded { @saved.set(@stored.value) }
-  @stored_at_save = @stored.value
-  (water, its_season, new_id) = (@game.dance.water, @began_in, page.uuid())
-  @saved.change(it => it.finish(water, its_season, new_id))
 }
 
 // Fingers that are still dancing shouldn't skip a summary, or take an offer.

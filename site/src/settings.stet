@@ -7,6 +7,7 @@ import ./failures
 import ./lag { longest_delay, shortest_delay }
 import ./narrator
 import ./preferences
+import ./saves
 import ./session
 
 const new_season = "Start a new season"
@@ -89,7 +90,7 @@ pub view Settings() {
       </label>
       <shortcuts.Sheet commands={controls.commands()}/>
       <div class="row">
-        <button disabled={session.season.finished.is_empty()} on.click={await start_again()}>
+        <button disabled={saves.season.finished.is_empty()} on.click={await start_again()}>
           {new_season}
         </button>
         <button class="primary end" on.click={close()}>"Done"</button>
