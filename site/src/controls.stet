@@ -4,6 +4,7 @@ import ./game { Move }
 import ./narrator
 import ./preferences
 import ./session
+import ./timing
 
 // F and J are found by their place, since those are the keys with bumps that fingers can feel.
 table move_for(code: Str) -> Move? {
@@ -69,7 +70,7 @@ fn press_shortcut(event: KeyEvent) {
     :eyes => preferences.toggle_eyes()
     :voice => narrator.toggle()
     :repeat => narrator.repeat()
-    :timing => session.match_timing()
+    :timing => timing.take_offer()
     :practice => session.practice()
     :settings => session.open_settings()
   }

@@ -10,6 +10,7 @@ import ./progress
 import ./saves
 import ./session
 import ./speaker { Speaker }
+import ./timing
 import ./words
 
 const settings_key = "S opens Settings."
@@ -82,13 +83,13 @@ fn keys_after_try(drill: Drill) -> Text {
   if goal.passes(drill, session.game) { return "{onward} with Space, {back}" }
 
   // While there's an offer to match your timing, J takes that.
-  skipping = if session.lateness is none { " {onward} with J." } else { "" }
+  skipping = if timing.lateness is none { " {onward} with J." } else { "" }
   "Try again with Space, {back}{skipping}"
 }
 
 fn with_timing(usual: Str) -> Text {
-  if session.is_timing_matched { return "Your timing is matched. {usual}" }
-  ms = session.lateness else return usual
+  if timing.is_matched { return "Your timing is matched. {usual}" }
+  ms = timing.lateness else return usual
   "{usual} {words.lateness(ms)} Press J to match your timing."
 }
 
@@ -152,7 +153,7 @@ var has_opened = false
 
 // Another tab can change the script too, but this one mustn't talk over it.
 task speak {
-  restart on session.screen, session.place, session.is_timing_matched, @dialog_script
+  restart on session.screen, session.place, timing.is_matched, @dialog_script
 
   explain.stop()
   if @explained is some(drill) {

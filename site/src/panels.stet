@@ -9,6 +9,7 @@ import ./progress
 import ./saves
 import ./score
 import ./session
+import ./timing
 import ./words
 
 pub view Panel() {
@@ -24,10 +25,10 @@ pub view Panel() {
       :summary => <Summary/>
       :playing => {}
     }
-    if session.lateness is some(ms) {
+    if timing.lateness is some(ms) {
       <p class="hint">
         "{words.lateness(ms)} "
-        <button class="link" on.click={session.match_timing()}>"Match my timing"</button>
+        <button class="link" on.click={timing.take_offer()}>"Match my timing"</button>
         " "
         <kbd>"J"</kbd>
       </p>
@@ -152,7 +153,7 @@ view AfterTry(has_passed: Bool) {
   if not has_passed {
     <Choice
       label="Go on"
-      cap={if session.lateness is none { "J" } else { none }}
+      cap={if timing.lateness is none { "J" } else { none }}
       on.choose={session.fly_on()}
     />
   }

@@ -8,7 +8,7 @@ import ./cues
 import ./flock
 import ./game { Game, Move }
 import ./goal
-import ./lag { offer_for, patient_time, slowest_press_ms }
+import ./lag { patient_time, slowest_press_ms }
 import ./mud { Foot }
 import ./place { Place }
 import ./preferences
@@ -17,6 +17,7 @@ import ./saves
 import ./season { Season }
 import ./sounds { Cue }
 import ./speaker { Speaker }
+import ./timing
 
 pub type Screen = title | briefing | playing | paused | summary
 
@@ -39,30 +40,6 @@ pub var dipped_at: Int? = none
 
 // When beat 0 falls, on the clock that frames and events are stamped by.
 var origin = 0.0
-
-// How many stamps had landed when the delay last changed. Those say nothing about the new one.
-var stale_stamps = 0
-
-// The lag that the browser reported as the latest beat was sent.
-var latency = 0
-live offer = offer_for(@game.dance.water.stamps[@stale_stamps..], preferences.delay, @latency)
-pub live lateness = @offer?.lateness
-
-task forget_lateness {
-  restart on preferences.delay
-
-  @stale_stamps = @game.dance.water.stamps.size
-}
-
-// Whether you've taken the offer since you last danced or were in Settings.
-pub var is_timing_matched = false
-
-pub fn match_timing() {
-  if @screen == :playing { return }
-  taken = @offer else return
-  preferences.set_delay(taken.delay)
-  @is_timing_matched = true
-}
 
 fn game_time(page_time: F64) -> Int { (page_time - @origin).round().to_int_clamped() }
 
@@ -103,7 +80,7 @@ fn reach(time: Int) {
 }
 
 fn sound_beat() {
-  @latency = Speaker.latency()
+  timing.note_latency()
   schedule(cues.notes(@place.setting(), @chimes.send(@game.dance)) + cues.thanks(@game))
   if @game.dance.is_over() { return }
   schedule(cues.signals(@game.dance))
@@ -128,7 +105,7 @@ pub fn press(move: Move, page_time: F64) {
     (:briefing | :paused, :dip) => wade_in()
     (:briefing, :stamp(foot)) => choose(foot)
     (:paused | :summary, _) if catch_breath.running => {}
-    (:paused | :summary, :stamp(:right)) if @lateness is not none => match_timing()
+    (:paused | :summary, :stamp(:right)) if timing.lateness is not none => timing.take_offer()
     (:paused, :stamp(:left)) => finish_early()
     (:paused, :stamp(:right)) => {}
     (:summary, :stamp(:left)) => visit(@place)
@@ -167,9 +144,9 @@ pub fn visit(wanted: Place) {
 fn set_up(destination: Place) {
   @game = Game(destination, saves.season)
   progress.begin_dance(destination)
+  timing.begin_dance()
   @chimes = Chimes()
   @dipped_at = none
-  @stale_stamps = 0
 }
 
 // Until you wade in, the chick goes on learning from other tabs.
@@ -209,7 +186,7 @@ pub fn wade_in() {
   }
 
   @screen = :playing
-  @is_timing_matched = false
+  timing.forget_match()
   Speaker.hush()
   set_clock(time_of(@game.dance.beat - cues.count_in_beats) - beat_ms)
   schedule(cues.count_in(@game, has_rung: @chimes.rang_before_pause(@game.dance.beat)))
@@ -244,7 +221,7 @@ pub fn open_settings() {
 
 pub fn close_settings() {
   @shows_settings = false
-  @is_timing_matched = false
+  timing.forget_match()
 }
 
 pub fn fly_on() { visit(@onward else :lagoon(:first_light)) }

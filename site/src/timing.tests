@@ -139,8 +139,8 @@ test "each way of moving the right foot takes an offer on either screen, after 1
 
   // The wait has to begin again with each pause.
   if screen == :paused { pause_again(tab) }
-  (usual, offer) = last_said().cut_text(" Your stamps are running 200 milliseconds late. ")
-  expect offer == "Press J to match your timing." and tab.texts(css(".hint kbd")) == ["J"]
+  (usual, offering) = last_said().cut_text(" Your stamps are running 200 milliseconds late. ")
+  expect offering == "Press J to match your timing." and tab.texts(css(".hint kbd")) == ["J"]
   for (time, is_taken) in [(1400ms, false), (110ms, true)] {
     wait(time)
     if way == "Right foot" { tab.press_in(way, "enter") } else { tab.press(way) }
