@@ -36,7 +36,7 @@ claim never uses progress.save_dance except [session.finish]
 
 // A stamp comes only from a move or from the chick, and a move only from `press` or the demo.
 claim never uses water.Water.land except [game.Game.play, game.Game.advance]
-claim never uses game.Game.play except [session.press, demo.play]
+claim never uses game.Game.play except [controls.press, demo.play]
 
 // A dance is cut short only by taking a pause's offer.
 claim never uses dance.Dance.finish_early except [session.finish_early]

@@ -1,6 +1,7 @@
 // The three keys, the pads that stand in for them on a touch screen, and a few shortcuts.
 import widgets/shortcuts
 import ./game { Move }
+import ./menu
 import ./narrator
 import ./preferences
 import ./session
@@ -14,6 +15,10 @@ table move_for(code: Str) -> Move? {
   else                   => none
 }
 
+fn press(move: Move, page_time: F64) {
+  if session.screen == :playing { session.play(move, page_time) } else { menu.press(move) }
+}
+
 var is_beak_down = false
 
 pub fn press_key(event: KeyEvent) {
@@ -21,7 +26,7 @@ pub fn press_key(event: KeyEvent) {
   move = move_for(event.code) else return press_shortcut(event)
   if event.code == "Space" { @is_beak_down = true }
   event.prevent_default()
-  if not event.repeat { session.press(move, event.time_stamp) }
+  if not event.repeat { press(move, event.time_stamp) }
 }
 
 // Some browsers click the focused button when Space is let go, even if it was pressed as the beak.
@@ -66,12 +71,12 @@ fn press_shortcut(event: KeyEvent) {
   shortcut = @listener.press(pressed, commands()) else return
   match shortcut {
     :pause => session.pause()
-    :leave => session.leave()
+    :leave => menu.leave()
     :eyes => preferences.toggle_eyes()
     :voice => narrator.toggle()
     :repeat => narrator.repeat()
     :timing => timing.take_offer()
-    :practice => session.practice()
+    :practice => menu.practice()
     :settings => session.open_settings()
   }
 }
@@ -92,10 +97,8 @@ view Pad(move: Move, label: Str, cap: Str) {
   <button
     class="plain pad"
     aria-label={label}
-    on.pointerdown.prevent={if not @waits_for_click { session.press(move, event.time_stamp) }}
-    on.click={
-      if @waits_for_click or event.click_count == 0 { session.press(move, event.time_stamp) }
-    }
+    on.pointerdown.prevent={if not @waits_for_click { press(move, event.time_stamp) }}
+    on.click={if @waits_for_click or event.click_count == 0 { press(move, event.time_stamp) }}
   >
     <kbd>{cap}</kbd>
     {label}

@@ -5,6 +5,7 @@ import ./examples { examples_for }
 import ./failures
 import ./goal
 import ./lagoon { Lagoon }
+import ./menu
 import ./preferences
 import ./progress
 import ./saves
@@ -41,7 +42,7 @@ fn briefing(lagoon: Lagoon) -> Text {
     ("P opens the practice pool.", "F and J choose")
   }
 
-  choosing = if saves.season.is_open(:nursery) { " {choosers} another lagoon." } else { "" }
+  choosing = if menu.has_other_lagoons { " {choosers} another lagoon." } else { "" }
   "{lagoon.title}. {words.briefing(lagoon, session.game.dance)} {practicing} "
     + "Press Space to wade in. {settings_key}{choosing}"
 }
@@ -60,37 +61,40 @@ fn drill_briefing(drill: Drill) -> Text {
 }
 
 fn pause() -> Text {
-  finishing = if session.offers_early_finish { "F to finish early, " } else { "" }
+  finishing = offering(:finish_early, key => "{key} to finish early, ")
   "Paused. Press Space to carry on, {finishing}or Q to leave. {settings_key}"
 }
 
 fn summary() -> Text {
   tally = session.game.meal.tally()
   advice = words.advice(session.game).map(it => "{it} ") else ""
-  keys = if session.place is :pool(drill) { keys_after_try(drill) } else { keys_after_lagoon() }
-  "{words.farewell(session.game)} You ate {tally.eaten}, fed {tally.fed} and missed {tally.missed}. "
-    + "{advice}{keys}"
-}
-
-fn keys_after_lagoon() -> Text {
   news = if progress.is_out_of_season { "{words.new_season} " } else { "" }
-  staying = if progress.is_open(session.place) { ", or press F to stay" } else { "" }
-  "{news}{words.onward(session.onward)} with Space{staying}."
+  "{words.farewell(session.game)} You ate {tally.eaten}, fed {tally.fed} and missed {tally.missed}. "
+    + "{advice}{news}{summary_keys()}"
 }
 
-fn keys_after_try(drill: Drill) -> Text {
-  (onward, back) = (words.onward(session.onward), "or press F to hear the sounds again.")
-  if goal.passes(drill, session.game) { return "{onward} with Space, {back}" }
+fn summary_keys() -> Text {
+  onward = words.onward(menu.onward, menu.is_homeward)
+  purpose = if session.place is :pool(_) { "hear the sounds again" } else { "stay" }
+  staying = offering(:stay, key => ", or press {key} to {purpose}")
+  if menu.is_main(:go_on) {
+    return offering(:go_on, key => "{onward} with {key}{staying}.")
+  }
 
-  // While there's an offer to match your timing, J takes that.
-  skipping = if timing.lateness is none { " {onward} with J." } else { "" }
-  "Try again with Space, {back}{skipping}"
+  offering(:try_again, key => "Try again with {key}{staying}.")
+    + offering(:go_on, key => " {onward} with {key}.")
 }
 
 fn with_timing(usual: Str) -> Text {
   if timing.is_matched { return "Your timing is matched. {usual}" }
   ms = timing.lateness else return usual
-  "{usual} {words.lateness(ms)} Press J to match your timing."
+  matching = offering(:match_timing, key => " Press {key} to match your timing.")
+  "{usual} {words.lateness(ms)}{matching}"
+}
+
+// A choice is spoken of only if a key makes it.
+fn offering(choice: menu.Choice, wording: fn(Str) -> Text) -> Text {
+  if menu.key_for(choice) is some(key) { wording(key) } else { "" }
 }
 
 // The failures that stood when the voice last spoke.

@@ -4,6 +4,7 @@ import ./examples { examples_for }
 import ./failures
 import ./goal
 import ./lagoon { Lagoon }
+import ./menu { Choice }
 import ./narrator
 import ./progress
 import ./saves
@@ -25,12 +26,12 @@ pub view Panel() {
       :summary => <Summary/>
       :playing => {}
     }
-    if timing.lateness is some(ms) {
+    if timing.lateness is some(ms) and menu.key_for(:match_timing) is some(key) {
       <p class="hint">
         "{words.lateness(ms)} "
-        <button class="link" on.click={timing.take_offer()}>"Match my timing"</button>
+        <button class="link" on.click={menu.choose(:match_timing)}>"Match my timing"</button>
         " "
-        <kbd>"J"</kbd>
+        <kbd>{key}</kbd>
       </p>
     }
   </section>
@@ -41,7 +42,7 @@ view Title() {
   <h1>"Stamp now, " <em>"eat later"</em></h1>
   <p>{words.premise}</p>
   <div class="row">
-    <Choice label="Begin" cap="Space" is_main={true} on.choose={session.visit(progress.furthest)}/>
+    <ChoiceButton label="Begin" choice={:begin}/>
   </div>
   <p class="hint">"Wear headphones if you can. You won't need your eyes."</p>
 }
@@ -56,8 +57,8 @@ view Briefing(here: Lagoon) {
   <p>{words.briefing(here, session.game.dance)}</p>
   if here == :first_light { <p class="hint keys">{words.first_keys}</p> }
   <div class="row">
-    <Choice label="Wade in" cap="Space" is_main={true} on.choose={session.wade_in()}/>
-    <Choice label="Practice" cap="P" on.choose={session.practice()}/>
+    <ChoiceButton label="Wade in" choice={:wade_in}/>
+    <Button label="Practice" cap="P" on.choose={menu.practice()}/>
   </div>
   <nav class="season" aria-label="Lagoons">
     for lagoon in Lagoon.all {
@@ -71,7 +72,7 @@ view Briefing(here: Lagoon) {
         "{Int(lagoon) + 1}"
       </button>
     }
-    if saves.season.is_open(:nursery) { <span class="hint">"F and J to choose"</span> }
+    if menu.has_other_lagoons { <span class="hint">"F and J to choose"</span> }
   </nav>
 }
 
@@ -84,8 +85,8 @@ view DrillBriefing(here: Drill) {
   </ul>
   <p>{words.goal_of(here)}</p>
   <div class="row">
-    <Choice label="Wade in" cap="Space" is_main={true} on.choose={session.wade_in()}/>
-    <Choice label="Leave the pool" cap="Q" on.choose={session.leave()}/>
+    <ChoiceButton label="Wade in" choice={:wade_in}/>
+    <Button label="Leave the pool" cap="Q" on.choose={menu.leave()}/>
   </div>
   <nav class="season" aria-label="Drills">
     for drill in Drill.all {
@@ -107,10 +108,10 @@ view Paused() {
   <h1>"Paused"</h1>
   <p>"Whatever is rising will wait for you. You'll be counted back in."</p>
   <div class="row">
-    <Choice label="Carry on" cap="Space" is_main={true} on.choose={session.wade_in()}/>
-    <Choice label="Leave" cap="Q" on.choose={session.leave()}/>
-    if session.offers_early_finish {
-      <Choice label="Finish early" cap="F" on.choose={session.finish_early()}/>
+    <ChoiceButton label="Carry on" choice={:wade_in}/>
+    <Button label="Leave" cap="Q" on.choose={menu.leave()}/>
+    if menu.has_key(:finish_early) {
+      <ChoiceButton label="Finish early" choice={:finish_early}/>
     }
   </div>
 }
@@ -122,40 +123,24 @@ view Summary() {
   <div class="keepsake"><score.Wreath game={session.game}/><Counts/></div>
   if words.advice(session.game) is some(advice) { <p class="advice">{advice}</p> }
   <div class="row">
-    if session.place is :pool(drill) {
-      <AfterTry has_passed={goal.passes(drill, session.game)}/>
-    } else {
-      <AfterLagoon/>
-    }
+    if session.place is :pool(_) { <AfterTry/> } else { <AfterLagoon/> }
   </div>
 }
 
 view AfterLagoon() {
-  <Choice
-    label={if session.onward is none { "Fly home" } else { "Fly on" }}
-    cap="Space"
-    is_main={true}
-    on.choose={session.fly_on()}
-  />
-  if progress.is_open(session.place) {
-    <Choice label="Again" cap="F" on.choose={session.visit(session.place)}/>
-  }
-  <Choice label="Practice" cap="P" on.choose={session.practice()}/>
+  <ChoiceButton label={if menu.is_homeward { "Fly home" } else { "Fly on" }} choice={:go_on}/>
+  if menu.has_key(:stay) { <ChoiceButton label="Again" choice={:stay}/> }
+  <Button label="Practice" cap="P" on.choose={menu.practice()}/>
 }
 
-view AfterTry(has_passed: Bool) {
-  if has_passed {
-    <Choice label="Go on" cap="Space" is_main={true} on.choose={session.fly_on()}/>
+view AfterTry() {
+  if menu.is_main(:go_on) {
+    <ChoiceButton label="Go on" choice={:go_on}/>
+    <ChoiceButton label="Sounds" choice={:stay}/>
   } else {
-    <Choice label="Try again" cap="Space" is_main={true} on.choose={session.try_again()}/>
-  }
-  <Choice label="Sounds" cap="F" on.choose={session.visit(session.place)}/>
-  if not has_passed {
-    <Choice
-      label="Go on"
-      cap={if timing.lateness is none { "J" } else { none }}
-      on.choose={session.fly_on()}
-    />
+    <ChoiceButton label="Try again" choice={:try_again}/>
+    <ChoiceButton label="Sounds" choice={:stay}/>
+    <ChoiceButton label="Go on" choice={:go_on}/>
   }
 }
 
@@ -169,7 +154,16 @@ pub view Counts() {
   </dl>
 }
 
-view Choice(label: Str, cap: Str?, is_main: Bool = false, on.choose) {
+view ChoiceButton(label: Str, choice: Choice) {
+  <Button
+    label={label}
+    cap={menu.key_for(choice)}
+    is_main={menu.is_main(choice)}
+    on.choose={menu.choose(choice)}
+  />
+}
+
+view Button(label: Str, cap: Str?, is_main: Bool = false, on.choose) {
   <button class="choice" class.primary={is_main} aria-label={label} on.click={on.choose()}>
     {label}
     if cap is some(key) { <kbd>{key}</kbd> }

@@ -1,6 +1,6 @@
 // The page's state: which screen is showing, the game on it, and the clock that it runs by.
 import browser
-import ./advice { advice_for }
+import ./advice
 import ./band
 import ./beats { beat_ms, open_beat, time_of }
 import ./chimes { Chimes }
@@ -26,13 +26,6 @@ pub var shows_settings = false
 pub var game = Game(:lagoon(:first_light), Season())
 pub live place = @game.dance.water.place
 var chimes = Chimes()
-
-// Where a summary leads. After the solo there's only home.
-pub live onward: Place? = match @place {
-  :lagoon(_) if progress.is_out_of_season => progress.furthest
-  :lagoon(lagoon) => lagoon.next().map(next => Place.lagoon(next))
-  :pool(drill) => if drill.next() is some(next) { Place.pool(next) } else { progress.furthest }
-}
 
 // The game's time at the latest frame, and at the latest dip.
 pub var now = 0
@@ -97,35 +90,8 @@ fn schedule(upcoming: [Cue]) {
 // How long before its moment a sound has to leave the page.
 fn head_start() -> Int { Speaker.latency() + preferences.delay }
 
-// The three keys that play the game also work its menus, so that nobody has to look.
-pub fn press(move: Move, page_time: F64) {
-  match (@screen, move) {
-    (:playing, _) => play(move, game_time(page_time))
-    (:title, _) => visit(progress.furthest)
-    (:briefing | :paused, :dip) => wade_in()
-    (:briefing, :stamp(foot)) => choose(foot)
-    (:paused | :summary, _) if catch_breath.running => {}
-    (:paused | :summary, :stamp(:right)) if timing.lateness is not none => timing.take_offer()
-    (:paused, :stamp(:left)) => finish_early()
-    (:paused, :stamp(:right)) => {}
-    (:summary, :stamp(:left)) => visit(@place)
-    (:summary, :dip) if @place is :pool(drill) and not goal.passes(drill, @game) => try_again()
-    (:summary, _) => fly_on()
-  }
-}
-
-// The pool lies before the first lagoon, and going on from its last drill leaves it.
-fn choose(foot: Foot) {
-  match (@place, foot) {
-    (:lagoon(:first_light), :left) => practice()
-    (:lagoon(lagoon), :left) => if lagoon.previous() is some(other) { visit(:lagoon(other)) }
-    (:lagoon(lagoon), :right) => if lagoon.next() is some(other) { visit(:lagoon(other)) }
-    (:pool(drill), :left) => if drill.previous() is some(other) { visit(:pool(other)) }
-    (:pool(_), :right) => fly_on()
-  }
-}
-
-fn play(move: Move, time: Int) {
+pub fn play(move: Move, page_time: F64) {
+  time = game_time(page_time)
   reach(time)
   if @screen != :playing or not @game.play(move, time) { return }
   Speaker.play(cues.answer(@game, move, time), @origin + F64(time))
@@ -154,26 +120,6 @@ task follow_season {
   restart on saves.season
 
   if @screen == :briefing { set_up(@place) }
-}
-
-// Opens the drill that a lagoon's advice names. A briefing has no dance yet, and so no advice.
-pub fn practice() {
-  if @place is :pool(_) or @screen is not (:briefing | :summary) { return }
-  visit(:pool(advice_for(@game)?.slip.drill else :feet))
-}
-
-pub fn try_again() {
-  visit(@place)
-  wade_in()
-}
-
-// A pause is left for its own briefing, and a drill's briefing for the season.
-pub fn leave() {
-  match (@screen, @place) {
-    (:paused, _) => visit(@place)
-    (:briefing, :pool(_)) => visit(progress.furthest)
-    else => {}
-  }
 }
 
 // Starts a dance or comes back from a pause, either way with a count-in.
@@ -224,8 +170,6 @@ pub fn close_settings() {
   timing.forget_match()
 }
 
-pub fn fly_on() { visit(@onward else :lagoon(:first_light)) }
-
 pub fn forget_season() {
   saves.start_new_season()
   visit(:lagoon(:first_light))
@@ -237,7 +181,9 @@ fn finish() {
   catch_breath()
 }
 
-// Fingers that are still dancing shouldn't skip a summary, or take an offer.
+// Whether a pause or a summary is so new that your fingers may still be dancing.
+pub live is_catching_breath = @screen is :paused | :summary and catch_breath.running
+
 action catch_breath() {
   restart if running
 

@@ -148,9 +148,9 @@ table remedy(slip: Slip) -> Str {
 
 pub const new_season = "A new season has begun, and this dance isn't part of it."
 
-pub fn onward(destination: Place?) -> Text {
-  next = destination else return "Fly home to First Light"
-  "{if next is :pool(_) { "Go" } else { "Fly" }} on to {next.title()}"
+pub fn onward(destination: Place, is_homeward: Bool) -> Text {
+  going = if destination is :pool(_) { "Go" } else { "Fly" }
+  "{going} {if is_homeward { "home" } else { "on" }} to {destination.title()}"
 }
 
 // A line under the picture, for whatever the sound is saying just now.
