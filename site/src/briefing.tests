@@ -70,13 +70,13 @@ test "R starts over, and Space during the words about the splash leaves only the
   tab.press("r")
   wait(7s)
   expect last_said().starts_with("A splash") and sounds_since(before + 4) == [:pulse(true)]
-  (played, said) = (sent().size, Speaker.say.calls.size)
+  (played, said, stopped) = (sent().size, Speaker.say.calls.size, Speaker.stop_speaking.calls.size)
   tab.press("space")
   hushed = Speaker.hush.calls.size
   wait(15s)
   expect sounds_since(played)[..4] == [:pulse(true), :pulse(false), :pulse(false), :pulse(false)]
   expect sounds_since(played).all(sound => sound is :pulse(_) | :murmur(_, _) | :drone(_))
-  expect Speaker.say.calls[said..].map(call => call.args.words) == [""]
+  expect Speaker.say.calls.size == said and Speaker.stop_speaking.calls.size == stopped + 1
   expect Speaker.hush.calls.size == hushed
 }
 
@@ -129,7 +129,7 @@ test "with the voice off, the sounds come three seconds apart, with words for a 
   wait(2s)
   expect gaps_since(played) == [3000.0, 3000.0, 3000.0]
     and tab.has_text(role(:status), "Your goal:")
-  expect Speaker.say.calls[said..].all(call => call.args.words == "")
+  expect Speaker.say.calls.size == said
 }
 
 test "no sound is played over the news that the voice is off" {

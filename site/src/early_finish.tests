@@ -40,13 +40,15 @@ fn paused_in_second_phrase() -> Player {
   player
 }
 
+fn voice_calls() -> Int { Speaker.say.calls.size + Speaker.stop_speaking.calls.size }
+
 fn expect_no_offer(tab: BrowserTab) {
   expect last_said() == "Paused. Press Space to carry on, or Q to leave. S opens Settings."
   expect not tab.is_visible("Finish early")
   wait(2s)
-  before = (tab.screen(), Speaker.play.calls.size, Speaker.say.calls.size)
+  before = (tab.screen(), Speaker.play.calls.size, voice_calls())
   tab.press("f")
-  expect (tab.screen(), Speaker.play.calls.size, Speaker.say.calls.size) == before
+  expect (tab.screen(), Speaker.play.calls.size, voice_calls()) == before
 }
 
 test "with eyes shut you hear the offer, take it, and the chick keeps the phrases that you danced" {

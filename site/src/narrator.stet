@@ -103,7 +103,8 @@ var reported: List<Text> = []
 // Failures go in the same breath as the rest, because each thing that's said cuts off the last.
 fn say(sentences: Str) {
   @reported = failures.all
-  Speaker.say(([Text(sentences)] + @reported).filter(it => it != "").join(" "))
+  all_of_it = ([Text(sentences)] + @reported).filter(it => it != "")
+  if all_of_it.is_empty() { Speaker.stop_speaking() } else { Speaker.say(all_of_it.join(" ")) }
 }
 
 // The drill whose briefing is open, with no dialog over it.
@@ -123,7 +124,7 @@ action explain(drill: Drill, news: Text? = none) {
 
   @example_number = 0
   Speaker.hush()
-  Speaker.say("")
+  Speaker.stop_speaking()
   if news is some(sentences) {
     say(sentences)
     await hear_out(([sentences] + @reported).join(" "))
@@ -149,7 +150,7 @@ action explain(drill: Drill, news: Text? = none) {
 fn hear_out(sentences: Str) {
   deadline = Clock.monotonic() + 3s + 120ms * sentences.size
   while Speaker.is_speaking() and Clock.monotonic() < deadline { await sleep(100ms) }
-  Speaker.say("")
+  Speaker.stop_speaking()
 }
 
 // A browser allows no speech before the first press, so the title isn't read as the page opens.
@@ -165,7 +166,7 @@ task speak {
   } else if @has_opened and preferences.is_spoken and @script != "" {
     say(@script)
   } else {
-    Speaker.say("")
+    Speaker.stop_speaking()
   }
 
   @has_opened = true

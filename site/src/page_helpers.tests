@@ -19,9 +19,8 @@ pub Ears is Speaker {
   fn hush(self) {}
   fn latency(self) -> Int { 0 }
 
-  fn say(edit self, words: Str) {
-    @time_left = if words == "" { 0s } else { @speaking_time }
-  }
+  fn say(edit self, _words: Str) { @time_left = @speaking_time }
+  fn stop_speaking(edit self) { @time_left = 0s }
 
   // It can't see the page's clock, but the narrator asks every 100 ms.
   fn is_speaking(edit self) -> Bool {
@@ -111,5 +110,10 @@ pub fn counts(tab: BrowserTab) -> Text { tab.texts(css(".counts div")).join(", "
 pub fn panel_text(tab: BrowserTab) -> Text { tab.texts(css(".panel p")).join(" ") }
 pub fn heading(tab: BrowserTab) -> Text { tab.texts(css("h1")).join(", ") }
 
-// Anything that was said before this has been cut off by it.
-pub fn last_said() -> Text { Speaker.say.calls.last()?.args.words else "" }
+// Anything that was said before this has been cut off by it. It's empty if the voice has been
+// stopped since.
+pub fn last_said() -> Text {
+  call = Speaker.say.calls.last() else return ""
+  is_stopped = Speaker.stop_speaking.calls.any(stop => stop.start_index > call.start_index)
+  if is_stopped { "" } else { call.args.words }
+}

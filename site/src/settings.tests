@@ -137,7 +137,7 @@ test "with the voice off, Settings stays silent" {
   for key in ["s", "right", "tab", "enter", "tab"] { tab.press(key) }
   expect tab.is_focused("Start again")
   for key in ["escape", "escape"] { tab.press(key) }
-  expect Speaker.say.calls[before..].all(call => call.args.words == "")
+  expect Speaker.say.calls.size == before
 }
 
 fn expect_no_voice_and_delay_of_120(tab: BrowserTab) {

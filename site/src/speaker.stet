@@ -18,6 +18,7 @@ pub port Speaker {
 
   // Cuts off whatever was being said.
   say(words: Str)
+  stop_speaking()
 
   // Whether the latest words have yet to end. It's false if there's no voice to say them.
   is_speaking() -> Bool
@@ -38,6 +39,7 @@ pub BrowserSpeaker is Speaker {
   fn hush(self) { silence() }
   fn latency(self) -> Int { latency_ms() }
   fn say(self, words: Str) { speak(words) }
+  fn stop_speaking(self) { cancel_speech() }
   fn is_speaking(self) -> Bool { follow_speech.running }
 }
 
@@ -59,11 +61,15 @@ fn latency_ms() -> Int {
   if @synth is some(synth) { (synth.latency() * 1000.0).round().to_int_clamped() } else { 0 }
 }
 
-fn speak(words: Str) {
+fn cancel_speech() {
   if not window.supports("speechSynthesis") { return }
   follow_speech.stop()
   window.speech_synthesis.cancel()
-  if words.is_empty() { return }
+}
+
+fn speak(words: Str) {
+  if not window.supports("speechSynthesis") { return }
+  cancel_speech()
   utterance = SpeechSynthesisUtterance(words)
   utterance.lang = "en"
   follow_speech(utterance)
