@@ -1,11 +1,11 @@
 // The words and buttons that show whenever you aren't dancing.
+import ./briefing
 import ./drill { Drill }
 import ./examples { examples_for }
 import ./failures
 import ./goal
 import ./lagoon { Lagoon }
 import ./menu { Choice }
-import ./narrator
 import ./progress
 import ./saves
 import ./score
@@ -80,7 +80,7 @@ view DrillBriefing(here: Drill) {
   <Heading/>
   <ul class="examples">
     for number, example in examples_for(here) key number {
-      <li aria-current={number == narrator.example_number}>{example.words}</li>
+      <li aria-current={number == briefing.example_number}>{example.words}</li>
     }
   </ul>
   <p>{words.goal_of(here)}</p>
@@ -106,7 +106,7 @@ view DrillBriefing(here: Drill) {
 view Paused() {
   <p class="eyebrow">{session.place.title()}</p>
   <h1>"Paused"</h1>
-  <p>"Whatever is rising will wait for you. You'll be counted back in."</p>
+  <p>{words.pause_shown}</p>
   <div class="row">
     <ChoiceButton label="Carry on" choice={:wade_in}/>
     <Button label="Leave" cap="Q" on.choose={menu.leave()}/>

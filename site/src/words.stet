@@ -1,4 +1,5 @@
-// What the page tells you. The same words are shown and spoken.
+// The page's sentences. panels.stet shows them, and script.stet puts them together for the voice.
+// Most are both shown and spoken, but a pause has its own words for each.
 import ./advice { Slip, advice_for }
 import ./beats { beat_at, open_beat }
 import ./dance { Dance }
@@ -46,6 +47,15 @@ pub fn briefing(lagoon: Lagoon, dance: Dance) -> Text {
 
 pub const first_keys = "To learn the sounds in the practice pool, press F, your left foot. "
   + "Escape pauses a dance, and R repeats what was said."
+
+pub const settings_key = "S opens Settings."
+
+pub const pause_shown = "Whatever is rising will wait for you. You'll be counted back in."
+
+pub fn pause_spoken(finishing_key: Text?) -> Text {
+  finishing = if finishing_key is some(key) { "{key} to finish early, " } else { "" }
+  "Paused. Press Space to carry on, {finishing}or Q to leave. {settings_key}"
+}
 
 table aim_of(drill: Drill) -> Str {
   :feet     => "Stamp on eight different beats."
