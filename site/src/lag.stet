@@ -1,7 +1,6 @@
-// Sounds take time to reach you, and presses to reach the page. Wireless headphones can be later
-// than the browser knows, which makes every stamp late, so the page offers to send the sound
-// sooner.
-import ./beats { beat_ms, leeway_ms, open_beat, time_of }
+// Sounds take time to reach you. Wireless headphones can lag by more than the browser knows, which
+// makes every stamp late, so the page offers to send the sound sooner, by what it calls the delay.
+import ./beats { beat_ms, leeway_ms }
 import ./water { Stamp }
 
 // A beat's sounds are known about 420 ms ahead, so they can't be sent much sooner than this.
@@ -9,23 +8,6 @@ pub const longest_delay = 350
 pub const shortest_delay = -100
 
 pub type Delay = Int where shortest_delay <= it <= longest_delay
-
-pub const slowest_press_ms = 60
-
-// How far a frame at `time` may take the game. It holds a beat open for a press that's still on its
-// way, unless that would hold up sounds that need to be sent `head_start` before their moment.
-pub fn patient_time(time: Int, head_start: Int) -> Int {
-  claim time - 60 <= result <= time
-
-  // No press from the last 60 ms finds its beat settled.
-  claim if head_start <= 290 { open_beat(result) <= open_beat(time - 60) }
-
-  // While it waits, the next beat's sounds have 70 ms or more in hand.
-  claim result == time or time + 70 + head_start <= (open_beat(result) + 1) * beat_ms
-
-  patience = (longest_delay - head_start).clamp(0, slowest_press_ms)
-  min(time, time_of(open_beat(time - patience)) + leeway_ms)
-}
 
 const stamps_judged = 8
 const noticeable_ms = 70
@@ -52,7 +34,7 @@ pub fn offer_for(stamps: [Stamp], delay: Delay, latency: Int) -> Offer? {
 
   // A knock can't be sent until the beat before it has closed, so some of a delay may go unused.
   used = min(delay, beat_ms - leeway_ms - latency)
-  lateness = try steady_lag(stamps, shortest_wanted - used)
+  lateness = try steady_lateness(stamps, shortest_wanted - used)
   matched = (used + lateness).clamp(shortest_delay, longest_delay)
   can_move = if lateness > 0 { matched > delay } else { matched < delay }
   if lateness.abs() >= noticeable_ms and can_move {
@@ -62,34 +44,35 @@ pub fn offer_for(stamps: [Stamp], delay: Delay, latency: Int) -> Offer? {
   }
 }
 
-fn steady_lag(stamps: [Stamp], earliest: Int) -> Int? {
+fn steady_lateness(stamps: [Stamp], earliest: Int) -> Int? {
   yours = stamps.filter(stamp => stamp.dancer == :you)
   if yours.size < stamps_judged { return none }
   latest = yours[yours.size - stamps_judged..]
-  if typical_lag(latest, earliest) is some(lag) { return lag }
+  if typical_lateness(latest, earliest) is some(lateness) { return lateness }
 
   // Steady stamps on either side of `earliest` seem a beat apart, until they're read from
   // elsewhere.
-  lag_of(try typical_lag(latest, earliest + beat_ms / 2), earliest)
+  lateness_of(try typical_lateness(latest, earliest + beat_ms / 2), earliest)
 }
 
 // It's none if more than one stamp strays from the rest.
-fn typical_lag(stamps: [Stamp], earliest: Int) -> Int? {
+fn typical_lateness(stamps: [Stamp], earliest: Int) -> Int? {
   require not stamps.is_empty()
   claim every low: Int, high: Int {
-    if high - low <= 70 and every stamp in stamps { low <= lag_of(stamp.time, earliest) <= high } {
-      result is some(lag) and low <= lag <= high
+    if high - low <= 70
+        and every stamp in stamps { low <= lateness_of(stamp.time, earliest) <= high } {
+      result is some(lateness) and low <= lateness <= high
     }
   }
 
-  lags = stamps.map(stamp => lag_of(stamp.time, earliest)).sorted()
-  typical = lags[lags.size / 2]
-  strays = lags.count(lag => (lag - typical).abs() > noticeable_ms)
+  latenesses = stamps.map(stamp => lateness_of(stamp.time, earliest)).sorted()
+  typical = latenesses[latenesses.size / 2]
+  strays = latenesses.count(lateness => (lateness - typical).abs() > noticeable_ms)
   if strays <= 1 { typical } else { none }
 }
 
 // How late a time is for the last beat that makes it no earlier than `earliest`.
-fn lag_of(time: Int, earliest: Int) -> Int { (time - earliest).floor_mod(beat_ms) + earliest }
+fn lateness_of(time: Int, earliest: Int) -> Int { (time - earliest).floor_mod(beat_ms) + earliest }
 
 // Each of your last eight stamps was within `wobble` of a knock that was heard `late` after its
 // beat.
@@ -125,6 +108,6 @@ pub proof fn offer_suits_your_headphones(
 
   yours = stamps.filter(stamp => stamp.dancer == :you)
   (low, high, earliest) = (late - wobble, late + wobble, late - lag - 140)
-  prove every stamp in yours[yours.size - 8..] { low <= lag_of(stamp.time, earliest) <= high }
-  prove typical_lag(yours[yours.size - 8..], earliest) is some(ms) and low <= ms <= high
+  prove every stamp in yours[yours.size - 8..] { low <= lateness_of(stamp.time, earliest) <= high }
+  prove typical_lateness(yours[yours.size - 8..], earliest) is some(ms) and low <= ms <= high
 }

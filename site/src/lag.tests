@@ -1,24 +1,29 @@
 import ./water { Dancer }
 
-fn lag_for(lags: [Int], dancer: Dancer = :you) -> Int? {
-  stamps = List.filled_by(lags.size, i => Stamp { dancer, foot: :left, time: i * 560 + lags[i] })
+fn lateness_for(latenesses: [Int], dancer: Dancer = :you) -> Int? {
+  stamps = List.filled_by(latenesses.size, i => Stamp {
+    dancer,
+    foot: :left,
+    time: i * 560 + latenesses[i],
+  })
+
   offer_for(stamps, 0, 0)?.lateness
 }
 
-expect lag_for([290, 310, 300, 0, 305, 280, 320, 295]) == 300
-expect lag_for([0, 0, 0, -90, -90, -90, -90, -90, -90, -90, -90]) == -90
+expect lateness_for([290, 310, 300, 0, 305, 280, 320, 295]) == 300
+expect lateness_for([0, 0, 0, -90, -90, -90, -90, -90, -90, -90, -90]) == -90
 
 // These are steady, though some would read as early by themselves, and some as late.
-expect lag_for([380, 425, 395, 400, 430, 390, 370, 410]) == 400
-expect lag_for([-110, -150, -120, -125, -160, -100, -130, -115]) == -120
+expect lateness_for([380, 425, 395, 400, 430, 390, 370, 410]) == 400
+expect lateness_for([-110, -150, -120, -125, -160, -100, -130, -115]) == -120
 
 // Too few, close enough, and all over the place.
-expect lag_for([200, 200, 200, 200, 200, 200, 200]) is none
-expect lag_for([40, 50, 30, 60, 40, 50, 30, 60]) is none
-expect lag_for([-150, 300, 100, 20, 220, -60, 180, 350]) is none
+expect lateness_for([200, 200, 200, 200, 200, 200, 200]) is none
+expect lateness_for([40, 50, 30, 60, 40, 50, 30, 60]) is none
+expect lateness_for([-150, 300, 100, 20, 220, -60, 180, 350]) is none
 
 // The chick's lateness isn't yours.
-expect lag_for([200, 200, 200, 200, 200, 200, 200, 200], dancer: :chick) is none
+expect lateness_for([200, 200, 200, 200, 200, 200, 200, 200], dancer: :chick) is none
 
 type Lag = Int where 0 <= it <= 400
 type Wobble = Int where -19 <= it <= 19

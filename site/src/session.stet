@@ -8,8 +8,8 @@ import ./cues
 import ./flock
 import ./game { Game, Move }
 import ./goal
-import ./lag { patient_time, slowest_press_ms }
 import ./mud { Foot }
+import ./patience { patient_time, slowest_press_ms }
 import ./place { Place }
 import ./preferences
 import ./progress
