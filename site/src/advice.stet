@@ -10,7 +10,7 @@ pub table Slip  | drill: Drill {
   early         | :beak
   late          | :beak
   uneaten       | :beak
-  robbery       | :chick
+  snatched      | :chick
   empty_dip     | :beak
 }
 
@@ -66,7 +66,7 @@ fn slip_on(game: Game, beat: Int) -> Slip? {
     (result == :early) == is_early
       and (result == :late) == is_late
       and (result == :uneaten) == (is_uneaten and not is_early and not is_late)
-      and (result == :robbery) == (is_wanted and has_dipped)
+      and (result == :snatched) == (is_wanted and has_dipped)
       and (result == :empty_dip) == (has_dipped and not has_note(game.dance, beat))
   }
 
@@ -75,11 +75,11 @@ fn slip_on(game: Game, beat: Int) -> Slip? {
   strays = game.meal.stray_dips
   match try game.meal.outcome_at(beat) {
     :eaten | :fed => none
-    :snatched => :robbery
+    :snatched => :snatched
     :empty => :empty_dip
-    :drifted if strays.any(dip => time - half <= dip < time) => :early
-    :drifted if strays.any(dip => time < dip < time + half) => :late
-    :drifted => :uneaten
+    :uneaten if strays.any(dip => time - half <= dip < time) => :early
+    :uneaten if strays.any(dip => time < dip < time + half) => :late
+    :uneaten => :uneaten
   }
 }
 
@@ -89,7 +89,7 @@ pub proof fn each_miss_is_one_slip(game: Game) {
   claim times_made(game, :early)
       + times_made(game, :late)
       + times_made(game, :uneaten)
-      + times_made(game, :robbery)
+      + times_made(game, :snatched)
     == range_list(0, game.dance.beat).count(
       beat => has_note(game.dance, beat) and game.meal.dips.has(beat) == game.dance.wishes.has(beat)
     )

@@ -48,7 +48,7 @@ claim never uses Speaker.play except [session.schedule, session.play]
 // It takes the focus, because a key keeps its own time only if the focus is somewhere inside.
 view Page() {
   <main
-    class="dark stage in-{session.place.setting().name} is-{session.screen.name}"
+    class="dark stage in-{session.place.backdrop().name} is-{session.screen.name}"
     class.eyes-shut={preferences.are_eyes_shut}
     tabindex="-1"
     autofocus

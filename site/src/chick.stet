@@ -35,7 +35,7 @@ table clumsiness(lagoon: Lagoon) -> Int {
   else         => 45
 }
 
-type Slip = forgets | wrong_foot | rushes
+type Misstep = forgets | wrong_foot | rushes
 
 pub fn perfect_stamps(step: Step, beat: Int) -> List<Stamp> {
   Foot.all
@@ -49,8 +49,8 @@ pub fn clumsy_stamps(step: Step, beat: Int, lagoon: Lagoon) -> List<Stamp> {
   var luck = random.stream(beat, Int(lagoon))
   percent = clumsiness(lagoon)
   wobble = luck.between(-2 * percent, 2 * percent)
-  slip = if luck.below(100) < percent { luck.choice(Slip.all) } else { none }
-  match slip {
+  misstep = if luck.below(100) < percent { luck.choice(Misstep.all) } else { none }
+  match misstep {
     none => shifted(perfect_stamps(step, beat), wobble)
     some(:wrong_foot) => shifted(perfect_stamps(mirrored(step), beat), wobble)
     some(:rushes) => shifted(perfect_stamps(step, beat), -210)

@@ -110,7 +110,7 @@ fn bubbling(morsel: Morsel, beat: Int, is_wanted: Bool) -> Sound {
 fn landmarks(dance: Dance) -> List<Cue> {
   (place, beat) = (dance.water.place, dance.beat)
   if beat == dance.resting_beat() {
-    return [on_beat(beat, :gong(pitch(place.setting(), -octave)))]
+    return [on_beat(beat, :gong(pitch(place.backdrop(), -octave)))]
   }
 
   ahead = place.mud_at(beat + 1)
@@ -138,7 +138,7 @@ pub fn answer(game: Game, move: Move, time: Int) -> Sound {
   beat = beat_at(time) else return :sip
   caught = water.arriving(beat)
   morsel = caught.first() else return :sip
-  if game.dance.wishes.has(beat) { :sigh } else { :gulp(pitch_of(water.place.setting(), morsel)) }
+  if game.dance.wishes.has(beat) { :sigh } else { :gulp(pitch_of(water.place.backdrop(), morsel)) }
 }
 
 pub fn thanks(game: Game) -> List<Cue> {

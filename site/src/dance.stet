@@ -4,10 +4,12 @@ import ./beats { beat_ms, leeway_ms, open_beat, phrase_beats, time_of }
 import ./chick
 import ./lagoon { Lagoon }
 import ./mud { Foot }
-import ./phrase { danced_in, is_still, moves, was_danced, your_phrases }
+import ./phrase { moves, your_phrases }
 import ./place { Place }
 import ./season { Lesson, Season }
 import ./water { Stamp, Water }
+
+part dance/teaching
 
 // The gong's beat and three more.
 const short_closing_beats = 4
@@ -223,39 +225,4 @@ pub proof fn full_dance_keeps_its_length(dance: Dance, time: Int) {
   require dance.early_gong is none
   claim dance.water.place.is_solo() or dance.resting_beat() == dance.water.place.phrases() * 8
   claim dance.length() == dance.resting_beat() + 8 and dance.has_ended(time) == dance.is_over()
-}
-
-fn taught(season: Season, dance: Dance, new_id: Str) -> Season? {
-  var later = season
-  later.finish(dance.water, season, new_id)
-  later
-}
-
-// An early finish teaches the chick just the phrases that you danced before its gong.
-pub proof fn early_finish_teaches(
-  season: Season,
-  later: Season,
-  dance: Dance,
-  lagoon: Lagoon,
-  phrases: Size,
-  new_id: Str,
-) {
-  require taught(season, dance, new_id) == some(later)
-  require dance.water.place == :lagoon(lagoon) and dance.early_gong == phrases * 8
-  claim every lesson in later.lessons {
-    season.lessons.has(lesson)
-      or any index in 0..phrases { was_danced(lesson.phrase, dance.water.stamps, :you, index) }
-  }
-
-  claim every index in 0..phrases {
-    phrase = danced_in(dance.water.stamps, :you, index)
-    is_still(phrase) or later.lessons.has(Lesson { lagoon, phrase })
-  }
-
-  prove every lesson in later.lessons {
-    season.lessons.has(lesson)
-      or (not is_still(lesson.phrase) and any index in 0..lagoon.phrases {
-        was_danced(lesson.phrase, dance.water.stamps, :you, index)
-      })
-  }
 }

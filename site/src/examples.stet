@@ -13,12 +13,12 @@ pub data Example { words: Text, cues: List<Cue> }
 
 fn Example.new(words: Str, sound: Sound) -> Example { Example { words, cues: [on_beat(0, sound)] } }
 
-fn note_of(setting: Lagoon, kind: Kind) -> Sound {
-  :note(:left, kind, pitch(setting, register(kind)))
+fn note_of(backdrop: Lagoon, kind: Kind) -> Sound {
+  :note(:left, kind, pitch(backdrop, register(kind)))
 }
 
 pub fn examples_for(drill: Drill) -> List<Example> {
-  setting = Place.pool(drill).setting()
+  backdrop = Place.pool(drill).backdrop()
   match drill {
     :feet => [
       Example("A knock is the beat. Stamp with it, on F or J.", :pulse(true)),
@@ -29,7 +29,7 @@ pub fn examples_for(drill: Drill) -> List<Example> {
       Example("A dull slosh is a stamp between beats, which stirs nothing.", :slosh(:you, :left)),
       Example(
         "At the gong your feet rest, and the last morsels arrive.",
-        :gong(pitch(setting, -octave)),
+        :gong(pitch(backdrop, -octave)),
       ),
     ]
     :beak => [
@@ -39,9 +39,9 @@ pub fn examples_for(drill: Drill) -> List<Example> {
       ),
       Example(
         "A shrimp rings two beats after your stamp. Dip on its note.",
-        note_of(setting, :shrimp),
+        note_of(backdrop, :shrimp),
       ),
-      Example("A sparkling gulp is a catch.", :gulp(pitch(setting, register(:shrimp)))),
+      Example("A sparkling gulp is a catch.", :gulp(pitch(backdrop, register(:shrimp)))),
       Example("A thin sip is an empty dip, which catches nothing.", :sip),
     ]
     :slow_mud => [
@@ -50,9 +50,9 @@ pub fn examples_for(drill: Drill) -> List<Example> {
         cues: Foot.all.map(foot => on_beat(0, :new_mud(foot, :snail))),
       },
       Example("A deeper splash stirs up a seed.", :splash(:you, :left, :seed)),
-      Example("The seed rings four beats later.", note_of(setting, :seed)),
+      Example("The seed rings four beats later.", note_of(backdrop, :seed)),
       Example("The deepest splash stirs up a snail.", :splash(:you, :left, :snail)),
-      Example("The snail rings low, six beats later.", note_of(setting, :snail)),
+      Example("The snail rings low, six beats later.", note_of(backdrop, :snail)),
     ]
     :chick => [
       Example {
@@ -63,14 +63,14 @@ pub fn examples_for(drill: Drill) -> List<Example> {
       Example("A sigh means that you took the chick's note.", :sigh),
     ]
     :round => [
-      Example("A honk on the left calls for your left foot, F.", flock.call_for(setting, :left)),
+      Example("A honk on the left calls for your left foot, F.", flock.call_for(backdrop, :left)),
       Example(
         "A higher honk on the right calls for your right foot, J.",
-        flock.call_for(setting, :right),
+        flock.call_for(backdrop, :right),
       ),
       Example(
         "The flock cheers its own phrase: left, right and left, on beats one, three and five of eight.",
-        :cheer(flock.bearing_at(8.0), pitch(setting, 0)),
+        :cheer(flock.bearing_at(8.0), pitch(backdrop, 0)),
       ),
     ]
   }

@@ -10,7 +10,7 @@ fn sounds_of_a_try(drill: Drill) -> List<Sound> {
   var game = Game(:pool(drill), Season()), heard = List<Sound>()
   for beat in 0..40 {
     (dance, time) = (game.dance, beat * 560)
-    notes = cues.notes(dance.water.place.setting(), dance.water.arriving(beat))
+    notes = cues.notes(dance.water.place.backdrop(), dance.water.arriving(beat))
     heard += (cues.signals(dance) + notes + cues.thanks(game) + flock.chatter(dance)).map(
       cue => cue.sound
     )

@@ -36,7 +36,7 @@ pub fn chatter(dance: Dance) -> List<Cue> {
   // It never calls for a foot that's resting.
   claim dance.beat < dance.resting_beat() or every cue in result { cue.sound is not :call(_, _) }
 
-  (lagoon, beat) = (dance.water.place.setting(), dance.beat)
+  (lagoon, beat) = (dance.water.place.backdrop(), dance.beat)
   bearing = bearing_at(F64(beat))
   var heard = called_feet(dance).map(foot => on_beat(beat, call_for(lagoon, foot)))
   if has_joined_in(dance) {

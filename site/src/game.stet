@@ -29,7 +29,7 @@ spec fn fair_outcome(dance: Dance, dips: [Int], beat: Int) -> Outcome? {
   } else if dance.wishes.has(beat) {
     if dips.has(beat) { :snatched } else { :fed }
   } else {
-    if dips.has(beat) { :eaten } else { :drifted }
+    if dips.has(beat) { :eaten } else { :uneaten }
   }
 }
 

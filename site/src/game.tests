@@ -27,7 +27,7 @@ test "a dip has the same leeway as a stamp" {
   var game = Game(:lagoon(:first_light), Season())
   expect game.play(:stamp(:left), 0) and game.play(:dip, time_of(2) + late)
   game.advance(time_of(3))
-  expect game.meal.outcome_at(2) == if late.abs() == 140 { :eaten } else { :drifted }
+  expect game.meal.outcome_at(2) == if late.abs() == 140 { :eaten } else { :uneaten }
 }
 
 test "feet do nothing in the count-in, at the close, or in the chick's solo" {

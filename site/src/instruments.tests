@@ -88,9 +88,9 @@ test "every tone in a season has a pitch, a level and a length that can be heard
   while not game.dance.is_over() {
     (water, beat) = (game.dance.water, game.dance.beat)
     heard = cues.signals(game.dance)
-      + cues.notes(water.place.setting(), water.arriving(beat))
+      + cues.notes(water.place.backdrop(), water.arriving(beat))
       + flock.chatter(game.dance)
-      + band.backing(water.place.setting(), beat, fullest)
+      + band.backing(water.place.backdrop(), beat, fullest)
     sounds += heard.map(cue => cue.sound)
     play_beat(edit game, ["BBBBBBBB"], :careful)
   }

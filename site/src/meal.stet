@@ -10,13 +10,13 @@ pub table Outcome | swell: Int {
   eaten           | 1
   fed             | 2
   snatched        | -2
-  drifted         | -2
+  uneaten         | -2
   empty           | -1
 }
 
 table outcome_of(has_note: Bool, is_wanted: Bool, has_dipped: Bool) -> Outcome? {
   true  | false | true  => :eaten
-  true  | false | false => :drifted
+  true  | false | false => :uneaten
   true  | true  | false => :fed
   true  | true  | true  => :snatched
   false | _     | true  => :empty
@@ -81,7 +81,7 @@ pub fn Meal.tally(self) -> Tally {
   claim result.eaten + result.fed + result.missed
     == @mouthfuls.sum(it => if it.outcome == :empty { 0 } else { it.morsels })
 
-  Tally { eaten: @count(:eaten), fed: @count(:fed), missed: @count(:drifted) + @count(:snatched) }
+  Tally { eaten: @count(:eaten), fed: @count(:fed), missed: @count(:uneaten) + @count(:snatched) }
 }
 
 fn Meal.count(self, outcome: Outcome) -> Int {

@@ -9,7 +9,7 @@ test "each morsel is counted once, by what became of its note" {
   meal.settle(6, 0, false)
 
   outcomes = [1, 2, 3, 4, 5, 6].map(beat => meal.outcome_at(beat))
-  expect outcomes == [:eaten, :fed, :drifted, :snatched, :empty, none]
+  expect outcomes == [:eaten, :fed, :uneaten, :snatched, :empty, none]
   expect meal.tally() == Tally { eaten: 2, fed: 3, missed: 5 }
   expect meal.fullness == 4 + 1 + 2 - 2 - 2 - 1
 }

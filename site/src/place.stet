@@ -28,6 +28,6 @@ pub fn Place.mud_at(self, beat: Int) -> Mud {
 }
 
 // The lagoon whose scale and scenery it has. The pool borrows The Nursery's.
-pub fn Place.setting(self) -> Lagoon {
+pub fn Place.backdrop(self) -> Lagoon {
   if self is :lagoon(lagoon) { lagoon } else { :nursery }
 }

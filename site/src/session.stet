@@ -74,11 +74,11 @@ fn reach(time: Int) {
 
 fn sound_beat() {
   timing.note_latency()
-  schedule(cues.notes(@place.setting(), @chimes.send(@game.dance)) + cues.thanks(@game))
+  schedule(cues.notes(@place.backdrop(), @chimes.send(@game.dance)) + cues.thanks(@game))
   if @game.dance.is_over() { return }
   schedule(cues.signals(@game.dance))
   schedule(flock.chatter(@game.dance))
-  schedule(band.backing(@place.setting(), @game.dance.beat, @game.meal.fullness))
+  schedule(band.backing(@place.backdrop(), @game.dance.beat, @game.meal.fullness))
 }
 
 fn schedule(upcoming: [Cue]) {

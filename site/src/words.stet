@@ -142,7 +142,7 @@ fn slips_made(slip: Slip, times: Int) -> Text {
     :early => "You dipped early for {notes}"
     :late => "You dipped late for {notes}"
     :uneaten => "You left {notes} of yours uneaten"
-    :robbery => "You took {times} of the chick's notes"
+    :snatched => "You took {times} of the chick's notes"
     :empty_dip => "You made {times.with_noun("empty dip", "empty dips")}"
   }
 }
@@ -152,7 +152,7 @@ table remedy(slip: Slip) -> Str {
   :early         => "Listen for the clear note after the loud bubble, and dip with that."
   :late          => "Listen for the loud bubble, and be ready to dip on the next knock."
   :uneaten       => "Listen for the loud bubble, and dip on the note that follows."
-  :robbery       => "Listen for two peeps, and leave the next note alone."
+  :snatched      => "Listen for two peeps, and leave the next note alone."
   :empty_dip     => "Listen for the loud bubble, and dip only after one."
 }
 

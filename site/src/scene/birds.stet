@@ -120,7 +120,7 @@ pub fn chick_beak(lagoon: Lagoon) -> Point {
 }
 
 pub view Chick(dance: Dance, now: Int) {
-  live lagoon = dance.water.place.setting()
+  live lagoon = dance.water.place.backdrop()
   live footing = footing_of(dance, :chick, now)
   live is_peeping = dance.wishes.any(wish => time_of(wish - 1) <= now < time_of(wish))
   live is_asleep =

@@ -39,7 +39,7 @@ pub view Scene(game: Game, now: Int, dipped_at: Int?) {
       r={33.0 + 5.0 * @throb}
       opacity={0.45 + 0.55 * @throb}
     />
-    <morsels.Morsels game={game} now={now} chick_beak={birds.chick_beak(@place.setting())}/>
+    <morsels.Morsels game={game} now={now} chick_beak={birds.chick_beak(@place.backdrop())}/>
   </svg>
 }
 
