@@ -1,5 +1,5 @@
 import json
-import test_tabs { BrowserTab, css, wait }
+import test_tabs { BrowserTab, css, open_tab, wait }
 import ./beats { time_of }
 import ./lagoon { Lagoon }
 import ./page_helpers {
@@ -7,9 +7,25 @@ import ./page_helpers {
   saved_season, wade_in, wait_for_summary,
 }
 import ./page_player { Player }
-import ./players { season_of, stamps_on, times_of }
+import ./players { dips_on, season_of, stamps_on, times_of }
 
 with test_tabs, Speaker = Ears {}
+
+test "README.md's first dance eats a shrimp" {
+  tab = open_tab("/")
+  tab.press("space")
+  expect last_said().starts_with("First Light.")
+  var player = Player(tab)
+  player.perform(stamps_on([0]) + dips_on([2]))
+  player.wait_until(time_of(2) + 300)
+  expect counts(tab) == "Eaten 1, Fed 0, Missed 0"
+
+  sent = player.sent()
+  knocks = times_of(sent, sound => sound is :pulse(_))
+  expect times_of(sent, sound => sound is :splash(_, _, :shrimp)) == [knocks[4]]
+  expect times_of(sent, sound => sound is :surfacing(_, _)) == [knocks[5] + 280]
+  expect times_of(sent, sound => sound is :note(_, _, _) | :gulp(_)) == [knocks[6], knocks[6]]
+}
 
 test "a dip two beats after a stamp eats the shrimp, and one at any other time doesn't" {
   tab = open_briefing()
