@@ -1,6 +1,5 @@
 // Finishing early on the page: the offer, the short closing, and what's kept. Its rules are
 // tested in early_finish_rules.tests.
-import json
 import test_tabs { BrowserTab, css, role, wait }
 import ./beats { time_of }
 import ./game { Move }

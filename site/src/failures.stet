@@ -2,7 +2,6 @@
 import notices
 import ./preferences
 import ./saves
-import ./session
 import ./words
 
 live unsaved = [("season", saves.is_unsaved), ("settings", preferences.are_unsaved)]

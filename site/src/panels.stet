@@ -3,7 +3,6 @@ import ./briefing
 import ./drill { Drill }
 import ./examples { examples_for }
 import ./failures
-import ./goal
 import ./lagoon { Lagoon }
 import ./menu { Choice }
 import ./progress

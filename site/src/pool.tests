@@ -1,5 +1,4 @@
 // The ways into the practice pool, through it and out of it.
-import json
 import test_tabs { BrowserTab, css, open_tab, wait }
 import ./drill { Drill }
 import ./game { Move }

@@ -1,14 +1,11 @@
 // The page's state: which screen is showing, the game on it, and the clock that it runs by.
 import browser
-import ./advice
 import ./band
 import ./beats { beat_ms, open_beat, time_of }
 import ./chimes { Chimes }
 import ./cues
 import ./flock
 import ./game { Game, Move }
-import ./goal
-import ./mud { Foot }
 import ./patience { patient_time, slowest_press_ms }
 import ./place { Place }
 import ./preferences
